@@ -1,0 +1,41 @@
+// The board: some rulings, which are known by their positions, and the challenges between them.
+
+// The ruling `from` overturns the ruling `to`, for as long as `from` itself stands.
+pub data Challenge { from: Int, to: Int }
+
+pub type Board { pub readonly size: Size, pub readonly challenges: List<Challenge> }
+  // Every challenge joins two different rulings that are on the board.
+  claim every challenge in @challenges { joins_two(@size, challenge) }
+
+fn joins_two(size: Size, challenge: Challenge) -> Bool {
+  0 <= challenge.from < size and 0 <= challenge.to < size and challenge.from != challenge.to
+}
+
+pub fn Board.new(size: Size) -> Board {
+  claim result.size == size and result.challenges.is_empty()
+
+  Board { size, challenges: [] }
+}
+
+// Builds a board from pairs of a challenger and its target.
+pub fn Board.of(size: Size, pairs: [(Int, Int)]) -> Board {
+  var board = Board(size)
+  for (from, to) in pairs {
+    challenge = Challenge { from, to }
+    if not board.can_hold(challenge) or board.has(challenge) { panic("a challenge doesn't fit") }
+    board.add(challenge)
+  }
+
+  board
+}
+
+pub fn Board.has(self, challenge: Challenge) -> Bool { @challenges.has(challenge) }
+
+pub fn Board.can_hold(self, challenge: Challenge) -> Bool { joins_two(@size, challenge) }
+
+pub fn Board.add(edit self, challenge: Challenge) {
+  proved require @can_hold(challenge) and not @has(challenge)
+  claim @size == old @size and @challenges == old @challenges + [challenge]
+
+  @challenges.push(challenge)
+}
