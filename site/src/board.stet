@@ -39,3 +39,15 @@ pub fn Board.add(edit self, challenge: Challenge) {
 
   @challenges.push(challenge)
 }
+
+pub fn Board.remove(edit self, challenge: Challenge) {
+  claim @size == old @size
+  claim every c: Challenge { @has(c) == (old @has(c) and c != challenge) }
+
+  @challenges.retain(c => c != challenge)
+}
+
+// The challenges that are aimed at a ruling.
+pub fn Board.against(self, ruling: Int) -> List<Challenge> {
+  @challenges.filter(c => c.to == ruling)
+}

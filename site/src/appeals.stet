@@ -1,0 +1,91 @@
+// What an appeal may do to the board.
+import ./board { Board, Challenge }
+import ./petition { Petition }
+
+// Every appeal makes one new challenge. A redirect also gives up the challenge that the same ruling
+// had aimed at `instead_of`.
+pub data Appeal { challenge: Challenge, instead_of: Int? = none }
+
+pub fn Appeal.add(from: Int, to: Int) -> Appeal { Appeal { challenge: Challenge { from, to } } }
+
+pub fn Appeal.redirect(from: Int, instead_of: Int, to: Int) -> Appeal {
+  Appeal { challenge: Challenge { from, to }, instead_of }
+}
+
+pub fn Appeal.given_up(self) -> Challenge? {
+  Challenge { from: @challenge.from, to: try @instead_of }
+}
+
+pub type Objection = challenges_itself | already_made | sealed(Int) | not_on_board
+
+// Why the clerk won't accept an appeal, or none if it's in order.
+pub fn objection_to(appeal: Appeal, board: Board, petition: Petition) -> Objection? {
+  if appeal.given_up() is some(former) {
+    if not board.has(former) { return :not_on_board }
+    if petition.seals(former.to) { return :sealed(former.to) }
+  }
+
+  challenge = appeal.challenge
+  if challenge.from == challenge.to { return :challenges_itself }
+  if not board.can_hold(challenge) { return :not_on_board }
+  if board.has(challenge) { return :already_made }
+  if petition.seals(challenge.to) { return :sealed(challenge.to) }
+  none
+}
+
+// One attempt at a petition: the board as it began, the appeals so far, and the board as it is.
+pub type Hearing {
+  pub readonly petition: Petition,
+  pub readonly original: Board,
+  pub readonly appeals: List<Appeal>,
+  pub readonly board: Board,
+}
+  claim @board.size == @original.size
+  // However many appeals are filed, a sealed ruling has just the challengers that it began with.
+  claim every c: Challenge {
+    if @petition.seals(c.to) { @board.has(c) == @original.has(c) }
+  }
+  // No challenge comes or goes for free. Each change is the work of an appeal that was counted.
+  claim every c in @board.challenges {
+    @original.has(c) or any appeal in @appeals { appeal.challenge == c }
+  }
+  claim every c in @original.challenges {
+    @board.has(c) or any appeal in @appeals { appeal.given_up() == c }
+  }
+
+pub fn Hearing.new(board: Board, petition: Petition) -> Hearing {
+  claim result.board == board and result.original == board and result.appeals.is_empty()
+
+  Hearing { petition, original: board, appeals: [], board }
+}
+
+// Files an appeal, or fails with the clerk's Objection.
+pub fn Hearing.file(edit self, appeal: Appeal) {
+  spec made = appeal.challenge
+  spec before = old @board
+  spec may_make = 0 <= made.from < before.size
+    and 0 <= made.to < before.size
+    and made.from != made.to
+    and not before.has(made)
+    and not (old @petition).seals(made.to)
+  spec may_give_up = if appeal.instead_of is some(target) {
+    before.has(Challenge { from: made.from, to: target }) and not (old @petition).seals(target)
+  }
+
+  claim succeeds == (may_make and may_give_up)
+  claim if fails { identical(self, old self) }
+  claim @petition == old @petition and @original == old @original
+  claim if succeeds { @appeals == old @appeals + [appeal] }
+  claim if succeeds {
+    every c: Challenge {
+      @board.has(c)
+        == (c == made
+          or (before.has(c) and not (c.from == made.from and appeal.instead_of == c.to)))
+    }
+  }
+
+  if objection_to(appeal, @board, @petition) is some(objection) { fail objection }
+  if appeal.given_up() is some(former) { @board.remove(former) }
+  @board.add(appeal.challenge)
+  @appeals.push(appeal)
+}
