@@ -1,6 +1,7 @@
 // What an appeal may do to the board.
 import ./board { Board, Challenge }
 import ./petition { Petition }
+import ./verdicts { judge }
 
 // Every appeal makes one new challenge. A redirect also gives up the challenge that the same ruling
 // had aimed at `instead_of`.
@@ -89,3 +90,5 @@ pub fn Hearing.file(edit self, appeal: Appeal) {
   @board.add(appeal.challenge)
   @appeals.push(appeal)
 }
+
+pub fn Hearing.is_won(self) -> Bool { @petition.is_granted(judge(@board).verdicts) }

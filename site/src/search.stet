@@ -1,0 +1,92 @@
+// Looks for the fewest appeals that get a petition granted.
+//
+// Appeals can be filed in any order, and it never pays to redirect a challenge that you've just
+// made. So it's enough to try each combination of the appeals that are in order at the start.
+import ./appeals { Appeal, Hearing, objection_to }
+import ./petition { Petition }
+
+// A set of rulings, with a bit for each. The search judges so many boards that lists are too slow.
+type Rulings = u16
+
+// Returns a shortest list of further appeals that wins, or none if it would take more than `limit`.
+pub fn shortest_win(hearing: Hearing, limit: Size) -> List<Appeal>? {
+  require hearing.board.size <= 16
+
+  var challengers = List<Rulings>.filled(hearing.board.size, 0)
+  for c in hearing.board.challenges { challengers[c.to] |= only(c.from) }
+  choices = open_appeals(hearing)
+  for count in 0..=limit {
+    if win_with(count, choices, hearing.petition, edit challengers) is some(win) { return win }
+  }
+
+  none
+}
+
+// Every appeal that the clerk would accept now.
+pub fn open_appeals(hearing: Hearing) -> List<Appeal> {
+  board = hearing.board
+  var appeals = List<Appeal>()
+  for to in 0..board.size {
+    for from in 0..board.size { appeals.push(Appeal.add(from, to)) }
+    for c in board.challenges { appeals.push(Appeal.redirect(c.from, c.to, to)) }
+  }
+
+  appeals.filter(appeal => objection_to(appeal, board, hearing.petition) is none)
+}
+
+// Tries each way to pick `count` of the choices, and leaves `challengers` as it found them.
+fn win_with(
+  count: Size,
+  choices: [Appeal],
+  petition: Petition,
+  edit challengers: List<Rulings>,
+) -> List<Appeal>? {
+  if count == 0 {
+    return if is_granted(petition, challengers) { List<Appeal>() } else { none }
+  }
+
+  for at, appeal in choices {
+    if not still_applies(appeal, challengers) { continue }
+    toggle(appeal, edit challengers)
+    rest = win_with(count - 1, choices[at + 1..], petition, edit challengers)
+    toggle(appeal, edit challengers)
+    if rest is some(others) { return [appeal] + others }
+  }
+
+  none
+}
+
+// An earlier choice may have made the same challenge, or moved the one that this would move.
+fn still_applies(appeal: Appeal, challengers: [Rulings]) -> Bool {
+  from = only(appeal.challenge.from)
+  if appeal.instead_of is some(former) and challengers[former] & from == 0 { return false }
+  challengers[appeal.challenge.to] & from == 0
+}
+
+// Makes an appeal's change, or takes it back if it has been made.
+fn toggle(appeal: Appeal, edit challengers: List<Rulings>) {
+  from = only(appeal.challenge.from)
+  challengers[appeal.challenge.to] ^= from
+  if appeal.instead_of is some(former) { challengers[former] ^= from }
+}
+
+fn is_granted(petition: Petition, challengers: [Rulings]) -> Bool {
+  var standing: Rulings = 0, fallen: Rulings = 0
+  loop {
+    settled = standing | fallen
+    for ruling, against in challengers {
+      if against & ~fallen == 0 { standing |= only(ruling) }
+      if against & standing != 0 { fallen |= only(ruling) }
+    }
+
+    if standing | fallen == settled { break }
+  }
+
+  petition.requests.all(request => match request.verdict {
+    :stands => standing & only(request.ruling) != 0
+    :fallen => fallen & only(request.ruling) != 0
+    :undecided => (standing | fallen) & only(request.ruling) == 0
+  })
+}
+
+fn only(ruling: Int) -> Rulings { u16(1) << ruling }
