@@ -1,4 +1,6 @@
 import ./board { Board, Challenge }
+import ./cases { Case }
+import ./search { shortest_win }
 
 // There are few enough of these that generated challenges often meet and form loops.
 pub type Few = Int where 0 <= it < 6
@@ -12,4 +14,16 @@ pub fn board_from(pairs: [(Few, Few)]) -> Board {
   }
 
   board
+}
+
+// What every case has to be, whether it was written or generated.
+pub fn expect_fair(case: Case) {
+  var hearing = case.open_hearing()
+  expect case.par() >= 1 and shortest_win(hearing, case.par() - 1) is none
+  for appeal in case.model_answer { hearing.file(appeal) }
+  expect hearing.is_won()
+
+  // No two rulings share a name, or a place on the chart.
+  expect Set.of(case.rulings.map(ruling => ruling.name)).size == case.board.size
+  expect Set.of(case.rulings.map(ruling => (ruling.era(), ruling.court))).size == case.board.size
 }
