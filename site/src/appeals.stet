@@ -92,3 +92,8 @@ pub fn Hearing.file(edit self, appeal: Appeal) {
 }
 
 pub fn Hearing.is_won(self) -> Bool { @petition.is_granted(judge(@board).verdicts) }
+
+// The challenges that are on the board only because of the player's appeals.
+pub fn Hearing.new_challenges(self) -> List<Challenge> {
+  @board.challenges.filter(c => not @original.has(c))
+}

@@ -1,3 +1,4 @@
+import test_tabs { BrowserTab, css }
 import ./board { Board, Challenge }
 import ./cases { Case }
 import ./search { shortest_win }
@@ -26,4 +27,11 @@ pub fn expect_fair(case: Case) {
   // No two rulings share a name, or a place on the chart.
   expect Set.of(case.rulings.map(ruling => ruling.name)).size == case.board.size
   expect Set.of(case.rulings.map(ruling => (ruling.era(), ruling.court))).size == case.board.size
+}
+
+// The verdict that's stamped on each card, in the order of the rulings' years.
+pub fn stamps(tab: BrowserTab) -> Text { tab.texts(css("main .stamp")).join(" ") }
+
+pub fn has_arrow(tab: BrowserTab, from: Str, to: Str) -> Bool {
+  tab.count(css("main .arrow[data-challenge=\"{from} → {to}\"]")) == 1
 }

@@ -11,6 +11,7 @@ const bend_cost = 45.0
 const crossing_cost = 50.0
 const slant_cost = 110.0
 const crowding_cost = 400.0
+const off_center_cost = 8.0
 
 const door_margin = 7.0
 const card_margin = 14.0
@@ -39,7 +40,7 @@ pub fn Router.route(edit self, challenge: Challenge) -> Arrow {
 }
 
 // A place where an arrow can start, bend or end. A door has the direction that it faces in.
-data Stop { at: Point, facing: Point? = none, is_end: Bool = false }
+data Stop { at: Point, facing: Point? = none, toll: F64 = 0.0, is_end: Bool = false }
 
 // A stop that's yet to be explored, with the cheapest way to it that's known.
 data Lead { stop: Stop, cost: F64 = F64.infinity(), way: List<Point> = [] }
@@ -95,8 +96,9 @@ fn doors(card: Area) -> List<Stop> {
   var stops = List<Stop>()
   for side in [-1.0, 1.0] {
     for along in [0.0, -0.52, 0.52] {
-      stops.push(Stop { at: frame.point_at(side, along), facing: Point { x: side, y: 0.0 } })
-      stops.push(Stop { at: frame.point_at(along, side), facing: Point { x: 0.0, y: side } })
+      toll = off_center_cost * along.abs()
+      stops.push(Stop { at: frame.point_at(side, along), facing: Point { x: side, y: 0.0 }, toll })
+      stops.push(Stop { at: frame.point_at(along, side), facing: Point { x: 0.0, y: side }, toll })
     }
 
     for down in [-1.0, 1.0] {
@@ -111,7 +113,7 @@ fn doors(card: Area) -> List<Stop> {
 }
 
 fn Router.leg_cost(self, line: Line, start: Stop, end: Stop) -> F64 {
-  var cost = line.length() + slant_at(start, line.to) + slant_at(end, line.from)
+  var cost = line.length() + door_cost(start, line.to) + door_cost(end, line.from)
   for other in @lines {
     if other.crosses(line) { cost += crossing_cost }
     if are_crowded(line, other) { cost += crowding_cost }
@@ -122,11 +124,11 @@ fn Router.leg_cost(self, line: Line, start: Stop, end: Stop) -> F64 {
   cost + crowding_cost * F64(@knobs.count(other => other.distance_to(knob) < knob_room))
 }
 
-// An arrow is clearest when it meets a card squarely.
-fn slant_at(stop: Stop, other: Point) -> F64 {
+// An arrow is clearest when it meets a card squarely, in the middle of a side.
+fn door_cost(stop: Stop, other: Point) -> F64 {
   facing = stop.facing else return 0.0
   squareness = other.minus(stop.at).dot(facing) / stop.at.distance_to(other)
-  slant_cost * (1.0 - squareness)
+  stop.toll + slant_cost * (1.0 - squareness)
 }
 
 // Two lines are hard to tell apart if either ends on the other.
@@ -136,4 +138,13 @@ fn are_crowded(a: Line, b: Line) -> Bool {
     min(b.distance_to(a.from), b.distance_to(a.to)),
   )
   gap < lane_width - 2.0
+}
+
+pub data Routed { challenge: Challenge, arrow: Arrow }
+
+// Routes these challenges in order, around the ones that the router already has.
+pub fn Router.route_all(edit self, challenges: [Challenge]) -> List<Routed> {
+  var routed = List<Routed>()
+  for challenge in challenges { routed.push(Routed { challenge, arrow: @route(challenge) }) }
+  routed
 }

@@ -2,7 +2,12 @@
 // more. Logicians know the outcome as the grounded labelling of an argumentation framework.
 import ./board { Board }
 
-pub type Verdict = stands | fallen | undecided
+// `stamp` is what's stamped on a ruling, and `demand` is how a petition asks for that.
+pub table Verdict | stamp: Str  | demand: Str {
+  stands          | "Stands"    | "must stand"
+  fallen          | "Fallen"    | "must fall"
+  undecided       | "Undecided" | "must be undecided"
+}
 
 // A verdict for each ruling. `steps` says when each was reached, so that an opinion can give its
 // reasons in order. The undecided rulings share the last step.

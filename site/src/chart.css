@@ -1,0 +1,106 @@
+.chart {
+  --unit: calc(100cqw / var(--width));
+  container-type: inline-size;
+  position: relative;
+  width: 100%;
+  aspect-ratio: var(--width) / var(--height);
+  margin: auto;
+  user-select: none;
+  -webkit-user-select: none;
+}
+
+.pin {
+  position: absolute;
+  left: calc(var(--x) * var(--unit));
+  top: calc(var(--y) * var(--unit));
+  translate: -50% -50%;
+  display: grid;
+}
+
+.arrows { position: absolute; inset: 0; width: 100%; height: 100%; overflow: visible }
+
+.axes text {
+  fill: #9dbbaf;
+  font-size: 14px;
+  letter-spacing: 0.16em;
+  text-anchor: middle;
+  text-transform: uppercase;
+}
+
+.arrow { color: var(--biting); transition: color 0.3s, opacity 0.2s }
+.arrow .shaft { fill: none; stroke: currentColor; stroke-width: 4.5; stroke-linecap: round }
+.arrow .head { fill: currentColor; stroke: currentColor; stroke-width: 3; stroke-linejoin: round }
+.arrow.fallen { color: var(--spent) }
+.arrow.fallen .shaft { stroke-width: 2; stroke-dasharray: 7 7 }
+.arrow.fallen .head { fill: var(--baize); stroke-width: 2 }
+.arrow.undecided { color: var(--doubtful) }
+.arrow.undecided .shaft { stroke-dasharray: 0.1 9 }
+
+.paper {
+  --tone: var(--stands);
+  display: flex;
+  flex-direction: column;
+  box-sizing: border-box;
+  width: calc(var(--card-width) * var(--unit));
+  height: calc(var(--card-height) * var(--unit));
+  overflow: hidden;
+  border-radius: 0.25em;
+  background: var(--paper);
+  box-shadow: 0 0.3em 0.7em #0007;
+  color: var(--ink);
+  font-size: calc(16 * var(--unit));
+  line-height: 1.12;
+  text-align: center;
+  white-space: normal;
+  transition: background 0.35s, rotate 0.45s cubic-bezier(0.3, 1.8, 0.5, 1), box-shadow 0.35s;
+}
+
+.tall .paper { font-size: calc(19 * var(--unit)) }
+
+.paper.fallen { --tone: #861c2a; rotate: -3.5deg; background: #b9b7a2; box-shadow: 0 0.05em 0.15em #0008 }
+.paper.undecided { --tone: var(--undecided); rotate: 1.5deg; background: #e7dcfa }
+
+.name {
+  margin: 0.4em 0.4em 0;
+  padding-bottom: 0.2em;
+  border-bottom: 1px solid #2b211833;
+  font-weight: 700;
+  white-space: nowrap;
+}
+
+.tall .name { font-size: 0.92em }
+
+.holding { flex: 1; align-content: center; padding: 0 0.45em; font-style: italic; font-weight: 400; text-wrap: balance }
+
+.foot { display: flex; align-items: center; justify-content: space-between; padding: 0 0.5em 0.35em }
+.year { color: #4c4032; font-size: 0.85em; font-weight: 400 }
+
+.stamp {
+  padding: 0.12em 0.35em 0.08em;
+  border: 0.14em solid;
+  border-radius: 0.2em;
+  color: var(--tone);
+  font-size: 0.75em;
+  font-weight: 700;
+  letter-spacing: 0.06em;
+  text-transform: uppercase;
+  rotate: -4deg;
+}
+
+.seal {
+  display: flex;
+  align-items: center;
+  justify-content: center;
+  gap: 0.3em;
+  padding: 0.25em 0;
+  background: var(--wax);
+  color: #fff;
+  font-size: 0.9em;
+  font-weight: 700;
+  white-space: nowrap;
+  transition: background 0.35s;
+}
+
+.tall .seal { font-size: 0.8em }
+.seal.met { background: var(--brass); color: var(--ink) }
+.seal :global(svg) { flex: none; width: 0.95em; height: 0.95em; stroke-width: 3 }

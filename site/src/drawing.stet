@@ -1,0 +1,36 @@
+// How the chart is turned on this screen, and where everything on it is.
+import ./game
+import ./layout { Layout }
+import ./routing { Routed, Router }
+
+pub var layout = layout_for_window()
+
+task follow_window {
+  loop {
+    await Window.wait_for(["resize"])
+    @layout = layout_for_window()
+  }
+}
+
+fn layout_for_window() -> Layout {
+  if Window.size().0 < 700 { :tall } else { :wide }
+}
+
+pub live cards = @layout.cards(game.case.rulings)
+
+// The case's own challenges are routed first and only once, so that they stay still during play.
+live opening = route_opening()
+
+fn route_opening() -> (Router, List<Routed>) {
+  var router = Router(@layout, @cards)
+  routed = router.route_all(game.case.board.challenges)
+  (router, routed)
+}
+
+pub live arrows = route_board()
+
+fn route_board() -> List<Routed> {
+  var router = copy @opening.0
+  kept = @opening.1.filter(routed => game.hearing.board.has(routed.challenge))
+  kept + router.route_all(game.hearing.new_challenges())
+}
