@@ -56,3 +56,8 @@ main { display: grid; grid-template-columns: minmax(0, 1fr); padding: 0 }
   justify-content: center;
   background: radial-gradient(ellipse at 50% 40%, #27564a, var(--baize) 60%, #153129);
 }
+
+/* Buttons that sit on the dark wood. */
+.masthead button, .desk button { border: 1px solid #8a6a35; background: #3c271c; color: var(--paper); white-space: nowrap }
+.masthead button:enabled:hover, .desk button:enabled:hover { background: #573a29 }
+.masthead :focus-visible, .desk :focus-visible { outline-color: #fff }

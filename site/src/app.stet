@@ -1,11 +1,12 @@
 // Overruled Again: a puzzle about appeals, and about whether a goose may own a hat.
-import ./chart { Chart }
+import ./desk { Desk }
+import ./table { PlayableChart }
 
 view Page() {
   <div class="courthouse light">
     <header class="masthead"><h1>"Overruled " <em>"Again"</em></h1></header>
     <main>
-      <section class="table"><Chart/></section>
+      <section class="table"><PlayableChart/><Desk/></section>
     </main>
   </div>
 }

@@ -17,7 +17,7 @@
   display: grid;
 }
 
-.arrows { position: absolute; inset: 0; width: 100%; height: 100%; overflow: visible }
+.arrows { position: absolute; inset: 0; width: 100%; height: 100%; overflow: visible; pointer-events: none }
 
 .axes text {
   fill: #9dbbaf;
@@ -30,6 +30,7 @@
 .arrow { color: var(--biting); transition: color 0.3s, opacity 0.2s }
 .arrow .shaft { fill: none; stroke: currentColor; stroke-width: 4.5; stroke-linecap: round }
 .arrow .head { fill: currentColor; stroke: currentColor; stroke-width: 3; stroke-linejoin: round }
+.arrow.faded { opacity: 0.3 }
 .arrow.fallen { color: var(--spent) }
 .arrow.fallen .shaft { stroke-width: 2; stroke-dasharray: 7 7 }
 .arrow.fallen .head { fill: var(--baize); stroke-width: 2 }

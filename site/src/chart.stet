@@ -1,19 +1,11 @@
-// The chart: a card for each ruling, over an arrow for each challenge.
+// The pieces of the chart: a card for each ruling, and an arrow for each challenge.
 import icons { Icon }
+import ./board { Challenge }
 import ./cases { Court, eras, first_year, years_in_era }
 import ./drawing
 import ./game
 import ./geometry { Point }
 import ./routing { Routed }
-
-pub view Chart() {
-  <Baize role="group" aria-label="Chart of rulings">
-    <Arrows/>
-    for ruling in 0..game.case.rulings.size {
-      <Pin at={drawing.cards[ruling].center}><div class="ruling"><Card ruling={ruling}/></div></Pin>
-    }
-  </Baize>
-}
 
 // The cloth that the chart lies on. Its styles measure everything in the chart's own units.
 pub view Baize(children: view(), ...div) {
@@ -35,7 +27,8 @@ pub view Pin(at: Point, children: view()) {
   <div class="pin" style.--x={at.x} style.--y={at.y}>children()</div>
 }
 
-pub view Arrows() {
+// If any challenges are `lit`, the others fade.
+pub view Arrows(lit: [Challenge], children: view()) {
   <svg
     class="arrows"
     viewBox="0 0 {drawing.layout.width()} {drawing.layout.height()}"
@@ -43,8 +36,12 @@ pub view Arrows() {
   >
     <Axes/>
     for routed in drawing.arrows key (routed.challenge.from, routed.challenge.to) {
-      <ChallengeArrow routed={routed}/>
+      <ChallengeArrow
+        routed={routed}
+        is_faded={not lit.is_empty() and not lit.has(routed.challenge)}
+      />
     }
+    children()
   </svg>
 }
 
@@ -80,11 +77,12 @@ view AxisLabel(beside: Point, is_on_top: Bool, text: Str) {
 }
 
 // An arrow takes the look of the ruling that it comes from, since that decides whether it bites.
-view ChallengeArrow(routed: Routed) {
+view ChallengeArrow(routed: Routed, is_faded: Bool) {
   Routed { challenge, arrow } = routed
 
   <g
     class="arrow {game.verdicts[challenge.from].name}"
+    class.faded={is_faded}
     data-challenge="{game.case.name_of(challenge.from)} → {game.case.name_of(challenge.to)}"
   >
     <path class="shaft" d={arrow.shaft_path()}/>

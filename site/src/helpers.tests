@@ -35,3 +35,15 @@ pub fn stamps(tab: BrowserTab) -> Text { tab.texts(css("main .stamp")).join(" ")
 pub fn has_arrow(tab: BrowserTab, from: Str, to: Str) -> Bool {
   tab.count(css("main .arrow[data-challenge=\"{from} → {to}\"]")) == 1
 }
+
+pub fn add(tab: BrowserTab, from: Str, to: Str) {
+  tab.click(from)
+  tab.click(to)
+}
+
+pub fn redirect(tab: BrowserTab, from: Str, instead_of: Str, to: Str) {
+  tab.click("Redirect: {from} challenges {instead_of}")
+  tab.click(to)
+}
+
+pub fn clerk(tab: BrowserTab) -> Text { tab.texts(css(".clerk span")).join("") }

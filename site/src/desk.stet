@@ -1,0 +1,21 @@
+// The clerk's desk, below the chart: what the clerk has to say, and the buttons for second
+// thoughts.
+import icons { Icon }
+import ./game
+
+pub view Desk() {
+  <div class="desk">
+    <p class="clerk"><b>"The Clerk"</b><span role="status">{game.remark}</span></p>
+    <div class="tools">
+      <button disabled={not game.history.can_undo()} on.click={game.withdraw()}>
+        <Icon name={icons.undo_2}/>"Undo"
+      </button>
+      <button disabled={not game.history.can_redo()} on.click={game.reinstate()}>
+        <Icon name={icons.redo_2}/>"Redo"
+      </button>
+      <button disabled={game.hearing.appeals.is_empty()} on.click={game.start_over()}>
+        <Icon name={icons.rotate_ccw}/>"Start over"
+      </button>
+    </div>
+  </div>
+}

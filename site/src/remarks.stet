@@ -1,0 +1,63 @@
+// What the clerk of the court says.
+import ./appeals { Appeal, Objection }
+import ./board { Challenge }
+import ./cases { Case }
+import ./grip { Grip }
+import ./verdicts { Verdict }
+
+pub fn on_opening(case: Case) -> Text {
+  if not case.advice.is_empty() { return case.advice }
+  "The court is in session. It can be done in {case.par().with_noun("filing", "filings")}."
+}
+
+pub fn on_holding(case: Case, grip: Grip) -> Text {
+  match grip {
+    :ruling(ruling) => "Which ruling shall {case.name_of(ruling)} challenge?"
+    :challenge(held) =>
+      "Which ruling shall {case.name_of(held.from)} challenge instead of {case.name_of(held.to)}?"
+  }
+}
+
+pub fn on_objection(case: Case, objection: Objection) -> Text {
+  match objection {
+    :challenges_itself =>
+      "A ruling may not challenge itself. It has been tried, and there was a smell."
+    :already_made => "That challenge has already been made. The court heard you the first time."
+    :sealed(ruling) =>
+      "{case.name_of(ruling)} is under seal. Go after the rulings that challenge it."
+    :not_on_board => "I can find no such thing in the records."
+  }
+}
+
+pub fn on_filing(case: Case, appeal: Appeal, before: [Verdict], after: [Verdict]) -> Text {
+  changed =
+    List.filled_by(after.size, ruling => ruling).filter(ruling => before[ruling] != after[ruling])
+  effects = [
+    (Verdict.fallen, "toppled"),
+    (:stands, "revived"),
+    (:undecided, "cast into doubt"),
+  ].filter_map(((verdict, word)) => {
+    count = changed.count(ruling => after[ruling] == verdict)
+    if count > 0 { "{count} {word}" } else { none }
+  })
+
+  outcome = if effects.is_empty() { "No verdict changes" } else { effects.join(", ") }
+  "Filed: {cite(case, appeal.challenge)}. {outcome}."
+}
+
+pub fn cite(case: Case, challenge: Challenge) -> Text {
+  "{case.name_of(challenge.from)} challenges {case.name_of(challenge.to)}"
+}
+
+// All that a ruling's card and its arrows show, for someone who can't see them.
+pub fn describe(case: Case, ruling: Int, verdict: Verdict, against: [Challenge]) -> Text {
+  details = case.rulings[ruling]
+  challengers = if against.is_empty() {
+    "none"
+  } else {
+    against.map(c => Text(case.name_of(c.from))).join(", ")
+  }
+
+  seal = case.petition.wanted_for(ruling).map(wanted => " Under seal, and {wanted.demand}.") else ""
+  "{details.year}: {details.holding} {verdict.stamp}. Challengers: {challengers}.{seal}"
+}

@@ -1,0 +1,84 @@
+import test_tabs { css, open_tab, wait }
+import ./helpers { add, clerk, has_arrow, redirect, stamps }
+
+with test_tabs
+
+test "pressing one ruling and then another adds a challenge" {
+  tab = open_tab("/")
+  tab.click("Re Jack Frost")
+  expect clerk(tab) == "Which ruling shall Re Jack Frost challenge?"
+  expect tab.texts(css(".barred .name")) == ["Goose v. Hatter", "Crumb v. Crown"]
+  tab.click("Re Poultry")
+  expect has_arrow(tab, "Re Jack Frost", "Re Poultry")
+  expect clerk(tab) == "Filed: Re Jack Frost challenges Re Poultry. 1 toppled, 1 revived."
+  expect stamps(tab) == "Stands Fallen Fallen Stands Stands"
+}
+
+test "pressing a knob and then a ruling redirects a challenge" {
+  tab = open_tab("/?case=2")
+  redirect(tab, "Re Anatomy", "Beak v. Board", "Re Brims")
+  expect has_arrow(tab, "Re Anatomy", "Re Brims")
+  expect not has_arrow(tab, "Re Anatomy", "Beak v. Board")
+  expect stamps(tab) == "Stands Fallen Fallen Stands Stands Stands"
+  expect clerk(tab) == "Filed: Re Anatomy challenges Re Brims. 1 toppled, 2 revived."
+}
+
+test "a loop leaves its rulings undecided" {
+  tab = open_tab("/")
+  add(tab, "Crumb v. Crown", "Re Drizzle")
+  expect stamps(tab) == "Undecided Undecided Undecided Undecided Stands"
+  expect clerk(tab) == "Filed: Crumb v. Crown challenges Re Drizzle. 4 cast into doubt."
+}
+
+test "an appeal that's out of order is refused with the reason, and isn't counted" {
+  tab = open_tab("/")
+  add(tab, "Re Jack Frost", "Goose v. Hatter")
+  expect clerk(tab).starts_with("Goose v. Hatter is under seal.")
+  add(tab, "Crumb v. Crown", "Re Poultry")
+  expect clerk(tab).starts_with("That challenge has already been made.")
+  redirect(tab, "Crumb v. Crown", "Re Poultry", "Crumb v. Crown")
+  expect clerk(tab).starts_with("A ruling may not challenge itself.")
+  expect tab.count(css(".arrow")) == 3 and tab.is_disabled("Undo")
+}
+
+test "only a challenge to an unsealed ruling has a knob" {
+  tab = open_tab("/")
+  expect tab.count(css(".knob")) == 1
+  expect tab.is_visible("Redirect: Crumb v. Crown challenges Re Poultry")
+}
+
+test "what's picked up can be put back" {
+  tab = open_tab("/")
+  add(tab, "Re Drizzle", "Re Drizzle")
+  expect tab.count(css("[aria-pressed=true]")) == 0
+  redirect(tab, "Crumb v. Crown", "Re Poultry", "Re Poultry")
+  expect tab.count(css("[aria-pressed=true]")) == 0 and tab.is_disabled("Undo")
+}
+
+test "an appeal can be undone and redone, and so can starting over" {
+  tab = open_tab("/")
+  add(tab, "Re Jack Frost", "Re Poultry")
+  tab.click("Undo")
+  expect stamps(tab) == "Fallen Stands Fallen Stands Stands" and tab.count(css(".arrow")) == 3
+  tab.click("Redo")
+  expect has_arrow(tab, "Re Jack Frost", "Re Poultry")
+  tab.click("Start over")
+  expect tab.count(css(".arrow")) == 3
+  tab.click("Undo")
+  expect has_arrow(tab, "Re Jack Frost", "Re Poultry")
+}
+
+test "undoing an appeal lets go of its arrow" {
+  tab = open_tab("/")
+  add(tab, "Re Jack Frost", "Re Poultry")
+  tab.click("Redirect: Re Jack Frost challenges Re Poultry")
+  tab.click("Undo")
+  tab.click("Re Drizzle")
+  expect clerk(tab) == "Which ruling shall Re Drizzle challenge?"
+}
+
+test "a card tells a screen reader its verdict and its challengers" {
+  tab = open_tab("/")
+  expect tab.attribute("Goose v. Hatter", "aria-description")
+    == "1903: A goose may own a hat. Fallen. Challengers: Re Poultry. Under seal, and must stand."
+}
