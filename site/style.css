@@ -24,6 +24,7 @@
   --biting: #ff8e6e;
   --spent: #8aa89d;
   --doubtful: #c9b2ff;
+  --filed: #62c4f0;
 }
 
 body { margin: 0; background: var(--walnut) }

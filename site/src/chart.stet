@@ -28,7 +28,7 @@ pub view Pin(at: Point, children: view()) {
 }
 
 // If any challenges are `lit`, the others fade.
-pub view Arrows(lit: [Challenge], children: view()) {
+pub view Arrows(lit: [Challenge]) {
   <svg
     class="arrows"
     viewBox="0 0 {drawing.layout.width()} {drawing.layout.height()}"
@@ -41,7 +41,6 @@ pub view Arrows(lit: [Challenge], children: view()) {
         is_faded={not lit.is_empty() and not lit.has(routed.challenge)}
       />
     }
-    children()
   </svg>
 }
 

@@ -55,6 +55,12 @@ pub fn Area.contains(self, point: Point) -> Bool {
   (point.x - @center.x).abs() <= @width / 2.0 and (point.y - @center.y).abs() <= @height / 2.0
 }
 
+// Where the line from the center to a point outside leaves the box.
+pub fn Area.edge_toward(self, point: Point) -> Point {
+  offset = point.minus(@center)
+  @center.toward(point, 0.5 / max(offset.x.abs() / @width, offset.y.abs() / @height))
+}
+
 // A line misses a box if they're apart across, apart down, or apart at right angles to the line.
 pub fn Area.is_hit_by(self, line: Line) -> Bool {
   offset = line.from.toward(line.to, 0.5).minus(@center)

@@ -1,14 +1,14 @@
-.ruling, .knob { min-width: 0; min-height: 0; padding: 0; border: 0; background: none; cursor: grab }
+.ruling, .knob { min-width: 0; min-height: 0; padding: 0; border: 0; background: none; cursor: grab; touch-action: none }
 .ruling:focus-visible, .knob:focus-visible { outline: 3px solid #fff; outline-offset: 3px }
 
 .ruling { display: block; border-radius: 4px; transition: scale 0.15s, opacity 0.15s, box-shadow 0.15s }
 .ruling.open { cursor: crosshair }
+.ruling.open.aimed { scale: 1.04; box-shadow: 0 0 0 4px var(--filed) }
 .ruling.barred { opacity: 0.55; cursor: not-allowed }
 .ruling[aria-pressed="true"] { scale: 1.05; box-shadow: 0 0 0 4px var(--brass), 0 0 24px 4px #e9c46a99 }
 
 @media (hover: hover) {
   .ruling:not(.barred):hover { scale: 1.04 }
-  .ruling.open:hover { box-shadow: 0 0 0 4px var(--biting) }
 }
 
 /* A knob is a brass tack, inside a larger button that's easier to hit. */
@@ -20,8 +20,7 @@
   border-radius: 50%;
 }
 
-.knob::before {
-  content: "";
+.tack {
   width: max(12px, calc(16 * var(--unit)));
   aspect-ratio: 1;
   border-radius: 50%;
@@ -30,5 +29,22 @@
   transition: scale 0.15s;
 }
 
-.knob.filed::before { background: radial-gradient(circle at 35% 30%, #e5f8ff, #62c4f0 45%, #1f6f9b) }
-.knob:hover::before, .knob[aria-pressed="true"]::before { scale: 1.45 }
+.filed .tack { background: radial-gradient(circle at 35% 30%, #e5f8ff, var(--filed) 45%, #1f6f9b) }
+.knob:hover .tack, .knob[aria-pressed="true"] .tack { scale: 1.45 }
+
+/* Cards cover most of a phone's screen, so a finger has to be able to scroll from one. */
+:global(.tall) .ruling { touch-action: manipulation }
+
+.in-hand {
+  position: absolute;
+  inset: 0;
+  width: 100%;
+  height: 100%;
+  fill: var(--filed);
+  stroke: var(--filed);
+  stroke-width: 5;
+  stroke-linecap: round;
+  stroke-linejoin: round;
+  filter: drop-shadow(0 2px 2px #0009);
+  pointer-events: none;
+}

@@ -1,9 +1,12 @@
 // The chart that the player works on, where each card and each arrow's knob is a button.
 import ./appeals { objection_to }
+import ./arrow { Arrow }
 import ./board { Challenge }
 import ./chart { Arrows, Baize, Card, Pin }
+import ./dragging
 import ./drawing
 import ./game
+import ./grip { Grip }
 import ./remarks
 
 pub view PlayableChart() {
@@ -13,8 +16,12 @@ pub view PlayableChart() {
     role="group"
     aria-label="Chart of rulings"
     on.click={if event.target_is_self { game.let_go() }}
+    on.pointermove={dragging.move(event)}
+    on.pointerup={dragging.finish(event)}
+    on.pointercancel={dragging.cancel()}
+    on.pointerleave={dragging.leave()}
   >
-    <Arrows lit={@lit}></Arrows>
+    <Arrows lit={@lit}/>
     for ruling, card in drawing.cards key ruling {
       <Pin at={card.center}><RulingButton ruling={ruling}/></Pin>
     }
@@ -22,6 +29,7 @@ pub view PlayableChart() {
       if game.case.petition.seals(routed.challenge.to) { continue }
       <Pin at={routed.arrow.knob()}><Knob challenge={routed.challenge}/></Pin>
     }
+    <ArrowInHand/>
   </Baize>
 }
 
@@ -30,10 +38,12 @@ view RulingButton(ruling: Int) {
   live is_barred =
     @appeal is some(it) and objection_to(it, game.hearing.board, game.case.petition) is not none
 
-  <button
+  <Handle
+    grip={:ruling(ruling)}
     class="plain ruling"
     class.open={@appeal is not none and not @is_barred}
     class.barred={@is_barred}
+    class.aimed={dragging.target == ruling}
     aria-label={game.case.name_of(ruling)}
     aria-description={remarks.describe(
       game.case,
@@ -41,21 +51,55 @@ view RulingButton(ruling: Int) {
       game.verdicts[ruling],
       game.hearing.board.against(ruling),
     )}
-    aria-pressed={game.held == :ruling(ruling)}
-    on.click={if game.held is none { game.pick_up(:ruling(ruling)) } else { game.put_down(ruling) }}
+    on.press={if game.held is none { game.pick_up(:ruling(ruling)) } else { game.put_down(ruling) }}
   >
     <Card ruling={ruling}/>
-  </button>
+  </Handle>
 }
 
 view Knob(challenge: Challenge) {
-  live is_held = game.held == :challenge(challenge)
+  grip = Grip.challenge(challenge)
 
-  <button
+  <Handle
+    grip={grip}
     class="plain knob"
     class.filed={not game.case.board.has(challenge)}
     aria-label="Redirect: {remarks.cite(game.case, challenge)}"
-    aria-pressed={@is_held}
-    on.click={if @is_held { game.let_go() } else { game.pick_up(:challenge(challenge)) }}
-  ></button>
+    on.press={if game.held == grip { game.let_go() } else { game.pick_up(grip) }}
+  >
+    <span class="tack"></span>
+  </Handle>
+}
+
+// A button that can be dragged as well as pressed. The empty handler makes it keep the pointer
+// until that's lifted, even outside the chart.
+view Handle(grip: Grip, on.press, children: view(), ...button) {
+  <button
+    aria-pressed={game.held == grip}
+    on.pointerdown={dragging.begin(grip, event)}
+    on.pointermove={}
+    on.click={if dragging.is_true_click(event) { on.press() }}
+    ...
+  >
+    children()
+  </button>
+}
+
+// The challenge that's being aimed, from the edge of its card to the pointer.
+view ArrowInHand() {
+  card = drawing.cards[game.held?.challenger() else return]
+  tip = dragging.pointer else return
+
+  if card.grown(12.0).contains(tip) { return }
+
+  arrow = Arrow.through([card.edge_toward(tip), tip])
+
+  <svg
+    class="in-hand"
+    viewBox="0 0 {drawing.layout.width()} {drawing.layout.height()}"
+    aria-hidden="true"
+  >
+    <path d={arrow.shaft_path()}/>
+    <path d={arrow.head_path()}/>
+  </svg>
 }

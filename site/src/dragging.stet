@@ -1,0 +1,66 @@
+// Follows the pointer over the chart, and turns a drag into an appeal.
+import ./drawing
+import ./game
+import ./geometry { Point }
+import ./grip { Grip }
+
+// A press has to move this many pixels to be a drag, since a click often slips a little.
+const slack = 8.0
+
+data Press { grip: Grip, pointer_id: Int, start: Point, is_drag: Bool = false }
+
+var press: Press? = none
+
+// The browser sends a click after a drag too, which mustn't pick anything up.
+var was_drag = false
+
+// Where the pointer is, in the chart's units.
+pub var pointer: Point? = none
+
+pub live target = if @pointer is some(at) {
+  drawing.cards.find_where(card => card.grown(6.0).contains(at))
+} else {
+  none
+}
+
+pub fn begin(grip: Grip, event: PointerEvent) {
+  if event.button != 0 { return }
+  cancel()
+  @press = Press { grip, pointer_id: event.id, start: on_screen(event) }
+  @was_drag = false
+}
+
+// The event has to be measured from the chart itself.
+pub fn move(event: PointerEvent) {
+  if @press is some(current) and current.pointer_id != event.id { return }
+  @pointer = Point { x: event.x, y: event.y }.times(drawing.layout.width() / max(event.width, 1.0))
+  current = copy @press else return
+  if not current.is_drag and current.start.distance_to(on_screen(event)) > slack {
+    @press = Press { ..current, is_drag: true }
+    game.pick_up(current.grip)
+  }
+}
+
+pub fn finish(event: PointerEvent) {
+  current = copy @press else return
+  if current.pointer_id != event.id { return }
+  if current.is_drag and @target is some(ruling) { game.put_down(ruling) }
+  @was_drag = current.is_drag
+  cancel()
+}
+
+// Ends the press, as when the browser takes it over to scroll.
+pub fn cancel() {
+  if @press is some(current) and current.is_drag { game.let_go() }
+  @press = none
+  @pointer = none
+}
+
+pub fn leave() {
+  if @press is none { @pointer = none }
+}
+
+// A click that comes from the keyboard has a count of 0, and never follows a drag.
+pub fn is_true_click(event: PointerEvent) -> Bool { event.click_count == 0 or not @was_drag }
+
+fn on_screen(event: PointerEvent) -> Point { Point { x: event.client_x, y: event.client_y } }
