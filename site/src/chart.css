@@ -105,3 +105,16 @@
 .tall .seal { font-size: 0.8em }
 .seal.met { background: var(--brass); color: var(--ink) }
 .seal :global(svg) { flex: none; width: 0.95em; height: 0.95em; stroke-width: 3 }
+
+/* When a change reaches a card, it's stamped, and a spark runs down each of its arrows. */
+.spark { fill: none; stroke: #fff8dc; stroke-width: 11; stroke-linecap: round; stroke-dasharray: 0.01 2; opacity: 0 }
+
+@media (prefers-reduced-motion: no-preference) {
+  .struck { animation: jolt 0.4s ease-out }
+  .struck .stamp { animation: thump 0.28s cubic-bezier(0.6, 0, 1, 1) }
+  .spark { animation: run 0.42s ease-in; filter: drop-shadow(0 0 7px var(--brass)) }
+}
+
+@keyframes jolt { 30% { scale: 1.1; box-shadow: 0 0 1.6em 0.3em #fff3c9aa } }
+@keyframes thump { from { scale: 3; opacity: 0; translate: -2.5em -2.5em } }
+@keyframes run { from { stroke-dashoffset: 0; opacity: 1 } to { stroke-dashoffset: -1; opacity: 1 } }

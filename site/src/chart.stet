@@ -86,6 +86,9 @@ view ChallengeArrow(routed: Routed, is_faded: Bool) {
   >
     <path class="shaft" d={arrow.shaft_path()}/>
     <path class="head" d={arrow.head_path()}/>
+    if game.latest_wave.has(challenge.from) {
+      <path class="spark" d={arrow.shaft_path()} pathLength="1"/>
+    }
   </g>
 }
 
@@ -93,12 +96,12 @@ pub view Card(ruling: Int) {
   details = game.case.rulings[ruling]
   verdict = game.verdicts[ruling]
 
-  <span class="paper {verdict.name}">
+  <span class="paper {verdict.name}" class.struck={game.latest_wave.has(ruling)}>
     <span class="name">{details.name}</span>
     <span class="holding">{details.holding}</span>
     <span class="foot">
       <span class="year">"{details.year}"</span>
-      <span class="stamp" key={verdict.name}>{verdict.stamp}</span>
+      <span class="stamp">{verdict.stamp}</span>
     </span>
     if game.case.petition.wanted_for(ruling) is some(wanted) {
       <span class="seal" class.met={wanted == verdict}>

@@ -2,10 +2,14 @@
 import router
 import extra/undo
 import ./appeals { Appeal, Hearing }
+import ./board { Board }
 import ./docket { written_cases }
 import ./grip { Grip }
 import ./remarks
+import ./ripple { waves_between }
 import ./verdicts { judge }
+
+const wave_time = 420ms
 
 pub var case = written_cases.get((router.query("case")?.to_int() else 1) - 1) else written_cases[0]
 pub var hearing = @case.open_hearing()
@@ -15,7 +19,10 @@ pub var held: Grip? = none
 // What the clerk had to say about the last thing that happened.
 var news: Text? = none
 
-pub live verdicts = judge(@hearing.board).verdicts
+// The verdicts on the chart, which lag behind the board while a change spreads, and the rulings
+// that the change has just reached.
+pub var verdicts = judge(@hearing.board).verdicts
+pub var latest_wave = List<Int>()
 
 pub live remark = if @held is some(grip) {
   remarks.on_holding(@case, grip)
@@ -34,31 +41,49 @@ pub fn put_down(target: Int) {
 }
 
 fn file(appeal: Appeal) {
-  before = copy @verdicts
+  before = copy @hearing.board
   @history.change(edit @hearing, it => it.file(appeal)) catch objection {
     @news = remarks.on_objection(@case, objection)
     return
   }
 
-  announce(remarks.on_filing(@case, appeal, before, @verdicts))
+  show_change(before, remarks.on_filing(@case, appeal, before, @hearing.board))
 }
 
 pub fn withdraw() {
-  if @history.undo(edit @hearing) { announce("Struck from the record. The court saw nothing.") }
+  before = copy @hearing.board
+  if @history.undo(edit @hearing) {
+    show_change(before, "Struck from the record. The court saw nothing.")
+  }
 }
 
 pub fn reinstate() {
-  if @history.redo(edit @hearing) { announce("Restored to the record. Do make up your mind.") }
+  before = copy @hearing.board
+  if @history.redo(edit @hearing) {
+    show_change(before, "Restored to the record. Do make up your mind.")
+  }
 }
 
 pub fn start_over() {
-  fresh = @case.open_hearing()
+  (before, fresh) = (copy @hearing.board, @case.open_hearing())
   @history.change(edit @hearing, it => it = copy fresh)
-  announce(none)
+  show_change(before, none)
 }
 
-// Follows every change to the board.
-fn announce(take words: Text?) {
-  @held = none
-  @news = words
+// Follows every change to the board. If an earlier change is still spreading, that skips to its
+// end.
+action show_change(before: Board, words: Text?) {
+  restart if running
+
+  (@held, @news) = (none, words)
+  (@verdicts, @latest_wave) = (judge(before).verdicts, [])
+  after = judge(@hearing.board).verdicts
+  for wave in waves_between(before, @hearing.board) {
+    await sleep(wave_time)
+    for ruling in wave { @verdicts[ruling] = after[ruling] }
+    @latest_wave = wave
+  }
+
+  await sleep(wave_time)
+  @latest_wave = []
 }

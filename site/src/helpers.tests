@@ -1,4 +1,4 @@
-import test_tabs { BrowserTab, css }
+import test_tabs { BrowserTab, css, wait }
 import ./board { Board, Challenge }
 import ./cases { Case }
 import ./search { shortest_win }
@@ -29,8 +29,14 @@ pub fn expect_fair(case: Case) {
   expect Set.of(case.rulings.map(ruling => (ruling.era(), ruling.court))).size == case.board.size
 }
 
-// The verdict that's stamped on each card, in the order of the rulings' years.
-pub fn stamps(tab: BrowserTab) -> Text { tab.texts(css("main .stamp")).join(" ") }
+// The verdict that's stamped on each card, in the order of the rulings' years, once any change
+// has finished spreading.
+pub fn stamps(tab: BrowserTab) -> Text {
+  wait(6s)
+  stamps_now(tab)
+}
+
+pub fn stamps_now(tab: BrowserTab) -> Text { tab.texts(css("main .stamp")).join(" ") }
 
 pub fn has_arrow(tab: BrowserTab, from: Str, to: Str) -> Bool {
   tab.count(css("main .arrow[data-challenge=\"{from} → {to}\"]")) == 1

@@ -1,9 +1,10 @@
 // What the clerk of the court says.
 import ./appeals { Appeal, Objection }
-import ./board { Challenge }
+import ./board { Board, Challenge }
 import ./cases { Case }
 import ./grip { Grip }
-import ./verdicts { Verdict }
+import ./ripple { changed_rulings }
+import ./verdicts { Verdict, judge }
 
 pub fn on_opening(case: Case) -> Text {
   if not case.advice.is_empty() { return case.advice }
@@ -29,15 +30,15 @@ pub fn on_objection(case: Case, objection: Objection) -> Text {
   }
 }
 
-pub fn on_filing(case: Case, appeal: Appeal, before: [Verdict], after: [Verdict]) -> Text {
-  changed =
-    List.filled_by(after.size, ruling => ruling).filter(ruling => before[ruling] != after[ruling])
+pub fn on_filing(case: Case, appeal: Appeal, before: Board, after: Board) -> Text {
+  verdicts = judge(after).verdicts
+  changed = changed_rulings(judge(before).verdicts, verdicts)
   effects = [
     (Verdict.fallen, "toppled"),
     (:stands, "revived"),
     (:undecided, "cast into doubt"),
   ].filter_map(((verdict, word)) => {
-    count = changed.count(ruling => after[ruling] == verdict)
+    count = changed.count(ruling => verdicts[ruling] == verdict)
     if count > 0 { "{count} {word}" } else { none }
   })
 
