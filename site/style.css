@@ -49,14 +49,24 @@ body { margin: 0; background: var(--walnut) }
 .masthead h1 { margin: 0 auto 0 0; font-size: 1.55rem; letter-spacing: 0.01em; white-space: nowrap }
 .masthead h1 em { color: var(--brass) }
 
-main { display: grid; grid-template-columns: minmax(0, 1fr); padding: 0 }
+main { display: grid; grid-template: auto 1fr / minmax(0, 1fr); padding: 0 }
 
-.table {
+.table { display: grid; grid-template: minmax(0, 1fr) auto / minmax(0, 1fr) }
+
+.cloth {
   display: flex;
-  flex-direction: column;
-  justify-content: center;
   background: radial-gradient(ellipse at 50% 40%, #27564a, var(--baize) 60%, #153129);
 }
+
+/* With room enough, everything fits the window, and the chart is as large as its cloth allows. */
+@media (width >= 1000px) {
+  .courthouse { height: 100dvh; min-height: 38rem }
+  main { grid-template: minmax(0, 1fr) / clamp(17.5rem, 22vw, 22rem) minmax(0, 1fr) }
+  .cloth { container-type: size }
+  .cloth .chart { max-width: calc(100cqh * var(--width) / var(--height)) }
+}
+
+.kicker { margin: 0; color: var(--wax); font-size: 0.75rem; font-weight: 700; letter-spacing: 0.1em; text-transform: uppercase }
 
 /* Buttons that sit on the dark wood. */
 .masthead button, .desk button { border: 1px solid #8a6a35; background: #3c271c; color: var(--paper); white-space: nowrap }

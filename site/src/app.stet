@@ -1,4 +1,5 @@
 // Overruled Again: a puzzle about appeals, and about whether a goose may own a hat.
+import ./brief { Brief }
 import ./desk { Desk }
 import ./table { PlayableChart }
 
@@ -6,7 +7,11 @@ view Page() {
   <div class="courthouse light">
     <header class="masthead"><h1>"Overruled " <em>"Again"</em></h1></header>
     <main>
-      <section class="table"><PlayableChart/><Desk/></section>
+      <Brief/>
+      <section class="table">
+        <div class="cloth"><PlayableChart/></div>
+        <Desk/>
+      </section>
     </main>
   </div>
 }

@@ -15,6 +15,7 @@
   top: calc(var(--y) * var(--unit));
   translate: -50% -50%;
   display: grid;
+  width: max-content;
 }
 
 .arrows { position: absolute; inset: 0; width: 100%; height: 100%; overflow: visible; pointer-events: none }

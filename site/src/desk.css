@@ -23,7 +23,7 @@
 
 .tools { display: flex; gap: 0.4rem }
 
-@media (width < 1100px) {
+@media (width < 700px) {
   .desk { flex-direction: column; align-items: stretch; padding-inline: 0.75rem }
   .clerk { flex: none; font-size: 0.95rem }
   .tools button { flex: 1 1 auto; padding-inline: 0.3rem }

@@ -4,7 +4,7 @@
 .ruling { display: block; border-radius: 4px; transition: scale 0.15s, opacity 0.15s, box-shadow 0.15s }
 .ruling.open { cursor: crosshair }
 .ruling.open.aimed { scale: 1.04; box-shadow: 0 0 0 4px var(--filed) }
-.ruling.barred { opacity: 0.55; cursor: not-allowed }
+.ruling.barred { opacity: 0.72; cursor: not-allowed }
 .ruling[aria-pressed="true"] { scale: 1.05; box-shadow: 0 0 0 4px var(--brass), 0 0 24px 4px #e9c46a99 }
 
 @media (hover: hover) {

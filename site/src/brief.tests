@@ -1,0 +1,31 @@
+import test_tabs { css, open_tab, wait }
+import ./helpers { add }
+
+with test_tabs
+
+test "the brief ticks off each request that's met, and counts the filings" {
+  tab = open_tab("/")
+  expect tab.texts(css(".requests li"))
+    == ["Goose v. Hatter must stand (not yet)", "Crumb v. Crown must stand (not yet)"]
+  expect tab.texts(css(".tally dd")) == ["0", "1"]
+  add(tab, "Re Jack Frost", "Re Poultry")
+  add(tab, "Goose v. Hatter", "Re Poultry")
+  wait(3s)
+  expect tab.texts(css(".requests li"))
+    == ["Goose v. Hatter must stand (met)", "Crumb v. Crown must stand (not yet)"]
+  expect tab.texts(css(".seal.met")).size == 1
+  expect tab.texts(css(".tally dd")) == ["2", "1"]
+  tab.click("Undo")
+  expect tab.texts(css(".tally dd")) == ["1", "1"]
+}
+
+test "the goose's hat follows the first ruling" {
+  tab = open_tab("/")
+  expect tab.name_of(css(".goose")) == "The goose has lost the bowler, and is honking."
+  add(tab, "Crumb v. Crown", "Re Drizzle")
+  wait(3s)
+  expect tab.name_of(css(".goose")) == "The bowler hovers above the goose, undecided."
+  add(tab, "Re Jack Frost", "Re Poultry")
+  wait(3s)
+  expect tab.name_of(css(".goose")) == "The goose is wearing the bowler."
+}
