@@ -1,0 +1,40 @@
+import ./appeals { Appeal }
+import ./helpers { Few, board_from }
+import ./petition { Petition, Request }
+
+fn hearing_about(ruling: Int, board: Board) -> Hearing {
+  Hearing(board, Petition { requests: [Request { ruling, verdict: :stands }] })
+}
+
+fn outline(hearing: Hearing) -> List<(Int, Verdict, List<Int>)> {
+  reason(hearing).findings.map(it => (it.ruling, it.verdict, it.grounds.map(c => c.from)))
+}
+
+test "the reasoning runs from an unchallenged ruling to the petition, and leaves out the rest" {
+  hearing = hearing_about(0, Board.of(5, [(1, 0), (2, 1), (2, 3)]))
+  expect outline(hearing) == [(2, :stands, []), (1, :fallen, [2]), (0, :stands, [1])]
+}
+
+test "a fall isn't blamed on a ruling that stands only because of it" {
+  hearing = hearing_about(0, Board.of(3, [(0, 1), (1, 0), (2, 1)]))
+  expect outline(hearing) == [(2, :stands, []), (1, :fallen, [2]), (0, :stands, [1])]
+}
+
+test "a challenge that was redirected away isn't cited, even if the player made it" {
+  var hearing = hearing_about(0, Board.of(4, [(1, 0)]))
+  hearing.file(Appeal.add(3, 2))
+  hearing.file(Appeal.redirect(3, 2, 1))
+  expect reason(hearing).allowed == [Challenge { from: 3, to: 1 }]
+}
+
+test "the petition is answered, and each reason is given before it's relied on" (
+  pairs: List<(Few, Few)>,
+  asked: Few,
+) {
+  findings = reason(hearing_about(asked, board_from(pairs))).findings
+  expect findings.count(finding => finding.ruling == asked) == 1
+  for at, finding in findings {
+    known = if finding.verdict == :undecided { findings[..] } else { findings[..at] }
+    expect finding.grounds.all(c => known.any(other => other.ruling == c.from))
+  }
+}
