@@ -35,6 +35,8 @@
 /* Cards cover most of a phone's screen, so a finger has to be able to scroll from one. */
 :global(.tall) .ruling { touch-action: manipulation }
 
+.bare-cloth { position: absolute; inset: 0 }
+
 .in-hand {
   position: absolute;
   inset: 0;

@@ -15,12 +15,12 @@ pub view PlayableChart() {
   <Baize
     role="group"
     aria-label="Chart of rulings"
-    on.click={if event.target_is_self { game.let_go() }}
     on.pointermove={dragging.move(event)}
     on.pointerup={dragging.finish(event)}
     on.pointercancel={dragging.cancel()}
     on.pointerleave={dragging.leave()}
   >
+    <div class="bare-cloth" role="presentation" on.click={game.let_go()}></div>
     <Arrows lit={@lit}/>
     for ruling, card in drawing.cards key ruling {
       <Pin at={card.center}><RulingButton ruling={ruling}/></Pin>

@@ -51,6 +51,11 @@ test "what's picked up can be put back" {
   tab = open_tab("/")
   add(tab, "Re Drizzle", "Re Drizzle")
   expect tab.count(css("[aria-pressed=true]")) == 0
+  tab.click("Re Drizzle")
+  tab.point_at(css(".bare-cloth"), 5.0, 5.0)
+  tab.pointer_down()
+  tab.pointer_up()
+  expect tab.count(css("[aria-pressed=true]")) == 0
   redirect(tab, "Crumb v. Crown", "Re Poultry", "Re Poultry")
   expect tab.count(css("[aria-pressed=true]")) == 0 and tab.is_disabled("Undo")
 }
