@@ -72,3 +72,9 @@ main { display: grid; grid-template: auto 1fr / minmax(0, 1fr); padding: 0 }
 .masthead button, .desk button { border: 1px solid #8a6a35; background: #3c271c; color: var(--paper); white-space: nowrap }
 .masthead button:enabled:hover, .desk button:enabled:hover { background: #573a29 }
 .masthead :focus-visible, .desk :focus-visible { outline-color: #fff }
+.desk button.brass { background: var(--brass); color: var(--ink); font-weight: 700 }
+.desk button.brass:enabled:hover { background: #f6d98c }
+
+dialog { background: var(--paper); color: var(--ink) }
+dialog::backdrop { background: #140c08b8 }
+:root:has(:modal) { overflow: hidden }

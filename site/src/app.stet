@@ -1,6 +1,8 @@
 // Overruled Again: a puzzle about appeals, and about whether a goose may own a hat.
 import ./brief { Brief }
 import ./desk { Desk }
+import ./game
+import ./opinion { Opinion }
 import ./table { PlayableChart }
 
 view Page() {
@@ -13,5 +15,6 @@ view Page() {
         <Desk/>
       </section>
     </main>
+    if game.is_opinion_open { <Opinion/> }
   </div>
 }

@@ -27,8 +27,8 @@ pub view Pin(at: Point, children: view()) {
   <div class="pin" style.--x={at.x} style.--y={at.y}>children()</div>
 }
 
-// If any challenges are `lit`, the others fade.
-pub view Arrows(lit: [Challenge]) {
+// If there's a list of challenges that are `lit`, the others fade.
+pub view Arrows(lit: List<Challenge>?) {
   <svg
     class="arrows"
     viewBox="0 0 {drawing.layout.width()} {drawing.layout.height()}"
@@ -38,7 +38,7 @@ pub view Arrows(lit: [Challenge]) {
     for routed in drawing.arrows key (routed.challenge.from, routed.challenge.to) {
       <ChallengeArrow
         routed={routed}
-        is_faded={not lit.is_empty() and not lit.has(routed.challenge)}
+        is_faded={lit is some(chosen) and not chosen.has(routed.challenge)}
       />
     }
   </svg>

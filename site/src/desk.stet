@@ -7,6 +7,9 @@ pub view Desk() {
   <div class="desk">
     <p class="clerk"><b>"The Clerk"</b><span role="status">{game.remark}</span></p>
     <div class="tools">
+      if game.is_granted {
+        <button class="brass" on.click={game.open_opinion()}><Icon name={icons.scroll_text}/>"Opinion"</button>
+      }
       <button disabled={not game.history.can_undo()} on.click={game.withdraw()}>
         <Icon name={icons.undo_2}/>"Undo"
       </button>

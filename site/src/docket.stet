@@ -161,9 +161,9 @@ const tricorn = Draft {
     (1936, :low, "Re Parrots", "Any bird in that hat is legally a parrot.", [1903]),
     (1942, :high, "Re Receipts", "It isn't plunder if you leave a receipt.", [1923]),
     (1954, :low, "Re Polly", "A parrot must be able to say so.", [1936]),
-    (1965, :middle, "Re Honk", "“Honk” is a full confession.", [1942, 1954]),
+    (1965, :middle, "Re Honk", "‘Honk’ is a full confession.", [1942, 1954]),
     (1971, :high, "Re Quills", "No goose may sign with its own feather.", [1942]),
-    (1983, :low, "Re Translation", "“Honk” means “no comment”.", [1965]),
+    (1983, :low, "Re Translation", "‘Honk’ means ‘no comment’.", [1965]),
     (1997, :high, "Re Disguises", "The translator was the goose, in a wig.", [1983]),
   ],
   wanted: [(1903, :stands), (1911, :stands), (1923, :fallen), (1942, :stands), (1983, :stands)],

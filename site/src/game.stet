@@ -15,6 +15,7 @@ pub var case = written_cases.get((router.query("case")?.to_int() else 1) - 1) el
 pub var hearing = @case.open_hearing()
 pub var history = undo.History<Hearing>.new()
 pub var held: Grip? = none
+pub var is_opinion_open = false
 
 // What the clerk had to say about the last thing that happened.
 var news: Text? = none
@@ -23,6 +24,9 @@ var news: Text? = none
 // that the change has just reached.
 pub var verdicts = judge(@hearing.board).verdicts
 pub var latest_wave = List<Int>()
+
+// This waits for the chart to catch up, so that the news doesn't arrive before its cause.
+pub live is_granted = not show_change.running and @hearing.is_won()
 
 pub live remark = if @held is some(grip) {
   remarks.on_holding(@case, grip)
@@ -47,7 +51,7 @@ fn file(appeal: Appeal) {
     return
   }
 
-  show_change(before, remarks.on_filing(@case, appeal, before, @hearing.board))
+  show_change(before, remarks.on_filing(@case, appeal, before, @hearing.board), is_filing: true)
 }
 
 pub fn withdraw() {
@@ -72,7 +76,7 @@ pub fn start_over() {
 
 // Follows every change to the board. If an earlier change is still spreading, that skips to its
 // end.
-action show_change(before: Board, words: Text?) {
+action show_change(before: Board, words: Text?, is_filing: Bool = false) {
   restart if running
 
   (@held, @news) = (none, words)
@@ -86,4 +90,13 @@ action show_change(before: Board, words: Text?) {
 
   await sleep(wave_time)
   @latest_wave = []
+  if is_filing and @hearing.is_won() {
+    // The goose gets a moment to enjoy it.
+    await sleep(500ms)
+    open_opinion()
+  }
 }
+
+pub fn open_opinion() { (@held, @is_opinion_open) = (none, true) }
+
+pub fn close_opinion() { @is_opinion_open = false }

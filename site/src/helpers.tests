@@ -53,3 +53,15 @@ pub fn redirect(tab: BrowserTab, from: Str, instead_of: Str, to: Str) {
 }
 
 pub fn clerk(tab: BrowserTab) -> Text { tab.texts(css(".clerk span")).join("") }
+
+// This uses only the keyboard.
+pub fn play_model_answer(tab: BrowserTab, case: Case) {
+  for appeal in case.model_answer {
+    from = case.name_of(appeal.challenge.from)
+    knob = appeal.instead_of.map(former => "Redirect: {from} challenges {case.name_of(former)}")
+    tab.press_in(knob else from, "enter")
+    tab.press_in(case.name_of(appeal.challenge.to), "enter")
+  }
+
+  wait(6s)
+}

@@ -10,7 +10,7 @@ import ./grip { Grip }
 import ./remarks
 
 pub view PlayableChart() {
-  live lit: List<Challenge> = if game.held is some(:challenge(held)) { [held] } else { [] }
+  live lit: List<Challenge>? = if game.held is some(:challenge(held)) { [held] } else { none }
 
   <Baize
     role="group"

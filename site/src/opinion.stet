@@ -1,0 +1,107 @@
+// The written opinion, which the court hands down once a petition is granted.
+import widgets/dialog
+import ./board { Challenge }
+import ./chart { Arrows, Baize, Card, Pin }
+import ./drawing
+import ./feathers { Feathers }
+import ./game
+import ./goose { Goose }
+import ./honors { feathers_for }
+import ./pomp
+import ./reasoning { Finding, reason }
+import ./remarks
+
+live argument = reason(game.hearing)
+
+// This varies the wording from one case to the next.
+live turn = game.case.title.size + game.case.board.challenges.size
+
+pub view Opinion() {
+  var pointed_at: Finding? = none
+
+  <dialog.Dialog class="opinion" aria-label="Opinion of the Court" on.close={game.close_opinion()}>
+    <div class="sheets">
+      <article tabindex="0" autofocus>
+        <Heading/>
+        <p class="preamble">{pomp.preamble(game.case, @turn)}</p>
+        <p>
+          "We have graciously heard, on appeal, that "<Citations challenges={@argument.allowed}/>"."
+        </p>
+        <ol>
+          for at, finding in @argument.findings key finding.ruling {
+            <li on.pointerenter={@pointed_at = finding} on.pointerleave={@pointed_at = none}>
+              <Paragraph finding={finding} at={at}/>
+            </li>
+          }
+        </ol>
+        <Disposition/>
+      </article>
+      <Exhibit finding={@pointed_at}/>
+    </div>
+    <footer>
+      <button on.click={game.close_opinion()}>"Back to the chart"</button>
+    </footer>
+  </dialog.Dialog>
+}
+
+view Heading() {
+  <header>
+    <p class="kicker">"In the Supremest Court of Little Wadding"</p>
+    <h2>{game.case.title}</h2>
+    <p class="granted">
+      <b>"Petition granted"</b>
+      <Feathers count={feathers_for(game.hearing.appeals.size, game.case.par())}/>
+    </p>
+    <p class="byline">
+      "Chief Justice Plumptre-Wattle delivered the opinion of the Court, at length."
+    </p>
+  </header>
+}
+
+view Paragraph(finding: Finding, at: Int) {
+  ruling = game.case.rulings[finding.ruling]
+
+  "{pomp.opening(@turn + at, at == 0)} "
+  <i>{ruling.name}</i>
+  " ({ruling.year}): "
+  <q>{ruling.holding}</q>" "
+  if not finding.grounds.is_empty() {
+    "The record shows that "<Citations challenges={finding.grounds}/>". "
+  }
+  "{pomp.inference(finding, @turn + at)} "
+  <strong class={finding.verdict.name}>{pomp.conclusion(finding.verdict)}</strong>
+}
+
+view Citations(challenges: [Challenge]) {
+  for at, challenge in challenges key at {
+    if at > 0 {
+      if at == challenges.size - 1 { ", and that " } else { ", that " }
+    }
+    <cite>{remarks.cite(game.case, challenge)}</cite>
+  }
+}
+
+view Disposition() {
+  <p class="order"><b>"It is so ordered. "</b>{pomp.order(game.case, game.verdicts[0])}</p>
+  <p class="counsel">{pomp.on_counsel(game.hearing.appeals.size, game.case.par())}</p>
+  <p class="dissent"><b>"Justice Mallard, dissenting. "</b>{pomp.dissent(@turn)}</p>
+}
+
+// A small copy of the chart, which picks out what a paragraph is about.
+view Exhibit(finding: Finding?) {
+  <aside aria-hidden="true">
+    <div class="portrait"><Goose hat={game.case.hat} verdict={game.verdicts[0]}/></div>
+    <div class="exhibit">
+      <Baize>
+        <Arrows lit={copy finding?.grounds}/>
+        for ruling, card in drawing.cards key ruling {
+          is_faded = finding is some(it)
+            and it.ruling != ruling
+            and not it.grounds.any(c => c.from == ruling)
+          <Pin at={card.center}><div class.faded={is_faded}><Card ruling={ruling}/></div></Pin>
+        }
+      </Baize>
+    </div>
+    <p><b>"Exhibit A. "</b>"Point at a numbered paragraph to see what it cites."</p>
+  </aside>
+}

@@ -1,0 +1,78 @@
+import test_tabs { css, open_tab, role, wait }
+import ./docket { written_cases }
+import ./helpers { add, has_arrow, play_model_answer, redirect }
+
+with test_tabs
+
+test "a win is explained from its cause to its last consequence" {
+  tab = open_tab("/")
+  add(tab, "Re Jack Frost", "Re Drizzle")
+  wait(1s)
+  expect not tab.is_visible(role(:dialog))
+  wait(2s)
+  expect tab.texts(css("article li i"))
+    == ["Re Jack Frost", "Re Drizzle", "Crumb v. Crown", "Re Poultry", "Goose v. Hatter"]
+  expect tab.texts(css("article strong")).join(" ")
+    == "It stands. It falls. It stands. It falls. It stands."
+  expect tab.texts(css("li cite")) == [
+    "Re Jack Frost challenges Re Drizzle",
+    "Re Drizzle challenges Crumb v. Crown",
+    "Crumb v. Crown challenges Re Poultry",
+    "Re Poultry challenges Goose v. Hatter",
+  ]
+  expect tab.has_text(css(".order"), "The bowler shall be placed upon the goose")
+  expect tab.has_text(css(".counsel"), "1 filing. It could not have been done in fewer")
+  expect tab.name_of(css(".granted .feathers")) == "3 of 3 feathers"
+}
+
+test "each case can be won on the page, and its opinion cites only arrows on the chart" {
+  number = each(1..=10)
+  tab = open_tab("/?case={number}")
+  play_model_answer(tab, written_cases[number - 1])
+  citations = tab.texts(css("cite"))
+  expect citations.size >= 4
+  for citation in citations {
+    (from, to) = citation.cut_text(" challenges ")
+    expect has_arrow(tab, from, to else "")
+  }
+}
+
+test "a roundabout win costs a feather, and its abandoned challenge isn't cited" {
+  tab = open_tab("/")
+  add(tab, "Re Jack Frost", "Re Poultry")
+  redirect(tab, "Re Jack Frost", "Re Poultry", "Re Drizzle")
+  wait(4s)
+  expect tab.texts(css("article > p cite")) == ["Re Jack Frost challenges Re Drizzle"]
+  expect tab.has_text(css(".counsel"), "2 filings, where 1 would have done")
+  expect tab.name_of(css(".granted .feathers")) == "2 of 3 feathers"
+}
+
+test "pointing at a paragraph picks out its rulings in the exhibit" {
+  tab = open_tab("/")
+  play_model_answer(tab, written_cases[0])
+  tab.hover(css("article li:nth-child(2)"))
+  expect tab.count(css(".exhibit div.faded")) == 3
+  expect tab.attribute(css(".exhibit .arrow:not(.faded)"), "data-challenge")
+    == "Re Jack Frost → Re Drizzle"
+}
+
+test "the opinion can be read again, but only while the win lasts" {
+  tab = open_tab("/")
+  play_model_answer(tab, written_cases[0])
+  tab.click("Back to the chart")
+  tab.click("Opinion")
+  expect tab.is_visible("Petition granted")
+  tab.press("escape")
+  tab.click("Undo")
+  wait(4s)
+  expect not tab.is_visible("Opinion")
+}
+
+test "a win that's undone while it spreads gets no opinion" {
+  tab = open_tab("/")
+  add(tab, "Re Jack Frost", "Re Drizzle")
+  wait(1s)
+  tab.click("Undo")
+  wait(6s)
+  expect not tab.is_visible(role(:dialog))
+}
