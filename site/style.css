@@ -78,3 +78,11 @@ main { display: grid; grid-template: auto 1fr / minmax(0, 1fr); padding: 0 }
 dialog { background: var(--paper); color: var(--ink) }
 dialog::backdrop { background: #140c08b8 }
 :root:has(:modal) { overflow: hidden }
+
+.where { margin-right: 0.5rem; color: #d9c9a5; font-style: italic; white-space: nowrap }
+
+@media (width < 700px) {
+  .masthead { padding-inline: 0.75rem }
+  .masthead h1 { font-size: 1.25rem }
+  .where { display: none }
+}

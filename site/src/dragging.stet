@@ -23,6 +23,13 @@ pub live target = if @pointer is some(at) {
   none
 }
 
+// A press that began in another case has nothing left to hold.
+task forget_press {
+  restart on game.listing
+
+  cancel()
+}
+
 pub fn begin(grip: Grip, event: PointerEvent) {
   if event.button != 0 { return }
   cancel()

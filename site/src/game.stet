@@ -3,15 +3,20 @@ import router
 import extra/undo
 import ./appeals { Appeal, Hearing }
 import ./board { Board }
-import ./docket { written_cases }
 import ./grip { Grip }
+import ./listing { Listing }
+import ./progress
 import ./remarks
 import ./ripple { waves_between }
 import ./verdicts { judge }
 
 const wave_time = 420ms
 
-pub var case = written_cases.get((router.query("case")?.to_int() else 1) - 1) else written_cases[0]
+// An address that names no case leads here. It stays put after a win, so that Back returns to it.
+var home = progress.first_unwon() else Listing.written(1)
+
+pub var listing = listing_in_address()
+pub var case = @listing.to_case()
 pub var hearing = @case.open_hearing()
 pub var history = undo.History<Hearing>.new()
 pub var held: Grip? = none
@@ -34,6 +39,26 @@ pub live remark = if @held is some(grip) {
   @news else remarks.on_opening(@case)
 }
 
+fn listing_in_address() -> Listing {
+  Listing.parse(router.query("case")) else @home
+}
+
+task follow_address {
+  restart on router.url
+
+  wanted = listing_in_address()
+  if wanted != @listing { open(wanted) }
+}
+
+fn open(wanted: Listing) {
+  show_change.stop()
+  @history.clear()
+  (@listing, @case) = (wanted, wanted.to_case())
+  @hearing = @case.open_hearing()
+  (@verdicts, @latest_wave) = (judge(@case.board).verdicts, [])
+  (@held, @news, @is_opinion_open) = (none, none, false)
+}
+
 pub fn pick_up(grip: Grip) { @held = grip }
 
 pub fn let_go() { @held = none }
@@ -51,6 +76,7 @@ fn file(appeal: Appeal) {
     return
   }
 
+  if @hearing.is_won() { progress.record_win(@listing, @hearing.appeals.size) }
   show_change(before, remarks.on_filing(@case, appeal, before, @hearing.board), is_filing: true)
 }
 

@@ -1,0 +1,63 @@
+import test_tabs { BrowserTab, css, open_tab, role, wait }
+import ./helpers { add, play_model_answer, stamps }
+
+with test_tabs
+
+fn place(tab: BrowserTab) -> Text { tab.texts(css(".where")).join("") }
+
+fn win_first_case_in_two(tab: BrowserTab) {
+  add(tab, "Re Jack Frost", "Re Poultry")
+  add(tab, "Re Jack Frost", "Re Drizzle")
+  wait(4s)
+  tab.click("Back to the chart")
+}
+
+test "a win leads on to the next case, which starts clean" {
+  tab = open_tab("/")
+  play_model_answer(tab, written_cases[0])
+  tab.click("Next case")
+  expect place(tab) == "Case 2 of 10" and tab.address() == "/?case=2"
+  expect tab.texts(css(".tally dd")) == ["0", "1"] and tab.is_disabled("Undo")
+  expect not tab.is_visible(role(:dialog))
+  tab.back()
+  expect place(tab) == "Case 1 of 10"
+  tab.forward()
+  expect place(tab) == "Case 2 of 10"
+}
+
+test "the docket keeps the best win, and never a worse one" {
+  tab = open_tab("/?case=1")
+  win_first_case_in_two(tab)
+  tab.click("Docket")
+  expect tab.texts(css(".totals")) == ["1 of 10 hats, and 2 of 30 feathers"]
+  expect tab.texts(css(".won small")) == ["Par 1, your best 2"]
+  tab.reload()
+  play_model_answer(tab, written_cases[0])
+  tab.reload()
+  win_first_case_in_two(tab)
+  tab.click("Docket")
+  expect tab.texts(css(".totals")) == ["1 of 10 hats, and 3 of 30 feathers"]
+  expect tab.texts(css(".won small")) == ["Par 1, your best 1"]
+}
+
+test "two tabs keep each other's wins, and a new visit opens the first case that's left" {
+  (first, second) = (open_tab("/"), open_tab("/?case=2"))
+  play_model_answer(second, written_cases[1])
+  play_model_answer(first, written_cases[0])
+  expect place(first) == "Case 1 of 10"
+  expect place(open_tab("/")) == "Case 3 of 10"
+}
+
+test "leaving a case in the middle of things leaves nothing behind" {
+  tab = open_tab("/?case=10")
+  add(tab, "Re Turnip", "Re Millennium")
+  tab.click("Re Millennium")
+  tab.click("Docket")
+  tab.click(css(".peg", showing: "Bowler"))
+  expect stamps(tab) == "Fallen Stands Fallen Stands Stands"
+  expect tab.count(css("[aria-pressed=true]")) == 0 and not tab.is_visible(role(:dialog))
+}
+
+test "an address that names no case opens the first" {
+  expect place(open_tab("/?case={each("0", "11", "-1", "goose", "")}")) == "Case 1 of 10"
+}
