@@ -9,6 +9,10 @@ pub view Desk() {
     <div class="tools">
       if game.is_granted {
         <button class="brass" on.click={game.open_opinion()}><Icon name={icons.scroll_text}/>"Opinion"</button>
+      } else {
+        <button disabled={game.hearing.is_won()} on.click={game.ask_for_hint()}>
+          <Icon name={icons.lightbulb}/>"Hint"
+        </button>
       }
       <button disabled={not game.history.can_undo()} on.click={game.withdraw()}>
         <Icon name={icons.undo_2}/>"Undo"

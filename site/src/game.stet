@@ -4,6 +4,7 @@ import extra/undo
 import ./appeals { Appeal, Hearing }
 import ./board { Board }
 import ./grip { Grip }
+import ./hints { hint_for }
 import ./listing { Listing }
 import ./progress
 import ./remarks
@@ -20,6 +21,7 @@ pub var case = @listing.to_case()
 pub var hearing = @case.open_hearing()
 pub var history = undo.History<Hearing>.new()
 pub var held: Grip? = none
+pub var hinted = List<Int>()
 pub var is_opinion_open = false
 
 // What the clerk had to say about the last thing that happened.
@@ -56,7 +58,7 @@ fn open(wanted: Listing) {
   (@listing, @case) = (wanted, wanted.to_case())
   @hearing = @case.open_hearing()
   (@verdicts, @latest_wave) = (judge(@case.board).verdicts, [])
-  (@held, @news, @is_opinion_open) = (none, none, false)
+  (@held, @hinted, @news, @is_opinion_open) = (none, [], none, false)
 }
 
 pub fn pick_up(grip: Grip) { @held = grip }
@@ -78,6 +80,11 @@ fn file(appeal: Appeal) {
 
   if @hearing.is_won() { progress.record_win(@listing, @hearing.appeals.size) }
   show_change(before, remarks.on_filing(@case, appeal, before, @hearing.board), is_filing: true)
+}
+
+pub fn ask_for_hint() {
+  hint = hint_for(@case, @hearing, is_blunt: not @hinted.is_empty())
+  (@held, @hinted, @news) = (none, hint.rulings, hint.words)
 }
 
 pub fn withdraw() {
@@ -105,7 +112,7 @@ pub fn start_over() {
 action show_change(before: Board, words: Text?, is_filing: Bool = false) {
   restart if running
 
-  (@held, @news) = (none, words)
+  (@held, @hinted, @news) = (none, [], words)
   (@verdicts, @latest_wave) = (judge(before).verdicts, [])
   after = judge(@hearing.board).verdicts
   for wave in waves_between(before, @hearing.board) {

@@ -1,11 +1,13 @@
 .ruling, .knob { min-width: 0; min-height: 0; padding: 0; border: 0; background: none; cursor: grab; touch-action: none }
-.ruling:focus-visible, .knob:focus-visible { outline: 3px solid #fff; outline-offset: 3px }
 
 .ruling { display: block; border-radius: 4px; transition: scale 0.15s, opacity 0.15s, box-shadow 0.15s }
+.ruling.hinted { outline: 3px dashed var(--filed); outline-offset: 5px }
 .ruling.open { cursor: crosshair }
 .ruling.open.aimed { scale: 1.04; box-shadow: 0 0 0 4px var(--filed) }
 .ruling.barred { opacity: 0.72; cursor: not-allowed }
 .ruling[aria-pressed="true"] { scale: 1.05; box-shadow: 0 0 0 4px var(--brass), 0 0 24px 4px #e9c46a99 }
+
+.ruling:focus-visible, .knob:focus-visible { outline: 3px solid #fff; outline-offset: 3px }
 
 @media (hover: hover) {
   .ruling:not(.barred):hover { scale: 1.04 }

@@ -43,6 +43,7 @@ view RulingButton(ruling: Int) {
     class="plain ruling"
     class.open={@appeal is not none and not @is_barred}
     class.barred={@is_barred}
+    class.hinted={game.hinted.has(ruling)}
     class.aimed={dragging.target == ruling}
     aria-label={game.case.name_of(ruling)}
     aria-description={remarks.describe(
