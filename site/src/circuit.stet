@@ -1,0 +1,109 @@
+// Circuit cases, which are made up from a number. The same number always gives the same case.
+//
+// A proposal is a random chart, a few random appeals, and a petition for what those appeals bring
+// about. It's kept only if the search finds no shorter way to win.
+import random { Rng }
+import ./appeals { Appeal, Hearing }
+import ./board { Board, Challenge }
+import ./cases { Case, Court, Hat, Ruling, eras, first_year, hat_ruling, years_in_era }
+import ./oddities
+import ./petition { Petition, Request }
+import ./search { open_appeals, shortest_win }
+import ./verdicts { judge }
+
+pub type CircuitNumber = Int where 1 <= it <= 99_999_999
+
+// Odd numbers give the harder cases.
+fn par_of(number: CircuitNumber) -> Size {
+  if number % 2 == 0 { 2 } else { 3 }
+}
+
+pub fn circuit_case(number: CircuitNumber) -> Case {
+  var rng = random.new(number)
+  par = par_of(number)
+  rulings = invent_rulings(edit rng, 5 + 2 * par)
+  hat = Hat.all[rng.below(Hat.all.size)]
+  (petitioner, story) = oddities.petitioners[rng.below(oddities.petitioners.size)]
+  loop {
+    board = invent_board(edit rng, rulings.size)
+    (petition, model_answer) = propose(edit rng, board, par) else continue
+    if shortest_win(Hearing(board, petition), par - 1) is none {
+      title = "The {oddities.moods[rng.below(oddities.moods.size)]} Affair"
+      return Case {
+        title,
+        hat,
+        petitioner,
+        story,
+        advice: "",
+        rulings,
+        board,
+        petition,
+        model_answer,
+      }
+    }
+  }
+}
+
+// They come in order of year, each in a place of its own on the chart.
+fn invent_rulings(edit rng: Rng, count: Size) -> List<Ruling> {
+  var places = List<(Int, Court)>()
+  for era in 0..eras {
+    for court in Court.all {
+      if era != hat_ruling.era() or court != hat_ruling.court { places.push((era, court)) }
+    }
+  }
+
+  rng.shuffle(edit places)
+  var rulings: List<Ruling> = [hat_ruling]
+  for at, (name, holding) in rng.sample(oddities.holdings, count - 1) {
+    (era, court) = places[at]
+    year = unused_year(edit rng, era, rulings)
+    rulings.push(Ruling { name, year, court, holding })
+  }
+
+  rulings.sorted_by(ruling => ruling.year)
+}
+
+fn unused_year(edit rng: Rng, era: Int, rulings: [Ruling]) -> Int {
+  loop {
+    year = first_year + era * years_in_era + rng.below(years_in_era)
+    if year > hat_ruling.year and rulings.all(ruling => ruling.year != year) { return year }
+  }
+}
+
+// Each ruling overturns one or two of those just before it, which keeps the arrows short.
+fn invent_board(edit rng: Rng, size: Size) -> Board {
+  var board = Board(size)
+  for from in 1..size {
+    for _ in 0..(if rng.chance(0.3) { 2 } else { 1 }) {
+      challenge = Challenge { from, to: rng.between(max(0, from - 4), from - 1) }
+      if not board.has(challenge) { board.add(challenge) }
+    }
+  }
+
+  board
+}
+
+fn propose(edit rng: Rng, board: Board, par: Size) -> (Petition, List<Appeal>)? {
+  before = judge(board).verdicts
+  var sealed: List<Int> = [0]
+  sealed.extend(rng.sample(List.filled_by(board.size - 1, at => Int(at) + 1), par + 1).sorted())
+  var hearing = Hearing(board, petition_for(sealed, board))
+  for _ in 0..par {
+    hearing.file(try rng.choice(open_appeals(hearing))) catch _ { return none }
+  }
+
+  petition = petition_for(sealed, hearing.board)
+
+  // A petition is dull if it's mostly met at the start, or if it asks for little but loops.
+  unmet = petition.requests.count(request => not request.is_met(before))
+  undecided = petition.requests.count(request => request.verdict == :undecided)
+  if unmet < par or undecided > 2 { return none }
+  (petition, hearing.appeals)
+}
+
+// Asks for the verdicts that these rulings have on this board.
+fn petition_for(rulings: [Int], board: Board) -> Petition {
+  verdicts = judge(board).verdicts
+  Petition { requests: rulings.map(ruling => Request { ruling, verdict: verdicts[ruling] }) }
+}
