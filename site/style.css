@@ -76,6 +76,8 @@ main { display: grid; grid-template: auto 1fr / minmax(0, 1fr); padding: 0 }
 .desk button.brass:enabled:hover { background: #f6d98c }
 
 dialog { background: var(--paper); color: var(--ink) }
+dialog :is(button, .button):not(.primary, .ghost) { background: #ebdcb4 }
+dialog :is(button, .button):not(.primary):hover { background: #e2cd96 }
 dialog::backdrop { background: #140c08b8 }
 :root:has(:modal) { overflow: hidden }
 

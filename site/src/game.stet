@@ -42,7 +42,7 @@ pub live remark = if @held is some(grip) {
 }
 
 fn listing_in_address() -> Listing {
-  Listing.parse(router.query("case")) else @home
+  Listing.parse(router.query("case"), router.query("circuit")) else @home
 }
 
 task follow_address {

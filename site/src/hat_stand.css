@@ -4,7 +4,7 @@ header { display: flex; align-items: start; justify-content: space-between }
 h2 { margin: 0; font-size: 1.7rem }
 .totals { margin: 0; color: var(--faint-ink) }
 
-ol { display: grid; grid-template-columns: repeat(5, minmax(0, 1fr)); gap: 0.6rem; margin-bottom: 0; padding: 0; list-style: none }
+ol { display: grid; grid-template-columns: repeat(5, minmax(0, 1fr)); gap: 0.6rem; padding: 0; list-style: none }
 li { display: grid; margin: 0 }
 
 .peg {
@@ -29,6 +29,9 @@ li { display: grid; margin: 0 }
 .peg > svg { width: 5rem; filter: brightness(0); opacity: 0.17; transition: rotate 0.2s }
 .peg:hover > svg { rotate: -8deg }
 .won > svg { filter: none; opacity: 1 }
+
+.circuit { display: flex; flex-wrap: wrap; align-items: center; gap: 0.6rem; padding-top: 0.9rem; border-top: 3px double #2b211855 }
+.circuit p { flex: 1 1 20rem; margin: 0; line-height: 1.3 }
 
 @media (width < 760px) {
   ol { grid-template-columns: repeat(2, minmax(0, 1fr)) }

@@ -1,5 +1,7 @@
 // The docket: every case, with the hats that have been won so far.
 import icons { Icon }
+import locale
+import time
 import widgets/dialog
 import ./docket { written_cases }
 import ./feathers { Feathers }
@@ -34,6 +36,7 @@ pub view HatStand(on.close) {
         <li><Peg listing={listing} number={at + 1} on.choose={on.close()}/></li>
       }
     </ol>
+    <Circuit on.choose={on.close()}/>
   </dialog.Dialog>
 }
 
@@ -56,4 +59,25 @@ view Peg(listing: Listing, number: Int, on.choose) {
     </small>
     <Feathers count={feathers_won(listing)}/>
   </a>
+}
+
+view Circuit(on.choose) {
+  var today = Listing.of_day(locale.local_date(Clock.now()) else time.date(Clock.now()))
+  var at_random = Listing.circuit(1 + Random.below(99_999))
+
+  <section class="circuit">
+    <p>
+      <b>"The circuit. "</b>
+      "Out in the villages, the cases never run out. Send one's address to a friend, and they get the same case."
+    </p>
+    <a class="button" href={@today.address()} on.click={on.choose()}>
+      <Icon
+        name={if progress.best(@today) is none { icons.calendar } else { icons.calendar_check }}
+      />
+      "Today's case"
+    </a>
+    <a class="button" href={@at_random.address()} on.click={on.choose()}>
+      <Icon name={icons.dices}/>"Any case"
+    </a>
+  </section>
 }

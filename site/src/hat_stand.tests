@@ -1,4 +1,5 @@
 import test_tabs { BrowserTab, css, open_tab, role, wait }
+import ./circuit { circuit_case }
 import ./helpers { add, play_model_answer, stamps }
 
 with test_tabs
@@ -59,5 +60,27 @@ test "leaving a case in the middle of things leaves nothing behind" {
 }
 
 test "an address that names no case opens the first" {
-  expect place(open_tab("/?case={each("0", "11", "-1", "goose", "")}")) == "Case 1 of 10"
+  query =
+    each("case=0", "case=11", "case=-1", "case=goose", "case=", "circuit=0", "circuit=100000000")
+  expect place(open_tab("/?{query}")) == "Case 1 of 10"
+}
+
+test "the last written case leads on to the circuit, whose wins aren't counted as hats" {
+  tab = open_tab("/?case=10")
+  play_model_answer(tab, written_cases[9])
+  tab.click("Next case")
+  expect place(tab) == "Circuit case 1"
+  play_model_answer(tab, circuit_case(1))
+  tab.click("Next case")
+  expect place(tab) == "Circuit case 2" and tab.address() == "/?circuit=2"
+  tab.click("Docket")
+  expect tab.texts(css(".totals")) == ["1 of 10 hats, and 3 of 30 feathers"]
+}
+
+test "today's case goes by the date" {
+  tab = open_tab("/")
+  tab.click("Docket")
+  tab.click("Today's case")
+  digits = "{time.date(Clock.now())}".replace("-", "")
+  expect place(tab) == "Circuit case {digits}"
 }

@@ -1,16 +1,19 @@
 // Names each case that can be played, for addresses and for saved wins.
+import time
 import ./cases { Case }
+import ./circuit { CircuitNumber, circuit_case }
 import ./docket { written_cases }
 
 // The written cases are numbered from 1.
-pub type Listing = written(Int)
+pub type Listing = written(Int) | circuit(CircuitNumber)
 
 pub fn written_listings() -> List<Listing> {
   List.filled_by(written_cases.size, at => Listing.written(at + 1))
 }
 
-// Reads the parameter of an address.
-pub fn Listing.parse(written: Str?) -> Listing? {
+// Reads the parameters of an address.
+pub fn Listing.parse(written: Str?, circuit: Str?) -> Listing? {
+  if circuit is some(digits) { return :circuit(try CircuitNumber.of(try digits.to_int())) }
   number = try written?.to_int()
   if 1 <= number <= written_cases.size { :written(number) } else { none }
 }
@@ -18,6 +21,7 @@ pub fn Listing.parse(written: Str?) -> Listing? {
 pub fn Listing.address(self) -> Href {
   match self {
     :written(number) => "?case={number}"
+    :circuit(number) => "?circuit={number}"
   }
 }
 
@@ -25,23 +29,33 @@ pub fn Listing.address(self) -> Href {
 pub fn Listing.key(self) -> Text {
   match self {
     :written(number) => written_cases[number - 1].hat.name
+    :circuit(number) => "circuit {number}"
   }
 }
 
 pub fn Listing.label(self) -> Text {
   match self {
     :written(number) => "Case {number} of {written_cases.size}"
+    :circuit(number) => "Circuit case {number}"
   }
 }
 
 pub fn Listing.to_case(self) -> Case {
   match self {
     :written(number) => written_cases[number - 1]
+    :circuit(number) => circuit_case(number)
   }
 }
 
-pub fn Listing.next(self) -> Listing? {
+// The circuit begins where the written cases end.
+pub fn Listing.next(self) -> Listing {
   match self {
-    :written(number) => if number < written_cases.size { :written(number + 1) } else { none }
+    :written(number) => if number < written_cases.size { :written(number + 1) } else { :circuit(1) }
+    :circuit(number) => :circuit(CircuitNumber.of(number + 1) else 1)
   }
+}
+
+// Everyone gets the same case on the same date. 8 January 2027 has case 20270108.
+pub fn Listing.of_day(date: time.Date) -> Listing {
+  :circuit(CircuitNumber.of(Int(date.year) * 10_000 + Int(date.month) * 100 + date.day) else 1)
 }

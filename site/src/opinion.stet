@@ -40,9 +40,7 @@ pub view Opinion() {
     </div>
     <footer>
       <button on.click={game.close_opinion()}>"Back to the chart"</button>
-      if game.listing.next() is some(next) {
-        <a class="button primary" href={next.address()}>"Next case"</a>
-      }
+      <a class="button primary" href={game.listing.next().address()}>"Next case"</a>
     </footer>
   </dialog.Dialog>
 }
