@@ -25,7 +25,7 @@ pub fn circuit_case(number: CircuitNumber) -> Case {
   hat = Hat.all[rng.below(Hat.all.size)]
   (petitioner, story) = oddities.petitioners[rng.below(oddities.petitioners.size)]
   loop {
-    board = invent_board(edit rng, rulings.size)
+    board = invent_board(edit rng, rulings)
     (petition, model_answer) = propose(edit rng, board, par) else continue
     if shortest_win(Hearing(board, petition), par - 1) is none {
       title = "The {oddities.moods[rng.below(oddities.moods.size)]} Affair"
@@ -71,12 +71,14 @@ fn unused_year(edit rng: Rng, era: Int, rulings: [Ruling]) -> Int {
   }
 }
 
-// Each ruling overturns one or two of those just before it, which keeps the arrows short.
-fn invent_board(edit rng: Rng, size: Size) -> Board {
-  var board = Board(size)
-  for from in 1..size {
+// Each ruling overturns one or two of the nearest earlier ones, which keeps the arrows short.
+fn invent_board(edit rng: Rng, rulings: [Ruling]) -> Board {
+  var board = Board(rulings.size)
+  for from in 1..rulings.size {
+    earlier =
+      List.filled_by(from, at => Int(at)).sorted_by(at => spread(rulings[at], rulings[from]))
     for _ in 0..(if rng.chance(0.3) { 2 } else { 1 }) {
-      challenge = Challenge { from, to: rng.between(max(0, from - 4), from - 1) }
+      challenge = Challenge { from, to: earlier[rng.below(min(from, 3))] }
       if not board.has(challenge) { board.add(challenge) }
     }
   }
@@ -84,10 +86,19 @@ fn invent_board(edit rng: Rng, size: Size) -> Board {
   board
 }
 
+// The square of the distance between two rulings' cards.
+fn spread(a: Ruling, b: Ruling) -> Int {
+  (a.era() - b.era()).pow(2) + (Int(a.court) - Int(b.court)).pow(2)
+}
+
 fn propose(edit rng: Rng, board: Board, par: Size) -> (Petition, List<Appeal>)? {
   before = judge(board).verdicts
-  var sealed: List<Int> = [0]
-  sealed.extend(rng.sample(List.filled_by(board.size - 1, at => Int(at) + 1), par + 1).sorted())
+
+  // A sealed ruling with no challenger always stands, so there'd be no point in asking about it.
+  others = List
+    .filled_by(board.size, at => Int(at))
+    .filter(at => at > 0 and not board.against(at).is_empty())
+  sealed = [0] + rng.sample(others, par + 1).sorted()
   var hearing = Hearing(board, petition_for(sealed, board))
   for _ in 0..par {
     hearing.file(try rng.choice(open_appeals(hearing))) catch _ { return none }

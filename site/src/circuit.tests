@@ -5,6 +5,7 @@ fn expect_sound(number: CircuitNumber) {
   expect_fair(case)
   expect case.par() == (if number % 2 == 0 { 2 } else { 3 })
   expect case.rulings[0] == hat_ruling
+  expect case.petition.requests.all(request => not case.board.against(request.ruling).is_empty())
   expect case.board.challenges.all(c => case.rulings[c.from].year > case.rulings[c.to].year)
 }
 
