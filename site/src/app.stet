@@ -4,17 +4,22 @@ import ./brief { Brief }
 import ./desk { Desk }
 import ./game
 import ./hat_stand { HatStand }
+import ./keys
 import ./opinion { Opinion }
+import ./rulebook { Rulebook }
 import ./table { PlayableChart }
 
-var is_docket_open = false
+type Book = docket | rules
+
+var open_book: Book? = none
 
 view Page() {
-  <div class="courthouse light">
+  <div class="courthouse light" on.keydown={keys.press(event)}>
     <header class="masthead">
       <h1>"Overruled " <em>"Again"</em></h1>
       <span class="where">{game.listing.label()}</span>
-      <button on.click={@is_docket_open = true}><Icon name={icons.library}/>"Docket"</button>
+      <button on.click={@open_book = :rules}><Icon name={icons.scale}/>"Rules"</button>
+      <button on.click={@open_book = :docket}><Icon name={icons.library}/>"Docket"</button>
     </header>
     <main key={game.listing.key()}>
       <Brief/>
@@ -23,10 +28,10 @@ view Page() {
         <Desk/>
       </section>
     </main>
-    if @is_docket_open {
-      <HatStand on.close={@is_docket_open = false}/>
-    } else if game.is_opinion_open {
-      <Opinion/>
+    match @open_book {
+      some(:docket) => <HatStand on.close={@open_book = none}/>
+      some(:rules) => <Rulebook on.close={@open_book = none}/>
+      none => if game.is_opinion_open { <Opinion/> }
     }
   </div>
 }

@@ -1,5 +1,5 @@
-import test_tabs { css, open_tab }
-import ./helpers { has_arrow, stamps }
+import test_tabs { css, open_tab, role, wait }
+import ./helpers { add, clerk, has_arrow, stamps }
 
 with test_tabs
 
@@ -12,4 +12,32 @@ test "the chart shows the first case as it stands" {
   expect has_arrow(tab, "Re Poultry", "Goose v. Hatter")
   expect has_arrow(tab, "Crumb v. Crown", "Re Poultry")
   expect has_arrow(tab, "Re Drizzle", "Crumb v. Crown")
+}
+
+test "the shortcuts do what the rules say" {
+  tab = open_tab("/")
+  tab.click("Rules")
+  expect tab.texts(css(".shortcuts dt"))
+    == ["Undo", "Redo", "Ask for a hint", "Put down what you're holding"]
+  tab.press("escape")
+  tab.press("h")
+  expect clerk(tab).starts_with("Re Drizzle could do with a new challenger.")
+  tab.click("Re Drizzle")
+  tab.press("escape")
+  add(tab, "Re Jack Frost", "Re Poultry")
+  tab.press("ctrl+z")
+  expect not has_arrow(tab, "Re Jack Frost", "Re Poultry")
+  tab.press("ctrl+shift+z")
+  expect has_arrow(tab, "Re Jack Frost", "Re Poultry")
+}
+
+test "an opinion waits until the rules are closed, and can't be undone from under its reader" {
+  tab = open_tab("/")
+  add(tab, "Re Jack Frost", "Re Drizzle")
+  tab.click("Rules")
+  wait(4s)
+  expect tab.count(role(:dialog)) == 1 and not tab.is_visible("Petition granted")
+  tab.click("Close")
+  tab.press("ctrl+z")
+  expect tab.is_visible("Petition granted") and has_arrow(tab, "Re Jack Frost", "Re Drizzle")
 }

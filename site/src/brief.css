@@ -7,7 +7,9 @@
   background: var(--paper);
 }
 
-.portrait { flex: none; align-self: center; width: min(100%, 29vh) }
+/* The goose gives up its height first when a long petition needs the room. */
+.portrait { flex: 0 1 12.5rem; min-height: 5.5rem }
+.portrait :global(svg) { height: 100% }
 
 hgroup { display: grid; gap: 0.1rem }
 h2 { margin: 0; font-size: 1.45rem; line-height: 1.12 }
@@ -19,19 +21,22 @@ h2 { margin: 0; font-size: 1.45rem; line-height: 1.12 }
 .requests :global(svg) { flex: none }
 .requests i { color: var(--ink); font-weight: 700 }
 
-.tally { display: flex; margin: auto 0 0; border-block: 3px double #2b211855 }
+.tally { display: flex; margin: 0; border-block: 3px double #2b211855 }
 .tally div { flex: 1; display: flex; align-items: baseline; justify-content: center; gap: 0.5rem; padding: 0.2rem }
 .tally dt { color: var(--faint-ink); font-size: 0.8rem; letter-spacing: 0.12em; text-transform: uppercase }
 .tally dd { margin: 0; font-size: 1.6rem; font-weight: 700; font-variant-numeric: lining-nums }
 .over dd { color: var(--wax) }
 
+.reminder { margin-top: auto; font-size: 0.9rem }
+.reminder :global(ul) { margin: 0 }
+
 /* On a small screen it's a strip above the chart, whose ribbons already list the requests. */
 @media (width < 1000px) {
   .brief { display: grid; grid-template-columns: minmax(0, 1fr) clamp(7rem, 22vw, 11rem); gap: 0.4rem 0.8rem; padding: 0.7rem 0.9rem }
-  .portrait { grid-area: 1 / 2 / 3; width: 100% }
+  .portrait { grid-area: 1 / 2 / 3; align-self: center }
   h2 { font-size: 1.2rem }
   .story { font-size: 0.92rem }
-  .requests { display: none }
+  .requests, .reminder { display: none }
   .tally { grid-column: 1 / -1 }
   .tally dd { font-size: 1.15rem }
 }

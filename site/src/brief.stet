@@ -3,6 +3,7 @@ import icons { Icon }
 import ./game
 import ./goose { Goose }
 import ./petition { Request }
+import ./rulebook { TheLaw }
 
 pub view Brief() {
   <aside class="brief" aria-label="Your brief">
@@ -18,6 +19,7 @@ pub view Brief() {
       }
     </ul>
     <Tally/>
+    <div class="reminder"><TheLaw/></div>
   </aside>
 }
 

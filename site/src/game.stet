@@ -83,6 +83,7 @@ fn file(appeal: Appeal) {
 }
 
 pub fn ask_for_hint() {
+  if @hearing.is_won() { return }
   hint = hint_for(@case, @hearing, is_blunt: not @hinted.is_empty())
   (@held, @hinted, @news) = (none, hint.rulings, hint.words)
 }

@@ -1,0 +1,23 @@
+// The keyboard shortcuts.
+import widgets/shortcuts { Command }
+import ./game
+
+pub type Shortcut = undo | redo | hint | let_go
+
+pub const commands: List<Command<Shortcut>> = [
+  Command { id: :undo, label: "Undo", keys: "mod+z" },
+  Command { id: :redo, label: "Redo", keys: "mod+shift+z" },
+  Command { id: :hint, label: "Ask for a hint", keys: "h" },
+  Command { id: :let_go, label: "Put down what you're holding", keys: "escape" },
+]
+
+var listener = shortcuts.Listener()
+
+pub fn press(event: KeyEvent) {
+  match @listener.press(event, commands) else return {
+    :undo => game.withdraw()
+    :redo => game.reinstate()
+    :hint => game.ask_for_hint()
+    :let_go => game.let_go()
+  }
+}
