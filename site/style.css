@@ -86,5 +86,7 @@ dialog::backdrop { background: #140c08b8 }
 @media (width < 700px) {
   .masthead { padding-inline: 0.75rem }
   .masthead h1 { font-size: 1.25rem }
-  .where { display: none }
+  .masthead button { padding-inline: 0.6rem }
+  .where, .masthead button svg { display: none }
+  :root { scroll-padding-bottom: 8rem }
 }

@@ -1,5 +1,6 @@
 // Overruled Again: a puzzle about appeals, and about whether a goose may own a hat.
 import icons { Icon }
+import site
 import ./brief { Brief }
 import ./desk { Desk }
 import ./game
@@ -8,6 +9,9 @@ import ./keys
 import ./opinion { Opinion }
 import ./rulebook { Rulebook }
 import ./table { PlayableChart }
+
+// The built page works from any folder of a site.
+const config = site.Config { base: "./" }
 
 type Book = docket | rules
 

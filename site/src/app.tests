@@ -41,3 +41,26 @@ test "an opinion waits until the rules are closed, and can't be undone from unde
   tab.press("ctrl+z")
   expect tab.is_visible("Petition granted") and has_arrow(tab, "Re Jack Frost", "Re Drizzle")
 }
+
+test "nothing is cut off, and the chart stays still while the clerk talks" {
+  set_time_limit(120s)
+  (width, height) = each((340, 640), (720, 900), (1024, 640), (1366, 768))
+  tab = open_tab("/?case=2")
+  tab.resize(width, height)
+  before = tab.bounding_box(css(".chart"))
+  tab.press("h")
+  expect tab.bounding_box(css(".chart")) == before
+  tab.visit("/?case=10")
+  expect not tab.overflows_horizontally(css("html"))
+  expect tab.count(css(".chart.tall")) == (if width == 340 { 1 } else { 0 })
+  chart = tab.bounding_box(css(".chart"))
+  for card in tab.bounding_boxes(css(".ruling")) {
+    expect chart.x < card.x and card.x + card.width < chart.x + chart.width
+    expect chart.y < card.y and card.y + card.height < chart.y + chart.height
+  }
+}
+
+test "random play never breaks the page" {
+  set_time_limit(120s)
+  open_tab("/?case={each(1, 5, 10)}").run_random_steps(60)
+}

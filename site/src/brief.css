@@ -8,10 +8,10 @@
 }
 
 /* The goose gives up its height first when a long petition needs the room. */
-.portrait { flex: 0 1 12.5rem; min-height: 5.5rem }
+.portrait { flex: 0 1 14rem; min-height: 5.5rem }
 .portrait :global(svg) { height: 100% }
 
-hgroup { display: grid; gap: 0.1rem }
+hgroup { display: grid; align-content: end; gap: 0.1rem }
 h2 { margin: 0; font-size: 1.45rem; line-height: 1.12 }
 .story { margin: 0; font-size: 1rem; line-height: 1.32 }
 
@@ -29,6 +29,10 @@ h2 { margin: 0; font-size: 1.45rem; line-height: 1.12 }
 
 .reminder { margin-top: auto; font-size: 0.9rem }
 .reminder :global(ul) { margin: 0 }
+
+@media (height < 740px) {
+  .reminder { display: none }
+}
 
 /* On a small screen it's a strip above the chart, whose ribbons already list the requests. */
 @media (width < 1000px) {

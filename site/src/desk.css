@@ -1,30 +1,31 @@
 .desk {
   position: sticky;
   bottom: 0;
-  display: flex;
+  display: grid;
+  grid-template: "speaker tools" auto "remark tools" auto / minmax(0, 1fr) auto;
   align-items: center;
-  gap: 0.4rem 1rem;
+  gap: 0.1rem 1rem;
   padding: 0.5rem 1.25rem;
   border-top: 3px double #8a6a35;
   background: var(--walnut);
   color: var(--paper);
 }
 
-/* It has room for its longest remark, so that the chart doesn't jump when the clerk speaks. */
-.clerk { flex: 1; min-height: 4.1rem; margin: 0; font-size: 1.05rem; line-height: 1.3 }
+.speaker { grid-area: speaker; align-self: end; color: var(--brass) }
 
-.clerk b {
-  display: block;
-  color: var(--brass);
-  font-size: 0.75rem;
-  letter-spacing: 0.14em;
-  text-transform: uppercase;
+/* There's room for the longest remark, so that the chart doesn't jump when the clerk speaks. */
+.remark { grid-area: remark; min-height: 2lh; margin: 0; font-size: 1.05rem; line-height: 1.3 }
+
+.tools { grid-area: tools; display: flex; gap: 0.4rem }
+
+@media (width < 1340px) {
+  .desk { grid-template-areas: "speaker tools" "remark remark" }
+  .tools button { min-height: 1.9rem; padding-block: 0 }
 }
 
-.tools { display: flex; gap: 0.4rem }
-
 @media (width < 700px) {
-  .desk { flex-direction: column; align-items: stretch; padding-inline: 0.75rem }
-  .clerk { flex: none; font-size: 0.95rem }
-  .tools button { flex: 1 1 auto; padding-inline: 0.3rem }
+  .desk { grid-template: "remark" "tools" / minmax(0, 1fr); padding-inline: 0.75rem }
+  .speaker { display: none }
+  .remark { min-height: 3lh; align-content: center; font-size: 0.95rem }
+  .tools button { flex: 1 1 auto; min-height: 2.4rem; padding-inline: 0.3rem }
 }

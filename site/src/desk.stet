@@ -5,7 +5,8 @@ import ./game
 
 pub view Desk() {
   <div class="desk">
-    <p class="clerk"><b>"The Clerk"</b><span role="status">{game.remark}</span></p>
+    <p class="kicker speaker">"The Clerk"</p>
+    <p class="remark" role="status">{game.remark}</p>
     <div class="tools">
       if game.is_granted {
         <button class="brass" on.click={game.open_opinion()}><Icon name={icons.scroll_text}/>"Opinion"</button>

@@ -52,7 +52,7 @@ pub fn redirect(tab: BrowserTab, from: Str, instead_of: Str, to: Str) {
   tab.click(to)
 }
 
-pub fn clerk(tab: BrowserTab) -> Text { tab.texts(css(".clerk span")).join("") }
+pub fn clerk(tab: BrowserTab) -> Text { tab.texts(css(".remark")).join("") }
 
 // This uses only the keyboard.
 pub fn play_model_answer(tab: BrowserTab, case: Case) {
