@@ -21,6 +21,7 @@ test "the chart ends up right when one change interrupts another" {
   wait(500ms)
   add(tab, "Re Jack Frost", "Re Poultry")
   expect stamps(tab) == "Stands Fallen Stands Fallen Stands"
+  tab.click("Back to the chart")
   tab.click("Undo")
   tab.click("Undo")
   wait(900ms)
