@@ -86,9 +86,10 @@ fn invent_board(edit rng: Rng, rulings: [Ruling]) -> Board {
   board
 }
 
-// The square of the distance between two rulings' cards.
+// How far apart two rulings' cards are. Crossing the courts counts double, as it tangles the
+// arrows.
 fn spread(a: Ruling, b: Ruling) -> Int {
-  (a.era() - b.era()).pow(2) + (Int(a.court) - Int(b.court)).pow(2)
+  (a.era() - b.era()).pow(2) + 2 * (Int(a.court) - Int(b.court)).pow(2)
 }
 
 fn propose(edit rng: Rng, board: Board, par: Size) -> (Petition, List<Appeal>)? {

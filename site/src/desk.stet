@@ -9,7 +9,9 @@ pub view Desk() {
     <p class="remark" role="status">{game.remark}</p>
     <div class="tools">
       if game.is_granted {
-        <button class="brass" on.click={game.open_opinion()}><Icon name={icons.scroll_text}/>"Opinion"</button>
+        <button class="brass" on.click={game.open_opinion()}>
+          <Icon name={icons.scroll_text}/>"Opinion"
+        </button>
       } else {
         <button disabled={game.hearing.is_won()} on.click={game.ask_for_hint()}>
           <Icon name={icons.lightbulb}/>"Hint"

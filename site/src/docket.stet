@@ -20,7 +20,7 @@ const bowler = Draft {
   hat: :bowler,
   petitioner: "Gertrude, a goose",
   story: "Gertrude found a bowler in 1903, and has been in court ever since. She would like it back.",
-  advice: "A ruling overturns others only while it stands itself. Drag Re Jack Frost onto Re Drizzle, or press one and then the other.",
+  advice: "A ruling overturns others only while it stands itself. Press Re Jack Frost and then Re Drizzle, to file a challenge.",
   reports: [
     (1926, :high, "Re Poultry", "Poultry cannot own property.", [1903]),
     (1949, :middle, "Crumb v. Crown", "A goose is not poultry but a form of weather.", [1926]),
@@ -36,7 +36,7 @@ const bonnet = Draft {
   hat: :bonnet,
   petitioner: "the Guild of Milliners",
   story: "The Guild has a bonnet to sell, with a matching scarf. It sees a great future in neck.",
-  advice: "An appeal can also redirect a challenge. Drag the round knob on an arrow to another ruling, or press one and then the other.",
+  advice: "An appeal can also redirect a challenge. Drag the brass knob on an arrow to another ruling, or press each in turn.",
   reports: [
     (1912, :low, "Re Scarves", "Scarves are free of duty.", []),
     (1928, :high, "Re Brims", "A hat requires a forehead.", [1903]),
@@ -53,7 +53,7 @@ const top_hat = Draft {
   hat: :top_hat,
   petitioner: "the Lord Mayor",
   story: "The Mayor would rather be measured than elected, but the goose has the taller hat. It must go.",
-  advice: "One appeal can do two jobs: it spares the ruling that it leaves, and strikes the one that it reaches.",
+  advice: "A ruling with a ribbon is under seal, so its challengers are fixed. You'll have to go after them instead.",
   reports: [
     (1915, :low, "Mayor's Case", "Whoever has the tallest hat is mayor.", []),
     (1924, :high, "Re Chimneys", "A top hat is a building, and needs a permit.", [1903]),

@@ -12,7 +12,12 @@ fn caption(hat: Hat, verdict: Verdict) -> Text {
 }
 
 pub view Goose(hat: Hat, verdict: Verdict) {
-  <svg class="goose {verdict.name}" viewBox="0 0 280 234" role="img" aria-label={caption(hat, verdict)}>
+  <svg
+    class="goose {verdict.name}"
+    viewBox="0 0 280 234"
+    role="img"
+    aria-label={caption(hat, verdict)}
+  >
     <circle class="halo" cx="140" cy="132" r="94"/>
     <g class="bird">
       <path class="beak jaw" d="M178 92L212 97Q200 108 174 105Z"/>

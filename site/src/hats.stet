@@ -38,17 +38,28 @@ pub view HatShape(hat: Hat) {
       }
       :party_hat => {
         <path fill="#8a63d2" d="M-22 3L0 -54L22 3Q0 9 -22 3Z"/>
-        <path fill="none" stroke="#ffd95e" stroke-width="4" d="M-15 -6L9 -20M-7 -27L4 -34M3 1L14 -6"/>
+        <path
+          fill="none"
+          stroke="#ffd95e"
+          stroke-width="4"
+          d="M-15 -6L9 -20M-7 -27L4 -34M3 1L14 -6"
+        />
         <circle fill="#ff8e6e" cx="0" cy="-55" r="6"/>
       }
       :tricorn => {
-        <path fill="#3a3640" d="M-46 -14Q-26 -14 -18 -32Q0 -48 18 -32Q26 -14 46 -14Q30 6 0 6Q-30 6 -46 -14Z"/>
+        <path
+          fill="#3a3640"
+          d="M-46 -14Q-26 -14 -18 -32Q0 -48 18 -32Q26 -14 46 -14Q30 6 0 6Q-30 6 -46 -14Z"
+        />
         <path stroke="#fff" d="M-9 -10L9 -2M9 -10L-9 -2"/>
         <circle fill="#fff" stroke="none" cx="0" cy="-20" r="7"/>
         <path d="M-2.5 -20v.1M2.5 -20v.1"/>
       }
       :toque => {
-        <path fill="#fff" d="M-21 -6V-26C-46 -32 -34 -60 -15 -51C-8 -66 10 -66 16 -51C36 -60 46 -32 21 -26V-6Z"/>
+        <path
+          fill="#fff"
+          d="M-21 -6V-26C-46 -32 -34 -60 -15 -51C-8 -66 10 -66 16 -51C36 -60 46 -32 21 -26V-6Z"
+        />
         <path fill="#fff" d="M-22 -9H22V4H-22ZM-8 -14V-28M8 -14V-28"/>
       }
       :crown => {

@@ -1,17 +1,36 @@
 // The words that circuit cases are made from.
 
 pub const moods: List<Text> = [
-  "Regrettable", "Damp", "Unseemly", "Protracted", "Ruffled", "Notorious", "Lopsided", "Feathered", "Needless", "Soggy",
+  "Regrettable", "Damp", "Unseemly", "Protracted", "Ruffled", "Notorious", "Lopsided", "Feathered",
+  "Needless", "Soggy",
 ]
 
 // Each is a petitioner and a story.
 pub const petitioners: List<(Text, Text)> = [
-  ("Gertrude, again", "Gertrude has found another hat. She no longer remembers life outside the courtroom."),
-  ("the Bishop", "The Bishop has been bitten, and will accept nothing less than these exact verdicts."),
-  ("a duck, anonymously", "The petitioner has no personal interest in the matter, and is certainly not jealous."),
-  ("the entire Post Office", "Both employees have signed. They would like to use the lane by the pond again."),
-  ("a visiting professor", "The professor has already published these verdicts, and needs them to come true."),
-  ("the Treasury", "The nation's reserves have been wagered on the following outcome, at eleven to two."),
+  (
+    "Gertrude, again",
+    "Gertrude has found another hat. She no longer remembers life outside the courtroom.",
+  ),
+  (
+    "the Bishop",
+    "The Bishop has been bitten, and will accept nothing less than these exact verdicts.",
+  ),
+  (
+    "a duck, anonymously",
+    "The petitioner has no personal interest in the matter, and is certainly not jealous.",
+  ),
+  (
+    "the entire Post Office",
+    "Both employees have signed. They would like to use the lane by the pond again.",
+  ),
+  (
+    "a visiting professor",
+    "The professor has already published these verdicts, and needs them to come true.",
+  ),
+  (
+    "the Treasury",
+    "The nation's reserves have been wagered on the following outcome, at eleven to two.",
+  ),
 ]
 
 // Each is a ruling's name and its holding.

@@ -8,59 +8,77 @@ import ./verdicts { Verdict }
 fn pick(phrases: [Str], turn: Int) -> Text { phrases[turn % phrases.size] }
 
 pub fn preamble(case: Case, turn: Int) -> Text {
-  flourish = pick([
-    "Seldom has a graver question been put to a finer mind.",
-    "We have read every page of the record, or had it described to us.",
-    "Empires have crumbled over less, though none comes to mind.",
-    "Lesser courts would tremble. We have merely had a second lunch.",
-  ], turn)
-  "We are asked by {case.petitioner} to pronounce upon a {case.hat.noun}. {flourish}"
+  flourish = pick(
+    [
+      "Seldom has a graver question been put to a finer mind.",
+      "We have read every page of the record, or had it described to us.",
+      "Empires have crumbled over less, though none comes to mind.",
+      "Lesser courts would tremble. We have merely had a second lunch.",
+    ],
+    turn,
+  )
+  "We are asked to pronounce upon a {case.hat.noun}, and by no less a party than {case.petitioner}. {flourish}"
 }
 
 pub fn opening(turn: Int, is_first: Bool) -> Text {
   if is_first { return "We begin, as all civilized peoples must, with" }
-  pick([
-    "We turn, with a heavy wig, to",
-    "Every schoolchild knows",
-    "The Court now bends its gaze upon",
-    "Nor have we forgotten, though we have tried,",
-    "We come, as night follows luncheon, to",
-    "It would be vulgar not to mention",
-    "There looms before us",
-  ], turn)
+  pick(
+    [
+      "We turn, with a heavy wig, to",
+      "Every schoolchild knows",
+      "The Court now bends its gaze upon",
+      "Nor have we forgotten, though we have tried,",
+      "We come, as night follows luncheon, to",
+      "It would be vulgar not to mention",
+      "There looms before us",
+    ],
+    turn,
+  )
 }
 
 // What the Court makes of the grounds, which have just been cited.
 pub fn inference(finding: Finding, turn: Int) -> Text {
   match (finding.verdict, finding.grounds.size) {
-    (:stands, 0) => pick([
-      "We have looked under the bench, and find no challenge to it.",
-      "Not one challenge lies against it, and we admire the silence.",
-      "It is unchallenged, much like ourselves.",
-    ], turn)
-    (:stands, 1) => pick([
-      "But that challenger has fallen, and one cannot overturn things from the floor.",
-      "That challenger has fallen, however, and we step over it.",
-      "But that challenger has fallen. Ex nihilo, nihil honk.",
-    ], turn)
+    (:stands, 0) => pick(
+      [
+        "We have looked under the bench, and find no challenge to it.",
+        "Not one challenge lies against it, and we admire the silence.",
+        "It is unchallenged, much like ourselves.",
+      ],
+      turn,
+    )
+    (:stands, 1) => pick(
+      [
+        "But that challenger has fallen, and one cannot overturn things from the floor.",
+        "That challenger has fallen, however, and we step over it.",
+        "But that challenger has fallen. Ex nihilo, nihil honk.",
+      ],
+      turn,
+    )
     (:stands, _) => "But every one of those challengers has fallen, and they make an untidy heap."
-    (:fallen, _) => pick([
-      "That challenger stands, and the rest is gravity.",
-      "As that challenger stands, we can only remove our wig and look away.",
-      "That challenger stands. Res ipsa honkitur.",
-      "Since that challenger stands, no flowers are requested.",
-    ], turn)
-    (:undecided, _) => pick([
-      "No challenger stands, yet not all have fallen. The Court has had to lie down.",
-      "We cannot say until that is settled, and that will never be settled.",
-      "We have followed this reasoning for some days, and keep passing the same tree.",
-    ], turn)
+    (:fallen, _) => pick(
+      [
+        "That challenger stands, and the rest is gravity.",
+        "As that challenger stands, we can only remove our wig and look away.",
+        "That challenger stands. Res ipsa honkitur.",
+        "Since that challenger stands, no flowers are requested.",
+      ],
+      turn,
+    )
+    (:undecided, _) => pick(
+      [
+        "No challenger stands, yet not all have fallen. The Court has had to lie down.",
+        "We cannot say until that is settled, and that will never be settled.",
+        "We have followed this reasoning for some days, and keep passing the same tree.",
+      ],
+      turn,
+    )
   }
 }
 
 pub table conclusion(verdict: Verdict) -> Str {
-  :stands => "It stands."
-  :fallen => "It falls."
+  :stands    => "It stands."
+  :fallen    => "It falls."
   :undecided => "It is undecided."
 }
 
@@ -82,13 +100,16 @@ pub fn on_counsel(filings: Size, par: Size) -> Text {
 }
 
 pub fn dissent(turn: Int) -> Text {
-  pick([
-    "I was not shown the hat.",
-    "I agree with every word, but not in that order.",
-    "The goose is looking at me, and I should like that recorded.",
-    "I had understood this to be a case about a moose.",
-    "Nobody ever asks whether a duck may own a hat.",
-    "I dissent from my previous dissent, which therefore falls.",
-    "My colleague has quoted Latin that does not exist.",
-  ], turn)
+  pick(
+    [
+      "I was not shown the hat.",
+      "I agree with every word, but not in that order.",
+      "The goose is looking at me, and I should like that recorded.",
+      "I had understood this to be a case about a moose.",
+      "Nobody ever asks whether a duck may own a hat.",
+      "I dissent from my previous dissent, which therefore falls.",
+      "My colleague has quoted Latin that does not exist.",
+    ],
+    turn,
+  )
 }

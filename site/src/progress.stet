@@ -15,4 +15,6 @@ pub fn record_win(listing: Listing, filings: Size) {
   @wins.change(it => it.fewest_filings[key] = min(filings, it.fewest_filings.get(key) else filings))
 }
 
-pub fn first_unwon() -> Listing? { written_listings().first_where(listing => best(listing) is none) }
+pub fn first_unwon() -> Listing? {
+  written_listings().first_where(listing => best(listing) is none)
+}

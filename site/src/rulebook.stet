@@ -9,7 +9,9 @@ pub view Rulebook(on.close) {
   <dialog.Dialog class="rulebook" aria-label="The rules" on.close={on.close()}>
     <header>
       <h2>"The rules"</h2>
-      <button class="ghost icon" aria-label="Close" on.click={on.close()}><Icon name={icons.x}/></button>
+      <button class="ghost icon" aria-label="Close" on.click={on.close()}>
+        <Icon name={icons.x}/>
+      </button>
     </header>
     <p>
       "The courts of Little Wadding have spent a century on whether a goose may own a hat. Each card is a ruling, and each arrow is its challenge to another. Get the verdicts that your client wants, in as few filings as you can."
@@ -17,13 +19,22 @@ pub view Rulebook(on.close) {
     <TheLaw/>
     <h3>"Filing an appeal"</h3>
     <ul>
-      <li><b>"To add a challenge, "</b>"press one ruling and then another, or drag between them. It may point forward in time."</li>
-      <li><b>"To redirect one, "</b>"press the knob on its arrow and then the new target, or drag the knob there."</li>
+      <li>
+        <b>"To add a challenge, "</b>
+        "press one ruling and then another, or drag between them. It may point forward in time."
+      </li>
+      <li>
+        <b>"To redirect one, "</b>
+        "press the knob on its arrow and then the new target, or drag the knob there."
+      </li>
       <li>
         <b>"A ruling with a ribbon is under seal. "</b>
         "You can't aim a challenge at it, or move one off it. It can still challenge others."
       </li>
-      <li><b>"Par "</b>"is the fewest filings that can win, and earns three feathers. Undoing is free."</li>
+      <li>
+        <b>"Par "</b>
+        "is the fewest filings that can win, and earns three feathers. Undoing is free."
+      </li>
     </ul>
     <h3>"Keys"</h3>
     <shortcuts.Sheet commands={keys.commands}/>
@@ -33,7 +44,9 @@ pub view Rulebook(on.close) {
 // The two tests, each beside the kind of arrow that such a ruling has.
 pub view TheLaw() {
   <ul class="law">
-    <Clause verdict={:stands}>"A ruling "<b>"stands"</b>" when all its challengers have fallen."</Clause>
+    <Clause verdict={:stands}>
+      "A ruling "<b>"stands"</b>" when all its challengers have fallen."
+    </Clause>
     <Clause verdict={:fallen}>"It "<b>"falls"</b>" when any challenger stands."</Clause>
     <Clause verdict={:undecided}>"Anything else is "<b>"undecided"</b>"."</Clause>
   </ul>
