@@ -91,7 +91,13 @@ pub fn Hearing.file(edit self, appeal: Appeal) {
   @appeals.push(appeal)
 }
 
-pub fn Hearing.is_won(self) -> Bool { @petition.is_granted(judge(@board).verdicts) }
+pub fn Hearing.is_won(self) -> Bool {
+  claim result == every request in @petition.requests {
+    judge(@board).verdicts.get(request.ruling) == request.verdict
+  }
+
+  @petition.is_granted(judge(@board).verdicts)
+}
 
 // The challenges that are on the board only because of the player's appeals.
 pub fn Hearing.new_challenges(self) -> List<Challenge> {

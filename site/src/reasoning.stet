@@ -33,12 +33,27 @@ pub fn reason(hearing: Hearing) -> Reasoning {
     is_sound(finding, hearing.board, judge(hearing.board).verdicts)
   }
 
+  // Nor can it get by with saying nothing: it has a finding on each ruling in the petition.
+  claim every request in hearing.petition.requests {
+    if 0 <= request.ruling < hearing.board.size {
+      any finding in result.findings { finding.ruling == request.ruling }
+    }
+  }
+
   board = hearing.board
   judgment = judge(board)
-  needed = rulings_to_explain(hearing, judgment)
+  needed = supporting_rulings(hearing, judgment)
   var findings = List<Finding>()
   for ruling in 0..board.size {
-    if needed.has(ruling) { findings.push(find(board, judgment, ruling)) }
+    invariant every earlier in 0..ruling {
+      if hearing.petition.seals(earlier) {
+        any finding in findings { finding.ruling == earlier }
+      }
+    }
+
+    if hearing.petition.seals(ruling) or needed.has(ruling) {
+      findings.push(find(board, judgment, ruling))
+    }
   }
 
   // Undecided rulings share a step, and read best from the latest back to the earliest.
@@ -46,14 +61,16 @@ pub fn reason(hearing: Hearing) -> Reasoning {
   Reasoning { allowed: hearing.new_challenges(), findings }
 }
 
-// The rulings in the petition, and all that their verdicts rest on.
-fn rulings_to_explain(hearing: Hearing, judgment: Judgment) -> Set<Int> {
+// All the rulings that the petition's verdicts rest on, however indirectly.
+fn supporting_rulings(hearing: Hearing, judgment: Judgment) -> Set<Int> {
   var needed = Set<Int>()
   var waiting = hearing.petition.requests.map(request => request.ruling)
   while waiting.pop() is some(ruling) {
-    if needed.has(ruling) { continue }
-    needed.add(ruling)
-    for c in find(hearing.board, judgment, ruling).grounds { waiting.push(c.from) }
+    for c in find(hearing.board, judgment, ruling).grounds {
+      if needed.has(c.from) { continue }
+      needed.add(c.from)
+      waiting.push(c.from)
+    }
   }
 
   needed
