@@ -1,4 +1,4 @@
-import test_tabs { css, open_tab, wait }
+import test_tabs { BoundingBox, css, open_tab, wait }
 import ./helpers { add, clerk, has_arrow, redirect, stamps }
 
 with test_tabs
@@ -86,4 +86,27 @@ test "a card tells a screen reader its verdict and its challengers" {
   tab = open_tab("/")
   expect tab.attribute("Goose v. Hatter", "aria-description")
     == "1903: A goose may own a hat. Fallen. Challengers: Re Poultry. Under seal, and must stand."
+}
+
+test "a new arrow is drawn between its two cards, with its head at the one that's challenged" {
+  tab = open_tab("/")
+  add(tab, "Re Jack Frost", "Re Poultry")
+  (from, to) = (tab.bounding_box("Re Jack Frost"), tab.bounding_box("Re Poultry"))
+  arrow = `.arrow[data-challenge="Re Jack Frost → Re Poultry"]`
+  (shaft, head) = (tab.bounding_box(css("{arrow} .shaft")), tab.bounding_box(css("{arrow} .head")))
+  expect around(shaft).overlaps(from) and around(head).overlaps(to)
+  expect not around(head).overlaps(from)
+
+  // An arrow looks live or spent according to the ruling that it comes from.
+  wait(3s)
+  expect tab.count(css(".arrow.stands")) == 2 and tab.count(css("{arrow}.stands")) == 1
+}
+
+fn around(box: BoundingBox) -> BoundingBox {
+  BoundingBox {
+    x: box.x - 15.0,
+    y: box.y - 15.0,
+    width: box.width + 30.0,
+    height: box.height + 30.0,
+  }
 }
