@@ -76,3 +76,19 @@ test "a win that's undone while it spreads gets no opinion" {
   wait(6s)
   expect not tab.is_visible(role(:dialog))
 }
+
+test "a paragraph quotes its own ruling, and gives the reason for its verdict" {
+  tab = open_tab("/")
+  play_model_answer(tab, written_cases[0])
+  paragraph = tab.texts(css("article li"))[1]
+  expect paragraph.contains("Re Drizzle (1968): Weather does not bite. The record shows that")
+  expect paragraph.contains("hat challenger stands") and paragraph.ends_with("It falls.")
+}
+
+test "the court's order follows the verdict on the hat" {
+  (number, order) =
+    each((3, "top hat shall be kept from"), (4, "nightcap shall be hung just above"))
+  tab = open_tab("/?case={number}")
+  play_model_answer(tab, written_cases[number - 1])
+  expect tab.has_text(css(".order"), order)
+}

@@ -96,6 +96,7 @@ test "a new arrow is drawn between its two cards, with its head at the one that'
   (shaft, head) = (tab.bounding_box(css("{arrow} .shaft")), tab.bounding_box(css("{arrow} .head")))
   expect around(shaft).overlaps(from) and around(head).overlaps(to)
   expect not around(head).overlaps(from)
+  expect around(head).overlaps(tab.bounding_box("Redirect: Re Jack Frost challenges Re Poultry"))
 
   // An arrow looks live or spent according to the ruling that it comes from.
   wait(3s)
