@@ -84,3 +84,13 @@ test "today's case goes by the date" {
   digits = "{time.date(Clock.now())}".replace("-", "")
   expect place(tab) == "Circuit case {digits}"
 }
+
+test "wins are saved under the names that earlier visits used" {
+  tab = open_tab("/?circuit=2")
+  play_model_answer(tab, circuit_case(2))
+  tab.visit("/?case=3")
+  play_model_answer(tab, written_cases[2])
+  expect tab.stored(:local, "overruled-again") == `{"fewest_filings":{"circuit 2":2,"top_hat":1}}`
+  expect written_listings().map(listing => listing.key()).join(" ")
+    == "bowler bonnet top_hat nightcap fez boater party_hat tricorn toque crown"
+}
