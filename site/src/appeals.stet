@@ -56,6 +56,7 @@ pub type Hearing {
 
 pub fn Hearing.new(board: Board, petition: Petition) -> Hearing {
   claim result.board == board and result.original == board and result.appeals.is_empty()
+  claim result.petition == petition
 
   Hearing { petition, original: board, appeals: [], board }
 }

@@ -5,11 +5,11 @@ pub data Challenge { from: Int, to: Int }
 
 pub type Board { pub readonly size: Size, pub readonly challenges: List<Challenge> }
   // Every challenge joins two different rulings that are on the board.
-  claim every challenge in @challenges { joins_two(@size, challenge) }
-
-fn joins_two(size: Size, challenge: Challenge) -> Bool {
-  0 <= challenge.from < size and 0 <= challenge.to < size and challenge.from != challenge.to
-}
+  claim every c in @challenges { 0 <= c.from < @size and 0 <= c.to < @size and c.from != c.to }
+  // A ruling can't challenge the same ruling twice.
+  claim every later in 0..@challenges.size {
+    every earlier in 0..later { @challenges[earlier] != @challenges[later] }
+  }
 
 pub fn Board.new(size: Size) -> Board {
   claim result.size == size and result.challenges.is_empty()
@@ -19,6 +19,9 @@ pub fn Board.new(size: Size) -> Board {
 
 // Builds a board from pairs of a challenger and its target.
 pub fn Board.of(size: Size, pairs: [(Int, Int)]) -> Board {
+  claim result.size == size
+  claim result.challenges == pairs.map(((from, to)) => Challenge { from, to })
+
   var board = Board(size)
   for (from, to) in pairs {
     challenge = Challenge { from, to }
@@ -31,7 +34,9 @@ pub fn Board.of(size: Size, pairs: [(Int, Int)]) -> Board {
 
 pub fn Board.has(self, challenge: Challenge) -> Bool { @challenges.has(challenge) }
 
-pub fn Board.can_hold(self, challenge: Challenge) -> Bool { joins_two(@size, challenge) }
+pub fn Board.can_hold(self, challenge: Challenge) -> Bool {
+  0 <= challenge.from < @size and 0 <= challenge.to < @size and challenge.from != challenge.to
+}
 
 pub fn Board.add(edit self, challenge: Challenge) {
   proved require @can_hold(challenge) and not @has(challenge)
