@@ -1,7 +1,8 @@
 import test_tabs { BrowserTab, css, wait }
+import ./appeals { Hearing }
 import ./board { Board, Challenge }
 import ./cases { Case }
-import ./search { shortest_win }
+import ./search { open_appeals, shortest_win }
 
 // There are few enough of these that generated challenges often meet and form loops.
 pub type Few = Int where 0 <= it < 6
@@ -64,4 +65,15 @@ pub fn play_model_answer(tab: BrowserTab, case: Case) {
   }
 
   wait(6s)
+}
+
+// Files an appeal for each of the picks, which choose among those that the clerk would accept.
+pub fn after_appeals(take hearing: Hearing, picks: [u16]) -> Hearing {
+  for pick in picks {
+    choices = open_appeals(hearing)
+    if choices.is_empty() { break }
+    hearing.file(choices[pick % choices.size]) catch _ { panic("an open appeal was refused") }
+  }
+
+  hearing
 }

@@ -18,11 +18,23 @@ spec fn is_sound(finding: Finding, board: Board, verdicts: [Verdict]) -> Bool {
     :stands => (every c in board.challenges { c.to != ruling or grounds.has(c) })
       and (every c in grounds { verdicts.get(c.from) == :fallen })
     :fallen => grounds.size == 1 and verdicts.get(grounds[0].from) == :stands
-    :undecided => grounds.size > 0 and (every c in grounds { verdicts.get(c.from) == :undecided })
+    :undecided => grounds.size > 0
+      and (every c in grounds { verdicts.get(c.from) == :undecided })
+      and (every c in board.challenges {
+        c.to != ruling or grounds.has(c) or verdicts.get(c.from) == :fallen
+      })
   }
 }
 
+spec fn explains(findings: [Finding], ruling: Int) -> Bool {
+  any finding in findings { finding.ruling == ruling }
+}
+
 pub fn reason(hearing: Hearing) -> Reasoning {
+  require every request in hearing.petition.requests { 0 <= request.ruling < hearing.board.size }
+  claim terminates
+  claim never panics
+
   // The opinion cites only challenges that really exist on the board.
   claim every c in result.allowed { hearing.board.has(c) and not hearing.original.has(c) }
   claim every finding in result.findings {
@@ -34,9 +46,23 @@ pub fn reason(hearing: Hearing) -> Reasoning {
   }
 
   // Nor can it get by with saying nothing: it has a finding on each ruling in the petition.
-  claim every request in hearing.petition.requests {
-    if 0 <= request.ruling < hearing.board.size {
-      any finding in result.findings { finding.ruling == request.ruling }
+  claim every request in hearing.petition.requests { explains(result.findings, request.ruling) }
+
+  // It lists every challenge that the player has put on the board.
+  claim every c in hearing.board.challenges { hearing.original.has(c) or result.allowed.has(c) }
+  claim result.allowed.all_distinct(c => c)
+
+  // Each ruling that it relies on has a finding of its own, and none has two.
+  claim every finding in result.findings {
+    every c in finding.grounds { explains(result.findings, c.from) }
+  }
+
+  claim result.findings.all_distinct(finding => finding.ruling)
+
+  // It never argues in a circle: a settled verdict rests only on findings that come before it.
+  claim every at, finding in result.findings {
+    if finding.verdict != :undecided {
+      every c in finding.grounds { explains(result.findings[..at], c.from) }
     }
   }
 
@@ -46,10 +72,16 @@ pub fn reason(hearing: Hearing) -> Reasoning {
   var findings = List<Finding>()
   for ruling in 0..board.size {
     invariant every earlier in 0..ruling {
-      if hearing.petition.seals(earlier) {
-        any finding in findings { finding.ruling == earlier }
-      }
+      if hearing.petition.seals(earlier) or needed.has(earlier) { explains(findings, earlier) }
     }
+
+    invariant every finding in findings {
+      0 <= finding.ruling < ruling
+        and is_good(finding, board, judgment)
+        and every c in finding.grounds { needed.has(c.from) }
+    }
+
+    invariant findings.all_distinct(finding => finding.ruling)
 
     if hearing.petition.seals(ruling) or needed.has(ruling) {
       findings.push(find(board, judgment, ruling))
@@ -57,18 +89,72 @@ pub fn reason(hearing: Hearing) -> Reasoning {
   }
 
   // Undecided rulings share a step, and read best from the latest back to the earliest.
+  spec unsorted = findings
   findings.sort_by(finding => (judgment.steps[finding.ruling], -finding.ruling))
+  proof permutation_distinct(unsorted, findings, finding => finding.ruling)
+  prove every finding in findings { is_good(finding, board, judgment) }
+  prove every finding in findings {
+    every c in finding.grounds { explains(findings, c.from) }
+  }
+
+  prove every at, finding in findings {
+    every other, earlier in findings {
+      if judgment.steps[earlier.ruling] < judgment.steps[finding.ruling] {
+        other < at and explains(findings[..at], earlier.ruling)
+      }
+    }
+  }
+
   Reasoning { allowed: hearing.new_challenges(), findings }
 }
 
 // All the rulings that the petition's verdicts rest on, however indirectly.
 fn supporting_rulings(hearing: Hearing, judgment: Judgment) -> Set<Int> {
+  proved require is_judgment_of(hearing.board, judgment)
+  proved require every request in hearing.petition.requests {
+    0 <= request.ruling < hearing.board.size
+  }
+
+  claim terminates
+  claim never panics
+  claim every ruling in 0..hearing.board.size {
+    if hearing.petition.seals(ruling) or result.has(ruling) {
+      every c in find(hearing.board, judgment, ruling).grounds { result.has(c.from) }
+    }
+  }
+
   var needed = Set<Int>()
   var waiting = hearing.petition.requests.map(request => request.ruling)
   while waiting.pop() is some(ruling) {
-    for c in find(hearing.board, judgment, ruling).grounds {
+    invariant every r in waiting { 0 <= r < hearing.board.size }
+    invariant every r in needed { 0 <= r < hearing.board.size }
+    invariant needed.size <= hearing.board.size
+    decreases waiting.size + hearing.board.size - needed.size
+    invariant every other in 0..hearing.board.size {
+      if (hearing.petition.seals(other) or needed.has(other)) and not waiting.has(other) {
+        every c in find(hearing.board, judgment, other).grounds { needed.has(c.from) }
+      }
+    }
+
+    grounds = find(hearing.board, judgment, ruling).grounds
+    spec lead = waiting.size - needed.size
+    for at, c in grounds {
+      invariant every r in waiting { 0 <= r < hearing.board.size }
+      invariant every r in needed { 0 <= r < hearing.board.size }
+      invariant needed.size <= hearing.board.size and waiting.size - needed.size == lead
+      invariant every other in 0..hearing.board.size {
+        if (hearing.petition.seals(other) or needed.has(other))
+            and not waiting.has(other)
+            and other != ruling {
+          every cited in find(hearing.board, judgment, other).grounds { needed.has(cited.from) }
+        }
+      }
+
+      invariant every done in grounds[..at] { needed.has(done.from) }
+
       if needed.has(c.from) { continue }
       needed.add(c.from)
+      proof pigeonhole_in_range(needed.items(), entry => entry.key, 0, hearing.board.size)
       waiting.push(c.from)
     }
   }
@@ -76,7 +162,29 @@ fn supporting_rulings(hearing: Hearing, judgment: Judgment) -> Set<Int> {
   needed
 }
 
+spec fn is_judgment_of(board: Board, judgment: Judgment) -> Bool {
+  obeys_both_tests(board, judgment.verdicts)
+    and is_well_founded(board, judgment.verdicts, judgment.steps)
+}
+
+// The finding is sound, and if it's settled, so were its grounds, at an earlier step.
+spec fn is_good(finding: Finding, board: Board, judgment: Judgment) -> Bool {
+  is_sound(finding, board, judgment.verdicts)
+    and judgment.steps.size == board.size
+    and 0 <= finding.ruling < board.size
+    and every c in finding.grounds {
+      board.has(c)
+        and (finding.verdict == :undecided
+          or judgment.steps[c.from] < judgment.steps[finding.ruling])
+    }
+}
+
 fn find(board: Board, judgment: Judgment, ruling: Int) -> Finding {
+  proved require is_judgment_of(board, judgment)
+  require 0 <= ruling < board.size
+  claim result.ruling == ruling and is_good(result, board, judgment)
+  claim never panics
+
   Judgment { verdicts, steps } = judgment
   against = board.against(ruling)
   grounds = match verdicts[ruling] {

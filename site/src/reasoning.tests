@@ -1,5 +1,5 @@
 import ./appeals { Appeal }
-import ./helpers { Few, board_from }
+import ./helpers { Few, after_appeals, board_from }
 import ./petition { Petition, Request }
 
 fn hearing_about(ruling: Int, board: Board) -> Hearing {
@@ -33,6 +33,33 @@ test "the petition is answered, and each reason is given before it's relied on" 
 ) {
   findings = reason(hearing_about(asked, board_from(pairs))).findings
   expect findings.count(finding => finding.ruling == asked) == 1
+  for at, finding in findings {
+    known = if finding.verdict == :undecided { findings[..] } else { findings[..at] }
+    expect finding.grounds.all(c => known.any(other => other.ruling == c.from))
+  }
+}
+
+test "after any appeals, the reasoning has just the findings that the petition rests on, in order" (
+  pairs: List<(Few, Few)>,
+  asked: [Few; 3],
+  picks: List<u16>,
+) {
+  petition = Petition { requests: asked.map(ruling => Request { ruling, verdict: :stands }) }
+  hearing = after_appeals(Hearing(board_from(pairs), petition), picks[..min(picks.size, 6)])
+  Reasoning { allowed, findings } = reason(hearing)
+  made = hearing.appeals.map(appeal => appeal.challenge)
+  expect Set.of(allowed)
+    == Set.of(made.filter(c => hearing.board.has(c) and not hearing.original.has(c)))
+
+  var relevant = Set.of(asked.map(ruling => Int(ruling)))
+  for _ in findings {
+    for finding in findings {
+      if not relevant.has(finding.ruling) { continue }
+      for c in finding.grounds { relevant.add(c.from) }
+    }
+  }
+
+  expect findings.size == relevant.size and findings.all(finding => relevant.has(finding.ruling))
   for at, finding in findings {
     known = if finding.verdict == :undecided { findings[..] } else { findings[..at] }
     expect finding.grounds.all(c => known.any(other => other.ruling == c.from))
