@@ -1,5 +1,7 @@
-import test_tabs { css, open_tab, role, wait }
+import test_tabs { BrowserTab, css, open_tab, role, wait }
+import ./board { Board }
 import ./helpers { add, clerk, has_arrow, stamps }
+import ./verdicts { judge }
 
 with test_tabs
 
@@ -60,7 +62,25 @@ test "nothing is cut off, and the chart stays still while the clerk talks" {
   }
 }
 
-test "random play never breaks the page" {
+// Reads the board from the arrows that are drawn, whichever case the page has wandered to.
+fn board_on_chart(tab: BrowserTab) -> Board {
+  names = tab.texts(css("main .name"))
+  var pairs = List<(Int, Int)>()
+  for from, challenger in names {
+    for to, target in names {
+      if has_arrow(tab, challenger, target) { pairs.push((from, to)) }
+    }
+  }
+
+  expect names.size >= 5 and pairs.size == tab.count(css("main .arrow"))
+  Board.of(names.size, pairs)
+}
+
+test "random play never breaks the page, or leaves a stamp at odds with the arrows" {
   set_time_limit(120s)
-  open_tab("/?case={each(1, 5, 10)}").run_random_steps(60)
+  tab = open_tab("/?case={each(1, 5, 10)}")
+  for steps in [60, 10, 10, 10, 10] {
+    tab.run_random_steps(steps)
+    expect stamps(tab) == judge(board_on_chart(tab)).verdicts.map(it => Text(it.stamp)).join(" ")
+  }
 }

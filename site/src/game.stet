@@ -35,6 +35,11 @@ pub var latest_wave = List<Int>()
 // This waits for the chart to catch up, so that the news doesn't arrive before its cause.
 pub live is_granted = not show_change.running and @hearing.is_won()
 
+// These are checked after every event of every test on the page, including random play.
+tested claim show_change.running or @verdicts == judge(@hearing.board).verdicts
+tested claim @hearing.original == @case.board and @hearing.petition == @case.petition
+tested claim if @is_opinion_open { @hearing.is_won() }
+
 pub live remark = if @held is some(grip) {
   remarks.on_holding(@case, grip)
 } else {

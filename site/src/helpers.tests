@@ -1,5 +1,5 @@
 import test_tabs { BrowserTab, css, wait }
-import ./appeals { Hearing }
+import ./appeals { Appeal, Hearing }
 import ./board { Board, Challenge }
 import ./cases { Case }
 import ./search { open_appeals, shortest_win }
@@ -56,14 +56,15 @@ pub fn redirect(tab: BrowserTab, from: Str, instead_of: Str, to: Str) {
 pub fn clerk(tab: BrowserTab) -> Text { tab.texts(css(".remark")).join("") }
 
 // This uses only the keyboard.
-pub fn play_model_answer(tab: BrowserTab, case: Case) {
-  for appeal in case.model_answer {
-    from = case.name_of(appeal.challenge.from)
-    knob = appeal.instead_of.map(former => "Redirect: {from} challenges {case.name_of(former)}")
-    tab.press_in(knob else from, "enter")
-    tab.press_in(case.name_of(appeal.challenge.to), "enter")
-  }
+pub fn press_appeal(tab: BrowserTab, case: Case, appeal: Appeal) {
+  from = case.name_of(appeal.challenge.from)
+  knob = appeal.instead_of.map(former => "Redirect: {from} challenges {case.name_of(former)}")
+  tab.press_in(knob else from, "enter")
+  tab.press_in(case.name_of(appeal.challenge.to), "enter")
+}
 
+pub fn play_model_answer(tab: BrowserTab, case: Case) {
+  for appeal in case.model_answer { press_appeal(tab, case, appeal) }
   wait(6s)
 }
 

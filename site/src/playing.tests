@@ -1,0 +1,226 @@
+// Plays generated games on the page and on a model, and compares all that the player can see. The
+// model is a list of Hearings, whose rules are proved, and has no animation to fall behind in.
+import random { Rng }
+import test_tabs { BrowserTab, css, open_tab, wait }
+import ./appeals { Appeal, Hearing }
+import ./board { Challenge }
+import ./cases { Case }
+import ./circuit { CircuitNumber }
+import ./docket { written_cases }
+import ./helpers { has_arrow, press_appeal }
+import ./listing { Listing }
+import ./reasoning { reason }
+import ./search { open_appeals, shortest_win }
+import ./verdicts { Verdict, judge }
+
+with test_tabs
+
+// `add` may be refused. `win` plays a shortest win, and starts over first if none is near.
+type Move = add(Int, Int) | file(Int) | win | undo | redo | start_over | hint | open(Int)
+
+// How long the player waits after a move. A short wait leaves its change half spread.
+table Pause   | length: Duration {
+  no_time     | 0ms
+  one_wave    | 500ms
+  three_waves | 1400ms
+  until_still | 7s
+}
+
+type Model {
+  case: Case,
+  now: Hearing,
+  past: List<Hearing> = [],
+  undone: List<Hearing> = [],
+  opinions_read: Int = 0,
+}
+
+fn Model.new(case: Case) -> Model { Model { case, now: case.open_hearing() } }
+
+fn Model.change_to(edit self, take next: Hearing) {
+  @past.push(replace(edit @now, next))
+  @undone.clear()
+}
+
+fn Model.file(edit self, tab: BrowserTab, appeal: Appeal) {
+  press_appeal(tab, @case, appeal)
+  var next = copy @now
+  next.file(appeal) catch _ { return }
+  @change_to(next)
+}
+
+fn Model.play(edit self, tab: BrowserTab, move: Move) {
+  size = @case.board.size
+  match move {
+    :add(from, to) => @file(tab, Appeal.add(from % size, to % size))
+    :file(pick) => {
+      choices = open_appeals(@now)
+      @file(tab, choices[pick % choices.size])
+    }
+    :win => {
+      nearby = shortest_win(@now, 3)
+      if nearby is none { @play(tab, :start_over) }
+      for appeal in nearby else copy @case.model_answer { @file(tab, appeal) }
+    }
+    :undo => if @past.pop() is some(earlier) {
+      tab.press_in("Undo", "enter")
+      @undone.push(replace(edit @now, earlier))
+    }
+    :redo => if @undone.pop() is some(later) {
+      tab.press_in("Redo", "enter")
+      @past.push(replace(edit @now, later))
+    }
+    :start_over => if not @now.appeals.is_empty() {
+      tab.press_in("Start over", "enter")
+      @change_to(@case.open_hearing())
+    }
+    :hint => if not @now.is_won() { tab.press_in("Hint", "enter") }
+    :open(pick) => {
+      case = written_cases[pick % written_cases.size]
+      tab.press_in("Docket", "enter")
+      tab.press_in(css(".peg", showing: case.title), "enter")
+      if case != @case {
+        self = Model { ..Model(case), opinions_read: @opinions_read }
+      }
+    }
+  }
+}
+
+// What follows the board at once, even while a change is spreading.
+fn Model.expect_board(self, tab: BrowserTab) {
+  expect tab.count(css("main .arrow")) == @now.board.challenges.size
+  for c in @now.board.challenges {
+    expect has_arrow(tab, @case.name_of(c.from), @case.name_of(c.to))
+  }
+
+  expect tab.count(css(".knob")) == @now.board.challenges.count(c => not @case.petition.seals(c.to))
+  expect tab.texts(css(".tally dd")) == ["{@now.appeals.size}", "{@case.par()}"]
+  expect tab.is_disabled("Undo") == @past.is_empty()
+  expect tab.is_disabled("Redo") == @undone.is_empty()
+}
+
+// What has to have caught up with the board once the chart is still.
+fn Model.expect_verdicts(self, tab: BrowserTab) {
+  verdicts = judge(@now.board).verdicts
+  expect tab.texts(css("main .stamp")) == verdicts.map(verdict => Text(verdict.stamp))
+  expect tab.count(css("main .goose.{verdicts[0].name}")) == 1
+  for verdict in Verdict.all {
+    expect tab.texts(css("main .paper.{verdict.name} .name"))
+      == @names_where(ruling => verdicts[ruling] == verdict)
+  }
+
+  for c in @now.board.challenges {
+    label = "{@case.name_of(c.from)} → {@case.name_of(c.to)}"
+    expect tab.count(css("main .arrow.{verdicts[c.from].name}[data-challenge=\"{label}\"]")) == 1
+  }
+
+  requests = @case.petition.requests
+  met = requests.filter(it => verdicts[it.ruling] == it.verdict)
+  expect tab.texts(css(".requests li")) == requests.map(it => {
+    "{@case.name_of(it.ruling)} {it.verdict.demand} ({if met.has(it) { "met" } else { "not yet" }})"
+  })
+
+  expect tab.texts(css(".requests .met i")) == met.map(it => Text(@case.name_of(it.ruling)))
+  expect tab.texts(css("main .paper:has(.seal.met) .name"))
+    == @names_where(ruling => met.any(it => it.ruling == ruling))
+  expect tab.is_visible("Opinion") == (met.size == requests.size)
+}
+
+fn Model.names_where(self, is_wanted: fn(Int) -> Bool) -> List<Text> {
+  List
+    .filled_by(@case.board.size, at => Int(at))
+    .filter(is_wanted)
+    .map(at => Text(@case.name_of(at)))
+}
+
+fn Model.citations(self, challenges: [Challenge]) -> List<Text> {
+  challenges.map(c => "{@case.name_of(c.from)} challenges {@case.name_of(c.to)}")
+}
+
+// The opinion's words have to be the proved reasoning, and cite only arrows on the chart.
+fn Model.read_opinion(edit self, tab: BrowserTab) {
+  expect @now.is_won()
+  for citation in tab.texts(css("cite")) {
+    (from, to) = citation.cut_text(" challenges ")
+    expect has_arrow(tab, from, to else "")
+  }
+
+  argument = reason(@now)
+  expect not argument.allowed.is_empty()
+  expect tab.texts(css("article > p cite")) == @citations(argument.allowed)
+  expect tab.texts(css("article li i"))
+    == argument.findings.map(it => Text(@case.name_of(it.ruling)))
+  for at, finding in argument.findings {
+    paragraph = "article li:nth-child({at + 1})"
+    expect tab.texts(css("{paragraph} cite")) == @citations(finding.grounds)
+    expect tab.texts(css("{paragraph} strong")) == [
+      match finding.verdict {
+        :stands => "It stands."
+        :fallen => "It falls."
+        :undecided => "It is undecided."
+      },
+    ]
+  }
+
+  over_par = @now.appeals.size - @case.par()
+  expect tab.name_of(css(".granted .feathers")) == "{max(3 - over_par, 1)} of 3 feathers"
+  expect tab.has_text(css(".counsel"), "could not have been done in fewer") == (over_par == 0)
+  tab.press_in("Back to the chart", "enter")
+  @opinions_read += 1
+}
+
+fn draw_turn(edit rng: Rng) -> (Move, Pause) {
+  (a, b) = (rng.below(1000), rng.below(1000))
+  moves: List<Move> = [
+    :add(a, b),
+    :file(a),
+    :file(a),
+    :win,
+    :win,
+    :undo,
+    :undo,
+    :undo,
+    :redo,
+    :redo,
+    :start_over,
+    :hint,
+  ]
+  move = if rng.chance(0.03) { Move.open(a) } else { moves[rng.below(moves.size)] }
+  (move, Pause.all[rng.below(Pause.all.size)])
+}
+
+fn Model.take_turn(edit self, tab: BrowserTab, move: Move, pause: Pause) {
+  @play(tab, move)
+  wait(pause.length)
+  if tab.is_visible("Petition granted") { @read_opinion(tab) }
+  @expect_board(tab)
+  if pause == :until_still { @expect_verdicts(tab) }
+}
+
+// The games come from fixed seeds, since the usual 200 generated ones would take minutes.
+fn play_game(listing: Listing, seed: Int) {
+  tab = open_tab("/{listing.address()}")
+  var model = Model(listing.to_case()), rng = random.new(seed)
+
+  // A game opens with a stray appeal that's still spreading when a win follows it.
+  model.take_turn(tab, :file(rng.below(1000)), :one_wave)
+  model.take_turn(tab, :win, :until_still)
+  for _ in 0..24 {
+    (move, pause) = draw_turn(edit rng)
+    model.take_turn(tab, move, pause)
+  }
+
+  model.take_turn(tab, :hint, :until_still)
+  expect model.opinions_read > 0
+}
+
+test "the page agrees with the board throughout a game of each written case" {
+  set_time_limit(120s)
+  number = each(1..=10)
+  play_game(:written(number), number)
+}
+
+test "the page agrees with the board throughout games on the circuit" {
+  set_time_limit(120s)
+  number: CircuitNumber = each(11, 12, 13, 14, 20270108, 20270109)
+  play_game(:circuit(number), number)
+}
