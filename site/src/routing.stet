@@ -13,6 +13,9 @@ const slant_cost = 110.0
 const crowding_cost = 400.0
 const off_center_cost = 8.0
 
+// A knob that's covered can't be pressed, which is worse than any tangle.
+const covered_knob_cost = 100_000.0
+
 const door_margin = 7.0
 const card_margin = 14.0
 const lane_width = 15.0
@@ -66,7 +69,7 @@ fn Router.cheapest_way(self, challenge: Challenge) -> List<Point> {
         continue
       }
 
-      cost = here.cost + @leg_cost(line, here.stop, next.stop)
+      cost = here.cost + @leg_cost(line, here, next.stop)
       if cost < next.cost { (next.cost, next.way) = (cost, here.way + [line.to]) }
     }
   }
@@ -112,16 +115,16 @@ fn doors(card: Area) -> List<Stop> {
   stops
 }
 
-fn Router.leg_cost(self, line: Line, start: Stop, end: Stop) -> F64 {
-  var cost = line.length() + door_cost(start, line.to) + door_cost(end, line.from)
+fn Router.leg_cost(self, line: Line, start: Lead, end: Stop) -> F64 {
+  var cost = line.length() + door_cost(start.stop, line.to) + door_cost(end, line.from)
   for other in @lines {
     if other.crosses(line) { cost += crossing_cost }
     if are_crowded(line, other) { cost += crowding_cost }
   }
 
   if not end.is_end { return cost + bend_cost }
-  knob = Arrow.through([line.from, line.to]).knob()
-  cost + crowding_cost * F64(@knobs.count(other => other.distance_to(knob) < knob_room))
+  knob = Arrow.through(start.way + [line.to]).knob()
+  cost + covered_knob_cost * F64(@knobs.count(other => other.distance_to(knob) < knob_room))
 }
 
 // An arrow is clearest when it meets a card squarely, in the middle of a side.

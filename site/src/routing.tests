@@ -1,4 +1,9 @@
+import random
+import ./appeals { Hearing }
+import ./cases { Case }
+import ./circuit { circuit_case }
 import ./docket { written_cases }
+import ./helpers { after_appeals }
 import ./search { open_appeals }
 
 fn expect_clear_way(arrow: Arrow, challenge: Challenge, cards: [Area]) {
@@ -50,5 +55,63 @@ test "there's still a way when every ruling challenges every other" {
       challenge = Challenge { from, to }
       if from != to { expect_clear_way(router.route(challenge), challenge, cards) }
     }
+  }
+}
+
+// Routes a board as the page does, with the case's own challenges first, and checks every arrow.
+fn expect_clear_chart(layout: Layout, case: Case, hearings: [Hearing]) {
+  cards = layout.cards(case.rulings)
+  var opening = Router(layout, cards)
+  original = opening.route_all(case.board.challenges)
+  for hearing in hearings {
+    var router = copy opening, knobs = List<Point>()
+    kept = original.filter(routed => hearing.board.has(routed.challenge))
+    for routed in kept + router.route_all(hearing.new_challenges()) {
+      expect_clear_way(routed.arrow, routed.challenge, cards)
+      knob = routed.arrow.knob()
+      expect not cards.any(card => card.contains(knob))
+      expect 0.0 < knob.x < layout.width() and 0.0 < knob.y < layout.height()
+      expect knobs.all(other => other.distance_to(knob) > 30.0)
+      knobs.push(knob)
+    }
+  }
+}
+
+fn after_each_new_challenge(case: Case) -> List<Hearing> {
+  var hearings = List<Hearing>()
+  for at, appeal in open_appeals(case.open_hearing()) {
+    if appeal.instead_of is none { hearings.push(after_appeals(case.open_hearing(), [u16(at)])) }
+  }
+
+  hearings
+}
+
+// On a phone, one appeal in each of the last three used to put a knob on top of another.
+test "on the circuit, any first appeal has a clear way and a knob of its own" {
+  set_time_limit(120s)
+  case = circuit_case(each(1, 2, 3, 4, 20270108, 54, 55, 1683))
+  for layout in Layout.all {
+    expect_clear_chart(layout, case, after_each_new_challenge(case))
+  }
+}
+
+test "circuit cases have clear charts when they open, and once they're won" {
+  set_time_limit(120s)
+  for number in 1..=60 {
+    case = circuit_case(number)
+    var won = case.open_hearing()
+    for appeal in case.model_answer { won.file(appeal) }
+    for layout in Layout.all { expect_clear_chart(layout, case, [case.open_hearing(), won]) }
+  }
+}
+
+test "the chart stays clear through a dozen stray appeals" {
+  set_time_limit(120s)
+  var rng = random.new(1)
+  for case in written_cases + List.filled_by(60, at => circuit_case(at + 1)) {
+    var picks = List<u16>()
+    for _ in 0..12 { picks.push(u16(rng.below(60_000))) }
+    hearings = [4, 8, 12].map(count => after_appeals(case.open_hearing(), picks[..count]))
+    for layout in Layout.all { expect_clear_chart(layout, case, hearings) }
   }
 }

@@ -1,5 +1,7 @@
 import test_tabs { BoundingBox, css, open_tab, wait }
-import ./helpers { add, clerk, has_arrow, redirect, stamps }
+import ./appeals { Appeal }
+import ./circuit { circuit_case }
+import ./helpers { add, clerk, has_arrow, press_appeal, redirect, stamps }
 
 with test_tabs
 
@@ -109,5 +111,18 @@ fn around(box: BoundingBox) -> BoundingBox {
     y: box.y - 15.0,
     width: box.width + 30.0,
     height: box.height + 30.0,
+  }
+}
+
+test "on a phone, a new knob doesn't cover the middle of an old one" {
+  case = circuit_case(54)
+  tab = open_tab("/?circuit=54")
+  tab.resize(390, 800)
+  press_appeal(tab, case, Appeal.add(4, 3))
+  expect has_arrow(tab, case.name_of(4), case.name_of(3))
+  knobs = tab.bounding_boxes(css(".knob"))
+  for knob in knobs {
+    (x, y) = (knob.x + knob.width / 2.0, knob.y + knob.height / 2.0)
+    expect knobs.count(other => other.overlaps(BoundingBox { x, y, width: 0.1, height: 0.1 })) == 1
   }
 }
