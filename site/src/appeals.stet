@@ -41,7 +41,7 @@ pub type Hearing {
   pub readonly appeals: List<Appeal>,
   pub readonly board: Board,
 }
-  claim @board.size == @original.size
+  claim @board.size == @original.size and @petition.is_about(@board.size)
   // However many appeals are filed, a sealed ruling has just the challengers that it began with.
   claim every c: Challenge {
     if @petition.seals(c.to) { @board.has(c) == @original.has(c) }
@@ -55,6 +55,7 @@ pub type Hearing {
   }
 
 pub fn Hearing.new(board: Board, petition: Petition) -> Hearing {
+  require petition.requests.all(request => 0 <= request.ruling < board.size)
   claim result.board == board and result.original == board and result.appeals.is_empty()
   claim result.petition == petition
 
@@ -93,9 +94,7 @@ pub fn Hearing.file(edit self, appeal: Appeal) {
 }
 
 pub fn Hearing.is_won(self) -> Bool {
-  claim result == every request in @petition.requests {
-    judge(@board).verdicts.get(request.ruling) == request.verdict
-  }
+  claim result == @petition.is_granted_on(@board)
 
   @petition.is_granted(judge(@board).verdicts)
 }

@@ -1,5 +1,6 @@
 // The verdicts that the player has been asked to get.
-import ./verdicts { Verdict }
+import ./board { Board }
+import ./verdicts { Verdict, judge }
 
 pub data Request { ruling: Int, verdict: Verdict }
 
@@ -20,6 +21,14 @@ pub fn Petition.is_granted(self, verdicts: [Verdict]) -> Bool {
   claim result == every request in @requests { verdicts.get(request.ruling) == request.verdict }
 
   @requests.all(request => request.is_met(verdicts))
+}
+
+pub spec fn Petition.is_about(self, size: Int) -> Bool {
+  every request in @requests { 0 <= request.ruling < size }
+}
+
+pub spec fn Petition.is_granted_on(self, board: Board) -> Bool {
+  every request in @requests { judge(board).verdicts.get(request.ruling) == request.verdict }
 }
 
 pub fn Request.is_met(self, verdicts: [Verdict]) -> Bool { verdicts.get(@ruling) == @verdict }

@@ -31,7 +31,6 @@ spec fn explains(findings: [Finding], ruling: Int) -> Bool {
 }
 
 pub fn reason(hearing: Hearing) -> Reasoning {
-  require every request in hearing.petition.requests { 0 <= request.ruling < hearing.board.size }
   claim terminates
   claim never panics
 
@@ -111,10 +110,6 @@ pub fn reason(hearing: Hearing) -> Reasoning {
 // All the rulings that the petition's verdicts rest on, however indirectly.
 fn supporting_rulings(hearing: Hearing, judgment: Judgment) -> Set<Int> {
   proved require is_judgment_of(hearing.board, judgment)
-  proved require every request in hearing.petition.requests {
-    0 <= request.ruling < hearing.board.size
-  }
-
   claim terminates
   claim never panics
   claim every ruling in 0..hearing.board.size {

@@ -3,7 +3,11 @@
 // Appeals can be filed in any order, and it never pays to redirect a challenge that you've just
 // made. So it's enough to try each combination of the appeals that are in order at the start.
 import ./appeals { Appeal, Hearing, objection_to }
+import ./board { Board, Challenge }
 import ./petition { Petition }
+import ./verdicts { Judgment, Verdict, is_judged, is_well_founded, judge }
+
+part proofs/search
 
 // A set of rulings, with a bit for each. The search judges so many boards that lists are too slow.
 type Rulings = u16
@@ -41,6 +45,9 @@ fn win_with(
   petition: Petition,
   edit challengers: List<Rulings>,
 ) -> List<Appeal>? {
+  proved require petition.is_about(challengers.size)
+  claim challengers.size == old challengers.size
+
   if count == 0 {
     return if is_granted(petition, challengers) { List<Appeal>() } else { none }
   }
@@ -71,15 +78,47 @@ fn toggle(appeal: Appeal, edit challengers: List<Rulings>) {
 }
 
 fn is_granted(petition: Petition, challengers: [Rulings]) -> Bool {
+  require challengers.size <= 16
+  proved require petition.is_about(challengers.size)
+
+  // This quick judge agrees with the real one.
+  claim every board: Board {
+    if mirrors(challengers, board) and is_judged(board) { result == petition.is_granted_on(board) }
+  }
+
   var standing: Rulings = 0, fallen: Rulings = 0
   loop {
+    invariant is_never_wrong(challengers, standing, fallen)
+
     settled = standing | fallen
+    spec stood = standing
+    spec fell = fallen
     for ruling, against in challengers {
+      invariant is_never_wrong(challengers, standing, fallen)
+      invariant stood & ~standing == 0 and fell & ~fallen == 0
+      invariant if standing == stood and fallen == fell {
+        is_closed(challengers[..ruling], stood, fell)
+      }
+
+      proof tests_are_right(challengers, standing, fallen, ruling)
       if against & ~fallen == 0 { standing |= only(ruling) }
+      proof tests_are_right(challengers, standing, fallen, ruling)
       if against & standing != 0 { fallen |= only(ruling) }
     }
 
-    if standing | fallen == settled { break }
+    if standing | fallen == settled {
+      prove every board: Board {
+        if mirrors(challengers, board) and is_judged(board) {
+          is_all_of(judge(board).verdicts, standing, fallen)
+        }
+      } by {
+        is_consistent(judge(board).verdicts, standing, fallen)
+        is_still(stood, fell, standing, fallen)
+        misses_nothing(challengers, board, standing, fallen)
+      }
+
+      break
+    }
   }
 
   petition.requests.all(request => match request.verdict {

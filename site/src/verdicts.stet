@@ -76,6 +76,9 @@ pub fn judge(board: Board) -> Judgment {
   Judgment { verdicts, steps }
 }
 
+// This is false only if judging would run out of memory, which the prover has to allow for.
+pub spec fn is_judged(board: Board) -> Bool { judge(board) returns _ }
+
 // The first undecided ruling that one of the tests now settles, with its verdict.
 fn next_to_settle(board: Board, verdicts: [Verdict]) -> (Int, Verdict)? {
   require verdicts.size == board.size
