@@ -1,7 +1,7 @@
 // What an appeal may do to the board.
 import ./board { Board, Challenge }
 import ./petition { Petition }
-import ./verdicts { judge }
+import ./verdicts { is_judged, judge }
 
 // Every appeal makes one new challenge. A redirect also gives up the challenge that the same ruling
 // had aimed at `instead_of`.
@@ -17,10 +17,45 @@ pub fn Appeal.given_up(self) -> Challenge? {
   Challenge { from: @challenge.from, to: try @instead_of }
 }
 
+// The rules allow this appeal.
+pub spec fn is_in_order(appeal: Appeal, board: Board, petition: Petition) -> Bool {
+  made = appeal.challenge
+  0 <= made.from < board.size
+    and 0 <= made.to < board.size
+    and made.from != made.to
+    and not board.has(made)
+    and not petition.seals(made.to)
+    and if appeal.instead_of is some(target) {
+      board.has(Challenge { from: made.from, to: target }) and not petition.seals(target)
+    }
+}
+
+// The appeal's own change is the only difference between the two boards.
+pub spec fn is_after(before: Board, appeal: Appeal, after: Board) -> Bool {
+  made = appeal.challenge
+  after.size == before.size and every c: Challenge {
+    after.has(c)
+      == (c == made or (before.has(c) and not (c.from == made.from and appeal.instead_of == c.to)))
+  }
+}
+
+// Each of these appeals is in order when its turn comes, and the petition is granted at the end.
+pub spec fn is_a_win(appeals: [Appeal], board: Board, petition: Petition) -> Bool {
+  if appeals.size == 0 {
+    return if is_judged(board) { petition.is_granted_on(board) }
+  }
+
+  is_in_order(appeals[0], board, petition) and every next: Board {
+    if is_after(board, appeals[0], next) { is_a_win(appeals[1..], next, petition) }
+  }
+}
+
 pub type Objection = challenges_itself | already_made | sealed(Int) | not_on_board
 
 // Why the clerk won't accept an appeal, or none if it's in order.
 pub fn objection_to(appeal: Appeal, board: Board, petition: Petition) -> Objection? {
+  claim (result is none) == is_in_order(appeal, board, petition)
+
   if appeal.given_up() is some(former) {
     if not board.has(former) { return :not_on_board }
     if petition.seals(former.to) { return :sealed(former.to) }
@@ -64,28 +99,11 @@ pub fn Hearing.new(board: Board, petition: Petition) -> Hearing {
 
 // Files an appeal, or fails with the clerk's Objection.
 pub fn Hearing.file(edit self, appeal: Appeal) {
-  spec made = appeal.challenge
-  spec before = old @board
-  spec may_make = 0 <= made.from < before.size
-    and 0 <= made.to < before.size
-    and made.from != made.to
-    and not before.has(made)
-    and not (old @petition).seals(made.to)
-  spec may_give_up = if appeal.instead_of is some(target) {
-    before.has(Challenge { from: made.from, to: target }) and not (old @petition).seals(target)
-  }
-
-  claim succeeds == (may_make and may_give_up)
+  claim succeeds == is_in_order(appeal, old @board, old @petition)
   claim if fails { identical(self, old self) }
   claim @petition == old @petition and @original == old @original
   claim if succeeds { @appeals == old @appeals + [appeal] }
-  claim if succeeds {
-    every c: Challenge {
-      @board.has(c)
-        == (c == made
-          or (before.has(c) and not (c.from == made.from and appeal.instead_of == c.to)))
-    }
-  }
+  claim if succeeds { is_after(old @board, appeal, @board) }
 
   if objection_to(appeal, @board, @petition) is some(objection) { fail objection }
   if appeal.given_up() is some(former) { @board.remove(former) }

@@ -2,7 +2,7 @@
 //
 // Appeals can be filed in any order, and it never pays to redirect a challenge that you've just
 // made. So it's enough to try each combination of the appeals that are in order at the start.
-import ./appeals { Appeal, Hearing, objection_to }
+import ./appeals { Appeal, Hearing, is_a_win, is_after, is_in_order, objection_to }
 import ./board { Board, Challenge }
 import ./petition { Petition }
 import ./verdicts { Judgment, Verdict, is_judged, is_well_founded, judge }
@@ -15,19 +15,44 @@ type Rulings = u16
 // Returns a shortest list of further appeals that wins, or none if it would take more than `limit`.
 pub fn shortest_win(hearing: Hearing, limit: Size) -> List<Appeal>? {
   require hearing.board.size <= 16
+  claim if result is some(win) {
+    win.size <= limit and is_a_win(win, hearing.board, hearing.petition)
+  }
 
-  var challengers = List<Rulings>.filled(hearing.board.size, 0)
-  for c in hearing.board.challenges { challengers[c.to] |= only(c.from) }
+  var challengers = challengers_on(hearing.board)
   choices = open_appeals(hearing)
   for count in 0..=limit {
+    invariant mirrors(challengers, hearing.board)
+
     if win_with(count, choices, hearing.petition, edit challengers) is some(win) { return win }
   }
 
   none
 }
 
+fn challengers_on(board: Board) -> List<Rulings> {
+  require board.size <= 16
+  claim mirrors(result, board)
+
+  var challengers = List<Rulings>.filled(board.size, 0)
+  prove every from: Int { not has(0, from) }
+  for at, c in board.challenges {
+    invariant challengers.size == board.size
+    invariant every other: Challenge {
+      shows(challengers, other) == board.challenges[..at].has(other)
+    }
+
+    proof change_bit(challengers[c.to], c.from)
+    challengers[c.to] |= only(c.from)
+  }
+
+  challengers
+}
+
 // Every appeal that the clerk would accept now.
 pub fn open_appeals(hearing: Hearing) -> List<Appeal> {
+  claim every appeal in result { is_in_order(appeal, hearing.board, hearing.petition) }
+
   board = hearing.board
   var appeals = List<Appeal>()
   for to in 0..board.size {
@@ -46,18 +71,29 @@ fn win_with(
   edit challengers: List<Rulings>,
 ) -> List<Appeal>? {
   proved require petition.is_about(challengers.size)
-  claim challengers.size == old challengers.size
+  proved require every appeal in choices { is_allowed(appeal, challengers.size, petition) }
+  claim challengers == old challengers
+  claim if result is some(win) {
+    win.size == count and wins_from(win, old challengers, petition)
+  }
 
   if count == 0 {
     return if is_granted(petition, challengers) { List<Appeal>() } else { none }
   }
 
   for at, appeal in choices {
+    invariant challengers == old challengers
+
     if not still_applies(appeal, challengers) { continue }
     toggle(appeal, edit challengers)
+    spec changed = challengers
     rest = win_with(count - 1, choices[at + 1..], petition, edit challengers)
     toggle(appeal, edit challengers)
-    if rest is some(others) { return [appeal] + others }
+    proof same_bits(challengers, old challengers)
+    if rest is some(others) {
+      proof wins_after(appeal, others, challengers, changed, petition)
+      return [appeal] + others
+    }
   }
 
   none
@@ -65,16 +101,33 @@ fn win_with(
 
 // An earlier choice may have made the same challenge, or moved the one that this would move.
 fn still_applies(appeal: Appeal, challengers: [Rulings]) -> Bool {
+  proved require is_within(appeal, challengers.size)
+  claim result == applies(appeal, challengers)
+
   from = only(appeal.challenge.from)
+  proof change_bit(challengers[appeal.challenge.to], appeal.challenge.from)
+  prove if appeal.instead_of is some(former) {
+    (challengers[former] & from != 0) == has(challengers[former], appeal.challenge.from)
+  } by {
+    change_bit(challengers[appeal.instead_of else 0], appeal.challenge.from)
+  }
+
   if appeal.instead_of is some(former) and challengers[former] & from == 0 { return false }
   challengers[appeal.challenge.to] & from == 0
 }
 
 // Makes an appeal's change, or takes it back if it has been made.
 fn toggle(appeal: Appeal, edit challengers: List<Rulings>) {
+  proved require is_within(appeal, challengers.size)
+  claim is_toggled(old challengers, appeal, challengers)
+
   from = only(appeal.challenge.from)
+  proof change_bit(challengers[appeal.challenge.to], appeal.challenge.from)
   challengers[appeal.challenge.to] ^= from
-  if appeal.instead_of is some(former) { challengers[former] ^= from }
+  if appeal.instead_of is some(former) {
+    proof change_bit(challengers[former], appeal.challenge.from)
+    challengers[former] ^= from
+  }
 }
 
 fn is_granted(petition: Petition, challengers: [Rulings]) -> Bool {

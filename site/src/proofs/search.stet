@@ -62,11 +62,11 @@ proof fn compare_bits(a: Rulings, b: Rulings) {
 proof fn change_bit(rulings: Rulings, ruling: Int) {
   require 0 <= ruling < 16
   claim (rulings & only(ruling) != 0) == has(rulings, ruling)
-  claim every other in 0..16 {
+  claim every other: Int {
     has(rulings | only(ruling), other) == (has(rulings, other) or other == ruling)
   }
 
-  claim every other in 0..16 {
+  claim every other: Int {
     has(rulings ^ only(ruling), other) == (has(rulings, other) != (other == ruling))
   }
 }
@@ -204,5 +204,85 @@ proof fn is_reached(
     }
   } by {
     is_reached(challengers, board, judgment, standing, fallen, c.from)
+  }
+}
+
+// The appeal fits a board of this size.
+spec fn is_within(appeal: Appeal, size: Int) -> Bool {
+  size <= 16
+    and 0 <= appeal.challenge.from < size
+    and 0 <= appeal.challenge.to < size
+    and if appeal.instead_of is some(former) {
+      0 <= former < size and former != appeal.challenge.to
+    }
+}
+
+// The part of being in order that no other appeal can change.
+spec fn is_allowed(appeal: Appeal, size: Int, petition: Petition) -> Bool {
+  is_within(appeal, size)
+    and appeal.challenge.from != appeal.challenge.to
+    and not petition.seals(appeal.challenge.to)
+    and if appeal.instead_of is some(former) { not petition.seals(former) }
+}
+
+// The part that other appeals can change.
+spec fn applies(appeal: Appeal, challengers: [Rulings]) -> Bool {
+  not shows(challengers, appeal.challenge)
+    and if appeal.instead_of is some(to) {
+      shows(challengers, Challenge { from: appeal.challenge.from, to })
+    }
+}
+
+spec fn is_toggled(before: [Rulings], appeal: Appeal, after: [Rulings]) -> Bool {
+  after.size == before.size and every c: Challenge {
+    shows(after, c)
+      == (shows(before, c)
+        != (c.from == appeal.challenge.from
+          and (c.to == appeal.challenge.to or appeal.instead_of == c.to)))
+  }
+}
+
+spec fn wins_from(appeals: [Appeal], challengers: [Rulings], petition: Petition) -> Bool {
+  every board: Board {
+    if mirrors(challengers, board) { is_a_win(appeals, board, petition) }
+  }
+}
+
+proof fn same_bits(a: [Rulings], b: [Rulings]) {
+  require a.size == b.size and every c: Challenge { shows(a, c) == shows(b, c) }
+  claim a == b
+
+  prove every to in 0..a.size { a[to] == b[to] } by {
+    prove every from in 0..16 { has(a[to], from) == has(b[to], from) } by {
+      prove shows(a, Challenge { from, to }) == shows(b, Challenge { from, to })
+    }
+
+    compare_bits(a[to], b[to])
+    compare_bits(b[to], a[to])
+  }
+}
+
+proof fn wins_after(
+  first: Appeal,
+  others: [Appeal],
+  before: [Rulings],
+  after: [Rulings],
+  petition: Petition,
+) {
+  require is_allowed(first, before.size, petition) and applies(first, before)
+  require is_toggled(before, first, after) and wins_from(others, after, petition)
+  claim wins_from([first] + others, before, petition)
+
+  prove every board: Board {
+    if mirrors(before, board) { is_a_win([first] + others, board, petition) }
+  } by {
+    prove is_in_order(first, board, petition)
+    prove every next: Board {
+      if is_after(board, first, next) { is_a_win(others, next, petition) }
+    } by {
+      prove mirrors(after, next)
+    }
+
+    prove ([first] + others)[1..] == others
   }
 }
