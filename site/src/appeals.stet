@@ -88,6 +88,12 @@ pub type Hearing {
   claim every c in @original.challenges {
     @board.has(c) or any appeal in @appeals { appeal.given_up() == c }
   }
+  // Each new challenge takes an appeal of its own.
+  claim @board.challenges.count(c => not @original.has(c)) <= @appeals.size
+  // A ruling's challenge can be moved, but never dropped.
+  claim every ruling in 0..@board.size {
+    @board.count_made_by(ruling) >= @original.count_made_by(ruling)
+  }
 
 pub fn Hearing.new(board: Board, petition: Petition) -> Hearing {
   require petition.requests.all(request => 0 <= request.ruling < board.size)
@@ -109,6 +115,47 @@ pub fn Hearing.file(edit self, appeal: Appeal) {
   if appeal.given_up() is some(former) { @board.remove(former) }
   @board.add(appeal.challenge)
   @appeals.push(appeal)
+  prove every ruling in 0..@board.size {
+    @board.count_made_by(ruling) >= (old @board).count_made_by(ruling)
+  } by {
+    keeps_count(old @board, appeal, @board, @petition, ruling)
+  }
+}
+
+proof fn keeps_count(before: Board, appeal: Appeal, after: Board, petition: Petition, from: Int) {
+  require is_in_order(appeal, before, petition) and is_after(before, appeal, after)
+  claim after.count_made_by(from) >= before.count_made_by(from)
+
+  spec rulings = range_list(0, before.size)
+  spec target = appeal.challenge.to
+  if from != appeal.challenge.from {
+    count_same(
+      rulings,
+      to => after.has(Challenge { from, to }),
+      to => before.has(Challenge { from, to }),
+    )
+  } else {
+    count_differs_at(
+      rulings,
+      target,
+      to => before.has(Challenge { from, to }) or to == target,
+      to => before.has(Challenge { from, to }),
+    )
+    count_differs_at(
+      rulings,
+      appeal.instead_of else target,
+      to => before.has(Challenge { from, to }) or to == target,
+      to => after.has(Challenge { from, to }),
+    )
+  }
+}
+
+// This game began from that board, and has got that petition granted.
+pub spec fn Hearing.has_won_from(self, board: Board, petition: Petition) -> Bool {
+  @original == board
+    and @petition == petition
+    and is_judged(@board)
+    and petition.is_granted_on(@board)
 }
 
 pub fn Hearing.is_won(self) -> Bool {

@@ -46,10 +46,15 @@ pub fn Board.add(edit self, challenge: Challenge) {
 }
 
 pub fn Board.remove(edit self, challenge: Challenge) {
-  claim @size == old @size
+  claim @size == old @size and @challenges == (old @challenges).filter(c => c != challenge)
   claim every c: Challenge { @has(c) == (old @has(c) and c != challenge) }
 
   @challenges.retain(c => c != challenge)
+}
+
+// How many rulings this one challenges.
+pub spec fn Board.count_made_by(self, from: Int) -> Int {
+  range_list(0, @size).count(to => @has(Challenge { from, to }))
 }
 
 // The challenges that are aimed at a ruling.

@@ -19,10 +19,31 @@ pub fn shortest_win(hearing: Hearing, limit: Size) -> List<Appeal>? {
     win.size <= limit and is_a_win(win, hearing.board, hearing.petition)
   }
 
+  // No game from here that wins within the limit is missed, or is shorter than the one found.
+  claim every rival: Hearing {
+    if rival.has_won_from(hearing.board, hearing.petition) and rival.appeals.size <= limit {
+      result is some(win) and win.size <= rival.appeals.size
+    }
+  }
+
   var challengers = challengers_on(hearing.board)
   choices = open_appeals(hearing)
+  prove every rival: Hearing {
+    if rival.has_won_from(hearing.board, hearing.petition) {
+      can_reach(challengers, choices, rival.board)
+        and 0 <= distance(challengers, rival.board) <= rival.appeals.size
+    }
+  } by {
+    rival_is_reachable(rival, challengers, choices)
+  }
+
   for count in 0..=limit {
     invariant mirrors(challengers, hearing.board)
+    invariant every rival: Hearing {
+      if rival.has_won_from(hearing.board, hearing.petition) {
+        distance(challengers, rival.board) >= count
+      }
+    }
 
     if win_with(count, choices, hearing.petition, edit challengers) is some(win) { return win }
   }
@@ -51,13 +72,31 @@ fn challengers_on(board: Board) -> List<Rulings> {
 
 // Every appeal that the clerk would accept now.
 pub fn open_appeals(hearing: Hearing) -> List<Appeal> {
-  claim every appeal in result { is_in_order(appeal, hearing.board, hearing.petition) }
+  claim every appeal: Appeal {
+    result.has(appeal) == is_in_order(appeal, hearing.board, hearing.petition)
+  }
 
   board = hearing.board
   var appeals = List<Appeal>()
   for to in 0..board.size {
-    for from in 0..board.size { appeals.push(Appeal.add(from, to)) }
-    for c in board.challenges { appeals.push(Appeal.redirect(c.from, c.to, to)) }
+    invariant lists_all_before(to, appeals, board)
+
+    for from in 0..board.size {
+      invariant lists_all_before(to, appeals, board)
+      invariant every done in 0..from { appeals.has(Appeal.add(done, to)) }
+
+      appeals.push(Appeal.add(from, to))
+    }
+
+    for at, c in board.challenges {
+      invariant lists_all_before(to, appeals, board)
+      invariant every from in 0..board.size { appeals.has(Appeal.add(from, to)) }
+      invariant every done in board.challenges[..at] {
+        appeals.has(Appeal.redirect(done.from, done.to, to))
+      }
+
+      appeals.push(Appeal.redirect(c.from, c.to, to))
+    }
   }
 
   appeals.filter(appeal => objection_to(appeal, board, hearing.petition) is none)
@@ -77,22 +116,61 @@ fn win_with(
     win.size == count and wins_from(win, old challengers, petition)
   }
 
+  claim every goal: Board {
+    if is_in_reach(count, choices, old challengers, petition, goal) { result is not none }
+  }
+
   if count == 0 {
+    prove every goal: Board {
+      if is_in_reach(0, choices, challengers, petition, goal) { mirrors(challengers, goal) }
+    } by {
+      has_arrived(challengers, choices, goal)
+    }
+
     return if is_granted(petition, challengers) { List<Appeal>() } else { none }
   }
 
   for at, appeal in choices {
     invariant challengers == old challengers
+    invariant every goal: Board {
+      if is_in_reach(count, choices, challengers, petition, goal) {
+        can_reach(challengers, choices[at..], goal)
+      }
+    }
+
+    prove every goal: Board {
+      if is_in_reach(count, choices, challengers, petition, goal)
+          and not helps(appeal, challengers, goal) {
+        can_reach(challengers, choices[at + 1..], goal)
+      }
+    } by {
+      skips_first(challengers, choices[at..], goal)
+    }
 
     if not still_applies(appeal, challengers) { continue }
     toggle(appeal, edit challengers)
     spec changed = challengers
+    prove every goal: Board {
+      if is_in_reach(count, choices, old challengers, petition, goal)
+          and helps(appeal, old challengers, goal) {
+        is_in_reach(count - 1, choices[at + 1..], changed, petition, goal)
+      }
+    } by {
+      takes_first(old challengers, choices[at..], changed, goal)
+    }
+
     rest = win_with(count - 1, choices[at + 1..], petition, edit challengers)
     toggle(appeal, edit challengers)
     proof same_bits(challengers, old challengers)
     if rest is some(others) {
       proof wins_after(appeal, others, challengers, changed, petition)
       return [appeal] + others
+    }
+  }
+
+  prove every goal: Board { not is_in_reach(count, choices, challengers, petition, goal) } by {
+    if is_in_reach(count, choices, challengers, petition, goal) {
+      needs_a_choice(challengers, choices[choices.size..], goal)
     }
   }
 

@@ -286,3 +286,223 @@ proof fn wins_after(
     prove ([first] + others)[1..] == others
   }
 }
+
+// The search misses nothing. Take any board that a winning game ends on as the goal. It has some
+// challenges that are missing here, and each can be made by one appeal that's open at the start. An
+// appeal that doesn't help now never will, so the search loses nothing by passing over it for good.
+
+spec fn count_made_by(challengers: [Rulings], from: Int) -> Int {
+  range_list(0, challengers.size).count(to => shows(challengers, Challenge { from, to }))
+}
+
+// How many of the goal's challenges are still missing.
+spec fn distance(challengers: [Rulings], goal: Board) -> Int {
+  goal.challenges.count(c => not shows(challengers, c))
+}
+
+// The appeal makes a missing challenge. It gives up one that the goal lacks, or else its ruling has
+// fewer than it needs.
+spec fn helps(appeal: Appeal, challengers: [Rulings], goal: Board) -> Bool {
+  from = appeal.challenge.from
+  goal.has(appeal.challenge) and applies(appeal, challengers) and match appeal.instead_of {
+    some(to) => not goal.has(Challenge { from, to })
+    none => count_made_by(challengers, from) < goal.count_made_by(from)
+  }
+}
+
+spec fn can_reach(challengers: [Rulings], choices: [Appeal], goal: Board) -> Bool {
+  challengers.size == goal.size <= 16
+    and (every c: Challenge {
+      if shows(challengers, c) { 0 <= c.from < goal.size }
+    })
+    and (every from in 0..goal.size {
+      count_made_by(challengers, from) <= goal.count_made_by(from)
+    })
+    and (every appeal: Appeal {
+      if helps(appeal, challengers, goal) { choices.has(appeal) }
+    })
+}
+
+spec fn is_in_reach(
+  count: Int,
+  choices: [Appeal],
+  challengers: [Rulings],
+  petition: Petition,
+  goal: Board,
+) -> Bool {
+  is_judged(goal)
+    and petition.is_granted_on(goal)
+    and can_reach(challengers, choices, goal)
+    and distance(challengers, goal) == count
+}
+
+// The list has every appeal that could be aimed at a ruling before `end`.
+spec fn lists_all_before(end: Int, appeals: [Appeal], board: Board) -> Bool {
+  every appeal: Appeal {
+    Challenge { from, to } = appeal.challenge
+    if 0 <= to < end
+        and 0 <= from < board.size
+        and (if appeal.instead_of is some(former) { board.has(Challenge { from, to: former }) }) {
+      appeals.has(appeal)
+    }
+  }
+}
+
+proof fn count_is_less(size: Int, f: fn(Int) -> Bool, g: fn(Int) -> Bool, odd_one: Int) {
+  require every n in 0..size {
+    if f(n) { g(n) }
+  }
+
+  claim range_list(0, size).count(f) <= range_list(0, size).count(g)
+  claim if 0 <= odd_one < size and g(odd_one) and not f(odd_one) {
+    range_list(0, size).count(f) < range_list(0, size).count(g)
+  }
+
+  decreases max(size, 0)
+
+  if size > 0 { count_is_less(size - 1, f, g, odd_one) }
+}
+
+proof fn rival_is_reachable(rival: Hearing, challengers: [Rulings], choices: [Appeal]) {
+  require mirrors(challengers, rival.original)
+  require every appeal: Appeal {
+    choices.has(appeal) == is_in_order(appeal, rival.original, rival.petition)
+  }
+
+  claim can_reach(challengers, choices, rival.board)
+  claim 0 <= distance(challengers, rival.board) <= rival.appeals.size
+
+  count_same(rival.board.challenges, c => not shows(challengers, c), c => not rival.original.has(c))
+  prove every from in 0..challengers.size {
+    count_made_by(challengers, from) == rival.original.count_made_by(from)
+  } by {
+    count_same(
+      range_list(0, challengers.size),
+      to => shows(challengers, Challenge { from, to }),
+      to => rival.original.has(Challenge { from, to }),
+    )
+  }
+
+  prove every appeal: Appeal {
+    if helps(appeal, challengers, rival.board) {
+      is_in_order(appeal, rival.original, rival.petition)
+    }
+  }
+}
+
+// With nothing missing, there's nothing extra either, since no ruling has too many challenges.
+proof fn has_arrived(challengers: [Rulings], choices: [Appeal], goal: Board) {
+  require can_reach(challengers, choices, goal) and distance(challengers, goal) == 0
+  claim mirrors(challengers, goal)
+
+  prove every c in goal.challenges { shows(challengers, c) }
+  prove every c: Challenge {
+    if shows(challengers, c) { goal.has(c) }
+  } by {
+    prove count_made_by(challengers, c.from) <= goal.count_made_by(c.from)
+    prove every to in 0..goal.size {
+      if goal.has(Challenge { from: c.from, to }) {
+        shows(challengers, Challenge { from: c.from, to })
+      }
+    }
+
+    prove c == Challenge { from: c.from, to: c.to }
+    count_is_less(
+      goal.size,
+      to => goal.has(Challenge { from: c.from, to }),
+      to => shows(challengers, Challenge { from: c.from, to }),
+      c.to,
+    )
+  }
+}
+
+// While a challenge is missing, some appeal helps.
+proof fn needs_a_choice(challengers: [Rulings], choices: [Appeal], goal: Board) {
+  require can_reach(challengers, choices, goal) and distance(challengers, goal) > 0
+  claim choices.size > 0
+
+  if goal.challenges.first_where(c => not shows(challengers, c)) is some(challenge) {
+    spec from = challenge.from
+    if range_list(0, goal.size).first_where(
+      to => shows(challengers, Challenge { from, to }) and not goal.has(Challenge { from, to })
+    ) is some(extra) {
+      prove helps(Appeal { challenge, instead_of: extra }, challengers, goal)
+    } else {
+      prove every to in 0..goal.size {
+        if shows(challengers, Challenge { from, to }) { goal.has(Challenge { from, to }) }
+      } by {
+        prove range_list(0, goal.size)[to] == to
+      }
+
+      count_is_less(
+        goal.size,
+        to => shows(challengers, Challenge { from, to }),
+        to => goal.has(Challenge { from, to }),
+        challenge.to,
+      )
+      prove helps(Appeal { challenge }, challengers, goal)
+    }
+  }
+}
+
+proof fn skips_first(challengers: [Rulings], choices: [Appeal], goal: Board) {
+  require can_reach(challengers, choices, goal)
+    and choices.size > 0
+    and not helps(choices[0], challengers, goal)
+  claim can_reach(challengers, choices[1..], goal)
+}
+
+proof fn takes_first(before: [Rulings], choices: [Appeal], after: [Rulings], goal: Board) {
+  require can_reach(before, choices, goal) and choices.size > 0 and helps(choices[0], before, goal)
+  require is_toggled(before, choices[0], after)
+  claim can_reach(after, choices[1..], goal) and distance(after, goal) == distance(before, goal) - 1
+
+  spec first = choices[0]
+  prove every from in 0..goal.size {
+    count_made_by(after, from)
+      == count_made_by(before, from)
+        + Int(from == first.challenge.from and first.instead_of is none)
+  } by {
+    count_after(before, first, after, from)
+  }
+
+  prove every appeal: Appeal {
+    if helps(appeal, after, goal) { helps(appeal, before, goal) and appeal != first }
+  }
+
+  if goal.challenges.find(first.challenge) is some(at) {
+    count_differs_at(goal.challenges, at, c => not shows(before, c), c => not shows(after, c))
+  }
+}
+
+proof fn count_after(before: [Rulings], appeal: Appeal, after: [Rulings], from: Int) {
+  require applies(appeal, before)
+    and is_toggled(before, appeal, after)
+    and 0 <= appeal.challenge.to < before.size
+  claim count_made_by(after, from)
+    == count_made_by(before, from)
+      + Int(from == appeal.challenge.from and appeal.instead_of is none)
+
+  spec rulings = range_list(0, before.size)
+  spec target = appeal.challenge.to
+  if from != appeal.challenge.from {
+    count_same(
+      rulings,
+      to => shows(after, Challenge { from, to }),
+      to => shows(before, Challenge { from, to }),
+    )
+  } else {
+    count_differs_at(
+      rulings,
+      target,
+      to => shows(before, Challenge { from, to }) or to == target,
+      to => shows(before, Challenge { from, to }),
+    )
+    count_differs_at(
+      rulings,
+      appeal.instead_of else target,
+      to => shows(before, Challenge { from, to }) or to == target,
+      to => shows(after, Challenge { from, to }),
+    )
+  }
+}
