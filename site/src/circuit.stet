@@ -19,6 +19,13 @@ fn par_of(number: CircuitNumber) -> Size {
 }
 
 pub fn circuit_case(number: CircuitNumber) -> Case {
+  claim result.par() == if number % 2 == 0 { 2 } else { 3 }
+
+  // No game of the case wins in fewer filings than par.
+  claim every rival: Hearing {
+    if rival.has_won_from(result.board, result.petition) { rival.appeals.size >= result.par() }
+  }
+
   var rng = random.new(number)
   par = par_of(number)
   rulings = invent_rulings(edit rng, 5 + 2 * par)
@@ -93,6 +100,8 @@ fn spread(a: Ruling, b: Ruling) -> Int {
 }
 
 fn propose(edit rng: Rng, board: Board, par: Size) -> (Petition, List<Appeal>)? {
+  claim if result is some((_, appeals)) { appeals.size == par }
+
   before = judge(board).verdicts
 
   // A sealed ruling with no challenger always stands, so there'd be no point in asking about it.
@@ -101,7 +110,9 @@ fn propose(edit rng: Rng, board: Board, par: Size) -> (Petition, List<Appeal>)? 
     .filter(at => at > 0 and not board.against(at).is_empty())
   sealed = [0] + rng.sample(others, par + 1).sorted()
   var hearing = Hearing(board, petition_for(sealed, board))
-  for _ in 0..par {
+  for filed in 0..par {
+    invariant hearing.appeals.size == filed
+
     hearing.file(try rng.choice(open_appeals(hearing))) catch _ { return none }
   }
 

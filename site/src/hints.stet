@@ -1,5 +1,5 @@
 // The clerk's hints, which come in two strengths.
-import ./appeals { Appeal, Hearing }
+import ./appeals { Appeal, Hearing, is_a_win }
 import ./cases { Case }
 import ./search { shortest_win }
 
@@ -8,6 +8,22 @@ pub data Hint { words: Text, rulings: List<Int> = [] }
 
 // An appeal that leads from here to a win at par, or none if it's too late for that.
 pub fn next_step(case: Case, hearing: Hearing) -> Appeal? {
+  spec to_spare = Int(case.par()) - hearing.appeals.size
+
+  // In the middle of play, the step begins a win that stays within par.
+  claim if hearing.appeals.size > 0 and result is some(step) {
+    any win: List<Appeal> {
+      0 < win.size <= to_spare and win[0] == step and is_a_win(win, hearing.board, hearing.petition)
+    }
+  }
+
+  // The clerk gives up only when no game from here could win within par.
+  claim if hearing.appeals.size > 0 and result is none and not hearing.is_won() {
+    every rival: Hearing {
+      if rival.has_won_from(hearing.board, hearing.petition) { rival.appeals.size > to_spare }
+    }
+  }
+
   // The search would be at its slowest here, and the answer is already known.
   if hearing.appeals.is_empty() { return case.model_answer.first() }
   left = try Size.of(Int(case.par()) - hearing.appeals.size)
