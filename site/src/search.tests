@@ -1,5 +1,7 @@
 import ./board { Board }
-import ./helpers { Few, board_from }
+import ./circuit { circuit_case }
+import ./docket { written_cases }
+import ./helpers { Few, after_appeals, board_from }
 import ./petition { Request }
 import ./verdicts { Verdict }
 
@@ -28,9 +30,10 @@ test "nothing can topple a sealed ruling that has no challengers" {
 fn can_win_slowly(hearing: Hearing, limit: Int) -> Bool {
   if hearing.is_won() { return true }
   if limit == 0 { return false }
-  for from in 0..6 {
-    for to in 0..6 {
-      for former in -1..6 {
+  size = hearing.board.size
+  for from in 0..size {
+    for to in 0..size {
+      for former in -1..size {
         var next = hearing
         appeal = if former < 0 { Appeal.add(from, to) } else { Appeal.redirect(from, former, to) }
         next.file(appeal) catch _ { continue }
@@ -54,6 +57,22 @@ test "the search agrees with trying everything" (pairs: List<(Few, Few)>, wanted
   }
 
   expect win.is_empty() or not can_win_slowly(hearing, win.size - 1)
+  for appeal in win { hearing.file(appeal) }
+  expect hearing.is_won()
+}
+
+test "the search agrees with trying everything in the middle of the largest cases" {
+  set_time_limit(120s)
+  case = if each(true, false) { written_cases[9] } else { circuit_case(7) }
+  var on_course = case.open_hearing()
+  for appeal in case.model_answer[2..] { on_course.file(appeal) }
+  var hearing = after_appeals(on_course, each(List<u16>(), [40], [1234]))
+  win = shortest_win(hearing, 2) else {
+    expect not can_win_slowly(hearing, 2)
+    return
+  }
+
+  expect win.size > 0 and not can_win_slowly(hearing, win.size - 1)
   for appeal in win { hearing.file(appeal) }
   expect hearing.is_won()
 }
