@@ -1,7 +1,7 @@
 // What an appeal may do to the board.
 import ./board { Board, Challenge }
 import ./petition { Petition }
-import ./verdicts { is_judged, judge }
+import ./verdicts { is_judged, judge, order_is_ignored }
 
 // Every appeal makes one new challenge. A redirect also gives up the challenge that the same ruling
 // had aimed at `instead_of`.
@@ -47,6 +47,33 @@ pub spec fn is_a_win(appeals: [Appeal], board: Board, petition: Petition) -> Boo
 
   is_in_order(appeals[0], board, petition) and every next: Board {
     if is_after(board, appeals[0], next) { is_a_win(appeals[1..], next, petition) }
+  }
+}
+
+// Each appeal is in order on one of the boards, and leads to the next.
+pub spec fn is_a_game(appeals: [Appeal], boards: [Board], petition: Petition) -> Bool {
+  boards.size == appeals.size + 1 and every at, appeal in appeals {
+    is_in_order(appeal, boards[at], petition) and is_after(boards[at], appeal, boards[at + 1])
+  }
+}
+
+// A game that ended with the petition granted can be played again, with the same result.
+pub proof fn can_be_replayed(appeals: [Appeal], boards: [Board], start: Board, petition: Petition) {
+  require is_a_game(appeals, boards, petition) and start.is_like(boards[0])
+  require is_judged(boards[appeals.size]) and petition.is_granted_on(boards[appeals.size])
+  claim is_a_win(appeals, start, petition)
+  decreases appeals.size
+
+  if appeals.size == 0 {
+    if is_judged(start) { order_is_ignored(start, boards[0]) }
+  } else {
+    prove is_in_order(appeals[0], start, petition)
+    prove is_a_game(appeals[1..], boards[1..], petition)
+    prove every next: Board {
+      if is_after(start, appeals[0], next) { is_a_win(appeals[1..], next, petition) }
+    } by {
+      can_be_replayed(appeals[1..], boards[1..], next, petition)
+    }
   }
 }
 

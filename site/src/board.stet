@@ -52,6 +52,11 @@ pub fn Board.remove(edit self, challenge: Challenge) {
   @challenges.retain(c => c != challenge)
 }
 
+// The two boards have the same challenges, in any order.
+pub spec fn Board.is_like(self, other: Board) -> Bool {
+  @size == other.size and every c: Challenge { @has(c) == other.has(c) }
+}
+
 // How many rulings this one challenges.
 pub spec fn Board.count_made_by(self, from: Int) -> Int {
   range_list(0, @size).count(to => @has(Challenge { from, to }))

@@ -3,13 +3,13 @@
 // A proposal is a random chart, a few random appeals, and a petition for what those appeals bring
 // about. It's kept only if the search finds no shorter way to win.
 import random { Rng }
-import ./appeals { Appeal, Hearing }
+import ./appeals { Appeal, Hearing, can_be_replayed, is_a_game, is_a_win }
 import ./board { Board, Challenge }
 import ./cases { Case, Court, Hat, Ruling, eras, first_year, hat_ruling, years_in_era }
 import ./oddities
 import ./petition { Petition, Request }
 import ./search { open_appeals, shortest_win }
-import ./verdicts { judge }
+import ./verdicts { is_judged, judge }
 
 pub type CircuitNumber = Int where 1 <= it <= 99_999_999
 
@@ -20,6 +20,8 @@ fn par_of(number: CircuitNumber) -> Size {
 
 pub fn circuit_case(number: CircuitNumber) -> Case {
   claim result.par() == if number % 2 == 0 { 2 } else { 3 }
+
+  claim is_a_win(result.model_answer, result.board, result.petition)
 
   // No game of the case wins in fewer filings than par.
   claim every rival: Hearing {
@@ -100,7 +102,9 @@ fn spread(a: Ruling, b: Ruling) -> Int {
 }
 
 fn propose(edit rng: Rng, board: Board, par: Size) -> (Petition, List<Appeal>)? {
-  claim if result is some((_, appeals)) { appeals.size == par }
+  claim if result is some((petition, appeals)) {
+    appeals.size == par and is_a_win(appeals, board, petition)
+  }
 
   before = judge(board).verdicts
 
@@ -110,13 +114,19 @@ fn propose(edit rng: Rng, board: Board, par: Size) -> (Petition, List<Appeal>)? 
     .filter(at => at > 0 and not board.against(at).is_empty())
   sealed = [0] + rng.sample(others, par + 1).sorted()
   var hearing = Hearing(board, petition_for(sealed, board))
+  spec var boards: List<Board> = [board]
   for filed in 0..par {
-    invariant hearing.appeals.size == filed
+    invariant hearing.appeals.size == filed and is_a_game(hearing.appeals, boards, hearing.petition)
+    invariant identical(boards[0], board) and identical(boards[filed], hearing.board)
+    invariant every ruling: Int { hearing.petition.seals(ruling) == sealed.has(ruling) }
 
     hearing.file(try rng.choice(open_appeals(hearing))) catch _ { return none }
+    spec boards += [hearing.board]
   }
 
   petition = petition_for(sealed, hearing.board)
+  prove is_a_game(hearing.appeals, boards, petition)
+  proof can_be_replayed(hearing.appeals, boards, board, petition)
 
   // A petition is dull if it's mostly met at the start, or if it asks for little but loops.
   unmet = petition.requests.count(request => not request.is_met(before))
@@ -127,6 +137,9 @@ fn propose(edit rng: Rng, board: Board, par: Size) -> (Petition, List<Appeal>)? 
 
 // Asks for the verdicts that these rulings have on this board.
 fn petition_for(rulings: [Int], board: Board) -> Petition {
+  claim every ruling: Int { result.seals(ruling) == rulings.has(ruling) }
+  claim is_judged(board) and result.is_granted_on(board)
+
   verdicts = judge(board).verdicts
   Petition { requests: rulings.map(ruling => Request { ruling, verdict: verdicts[ruling] }) }
 }

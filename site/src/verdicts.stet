@@ -79,6 +79,16 @@ pub fn judge(board: Board) -> Judgment {
 // This is false only if judging would run out of memory, which the prover has to allow for.
 pub spec fn is_judged(board: Board) -> Bool { judge(board) returns _ }
 
+// The verdicts don't depend on the order in which the challenges were made.
+pub proof fn order_is_ignored(a: Board, b: Board) {
+  require a.is_like(b) and is_judged(a) and is_judged(b)
+  claim judge(a).verdicts == judge(b).verdicts
+
+  prove every c in a.challenges { b.has(c) }
+  prove every c in b.challenges { a.has(c) }
+  prove obeys_both_tests(a, judge(b).verdicts) and obeys_both_tests(b, judge(a).verdicts)
+}
+
 // The first undecided ruling that one of the tests now settles, with its verdict.
 fn next_to_settle(board: Board, verdicts: [Verdict]) -> (Int, Verdict)? {
   require verdicts.size == board.size
