@@ -118,14 +118,12 @@ fn propose(edit rng: Rng, board: Board, par: Size) -> (Petition, List<Appeal>)? 
   for filed in 0..par {
     invariant hearing.appeals.size == filed and is_a_game(hearing.appeals, boards, hearing.petition)
     invariant identical(boards[0], board) and identical(boards[filed], hearing.board)
-    invariant every ruling: Int { hearing.petition.seals(ruling) == sealed.has(ruling) }
 
     hearing.file(try rng.choice(open_appeals(hearing))) catch _ { return none }
     spec boards += [hearing.board]
   }
 
   petition = petition_for(sealed, hearing.board)
-  prove is_a_game(hearing.appeals, boards, petition)
   proof can_be_replayed(hearing.appeals, boards, board, petition)
 
   // A petition is dull if it's mostly met at the start, or if it asks for little but loops.

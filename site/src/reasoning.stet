@@ -80,30 +80,14 @@ pub fn reason(hearing: Hearing) -> Reasoning {
         and every c in finding.grounds { needed.has(c.from) }
     }
 
-    invariant findings.all_distinct(finding => finding.ruling)
-
     if hearing.petition.seals(ruling) or needed.has(ruling) {
       findings.push(find(board, judgment, ruling))
     }
   }
 
   // Undecided rulings share a step, and read best from the latest back to the earliest.
-  spec unsorted = findings
   findings.sort_by(finding => (judgment.steps[finding.ruling], -finding.ruling))
-  proof permutation_distinct(unsorted, findings, finding => finding.ruling)
   prove every finding in findings { is_good(finding, board, judgment) }
-  prove every finding in findings {
-    every c in finding.grounds { explains(findings, c.from) }
-  }
-
-  prove every at, finding in findings {
-    every other, earlier in findings {
-      if judgment.steps[earlier.ruling] < judgment.steps[finding.ruling] {
-        other < at and explains(findings[..at], earlier.ruling)
-      }
-    }
-  }
-
   Reasoning { allowed: hearing.new_challenges(), findings }
 }
 

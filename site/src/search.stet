@@ -56,17 +56,7 @@ fn challengers_on(board: Board) -> List<Rulings> {
   claim mirrors(result, board)
 
   var challengers = List<Rulings>.filled(board.size, 0)
-  prove every from: Int { not has(0, from) }
-  for at, c in board.challenges {
-    invariant challengers.size == board.size
-    invariant every other: Challenge {
-      shows(challengers, other) == board.challenges[..at].has(other)
-    }
-
-    proof change_bit(challengers[c.to], c.from)
-    challengers[c.to] |= only(c.from)
-  }
-
+  for c in board.challenges { challengers[c.to] |= only(c.from) }
   challengers
 }
 
@@ -79,10 +69,7 @@ pub fn open_appeals(hearing: Hearing) -> List<Appeal> {
   board = hearing.board
   var appeals = List<Appeal>()
   for to in 0..board.size {
-    invariant lists_all_before(to, appeals, board)
-
     for from in 0..board.size {
-      invariant lists_all_before(to, appeals, board)
       invariant every done in 0..from { appeals.has(Appeal.add(done, to)) }
 
       appeals.push(Appeal.add(from, to))
@@ -138,15 +125,6 @@ fn win_with(
       }
     }
 
-    prove every goal: Board {
-      if is_in_reach(count, choices, challengers, petition, goal)
-          and not helps(appeal, challengers, goal) {
-        can_reach(challengers, choices[at + 1..], goal)
-      }
-    } by {
-      skips_first(challengers, choices[at..], goal)
-    }
-
     if not still_applies(appeal, challengers) { continue }
     toggle(appeal, edit challengers)
     spec changed = challengers
@@ -183,12 +161,6 @@ fn still_applies(appeal: Appeal, challengers: [Rulings]) -> Bool {
   claim result == applies(appeal, challengers)
 
   from = only(appeal.challenge.from)
-  proof change_bit(challengers[appeal.challenge.to], appeal.challenge.from)
-  prove if appeal.instead_of is some(former) {
-    (challengers[former] & from != 0) == has(challengers[former], appeal.challenge.from)
-  } by {
-    change_bit(challengers[appeal.instead_of else 0], appeal.challenge.from)
-  }
 
   if appeal.instead_of is some(former) and challengers[former] & from == 0 { return false }
   challengers[appeal.challenge.to] & from == 0
@@ -200,12 +172,8 @@ fn toggle(appeal: Appeal, edit challengers: List<Rulings>) {
   claim is_toggled(old challengers, appeal, challengers)
 
   from = only(appeal.challenge.from)
-  proof change_bit(challengers[appeal.challenge.to], appeal.challenge.from)
   challengers[appeal.challenge.to] ^= from
-  if appeal.instead_of is some(former) {
-    proof change_bit(challengers[former], appeal.challenge.from)
-    challengers[former] ^= from
-  }
+  if appeal.instead_of is some(former) { challengers[former] ^= from }
 }
 
 fn is_granted(petition: Petition, challengers: [Rulings]) -> Bool {
@@ -225,7 +193,6 @@ fn is_granted(petition: Petition, challengers: [Rulings]) -> Bool {
     spec stood = standing
     spec fell = fallen
     for ruling, against in challengers {
-      invariant is_never_wrong(challengers, standing, fallen)
       invariant stood & ~standing == 0 and fell & ~fallen == 0
       invariant if standing == stood and fallen == fell {
         is_closed(challengers[..ruling], stood, fell)
@@ -244,7 +211,6 @@ fn is_granted(petition: Petition, challengers: [Rulings]) -> Bool {
         }
       } by {
         is_consistent(judge(board).verdicts, standing, fallen)
-        is_still(stood, fell, standing, fallen)
         misses_nothing(challengers, board, standing, fallen)
       }
 

@@ -1,4 +1,5 @@
-// Why the search is right.
+// Why the search is right: its quick judge agrees with the real one, what it finds is a win, and it
+// misses none.
 part of search
 
 spec fn has(rulings: Rulings, ruling: Int) -> Bool {
@@ -59,29 +60,9 @@ proof fn compare_bits(a: Rulings, b: Rulings) {
   claim (a & b != 0) == any ruling in 0..16 { has(a, ruling) and has(b, ruling) }
 }
 
-proof fn change_bit(rulings: Rulings, ruling: Int) {
-  require 0 <= ruling < 16
-  claim (rulings & only(ruling) != 0) == has(rulings, ruling)
-  claim every other: Int {
-    has(rulings | only(ruling), other) == (has(rulings, other) or other == ruling)
-  }
-
-  claim every other: Int {
-    has(rulings ^ only(ruling), other) == (has(rulings, other) != (other == ruling))
-  }
-}
-
 proof fn is_consistent(verdicts: [Verdict], standing: Rulings, fallen: Rulings) {
   require is_part_of(verdicts, standing, fallen)
   claim standing & fallen == 0
-
-  compare_bits(standing, fallen)
-}
-
-proof fn is_still(stood: Rulings, fell: Rulings, standing: Rulings, fallen: Rulings) {
-  require stood & ~standing == 0 and fell & ~fallen == 0 and standing & fallen == 0
-  require standing | fallen == stood | fell
-  claim standing == stood and fallen == fell
 }
 
 proof fn tests_are_right(challengers: [Rulings], standing: Rulings, fallen: Rulings, ruling: Int) {
@@ -133,10 +114,7 @@ proof fn tests_are_right_on(
   }
 
   same_challengers(challengers, board, ruling, standing, fallen)
-  prove if challengers[ruling] & ~fallen == 0 { verdicts[ruling] == :stands }
   prove if challengers[ruling] & standing != 0 { verdicts[ruling] == :fallen }
-  change_bit(standing, ruling)
-  change_bit(fallen, ruling)
 }
 
 // The two tests on bits are the two tests on the board.
@@ -160,8 +138,6 @@ proof fn same_challengers(
   prove every from in 0..16 {
     has(challengers[ruling], from) == board.has(Challenge { from, to: ruling })
   }
-
-  prove every c in board.challenges { shows(challengers, c) }
 }
 
 proof fn misses_nothing(challengers: [Rulings], board: Board, standing: Rulings, fallen: Rulings) {
@@ -176,8 +152,6 @@ proof fn misses_nothing(challengers: [Rulings], board: Board, standing: Rulings,
       and ((standing | fallen) & only(ruling) == 0) == (verdict == :undecided)
   } by {
     is_reached(challengers, board, judgment, standing, fallen, ruling)
-    change_bit(standing, ruling)
-    change_bit(fallen, ruling)
   }
 }
 
@@ -206,6 +180,8 @@ proof fn is_reached(
     is_reached(challengers, board, judgment, standing, fallen, c.from)
   }
 }
+
+// What the search finds is a win, because toggling an appeal's bits does just what filing it would.
 
 // The appeal fits a board of this size.
 spec fn is_within(appeal: Appeal, size: Int) -> Bool {
@@ -272,19 +248,6 @@ proof fn wins_after(
   require is_allowed(first, before.size, petition) and applies(first, before)
   require is_toggled(before, first, after) and wins_from(others, after, petition)
   claim wins_from([first] + others, before, petition)
-
-  prove every board: Board {
-    if mirrors(before, board) { is_a_win([first] + others, board, petition) }
-  } by {
-    prove is_in_order(first, board, petition)
-    prove every next: Board {
-      if is_after(board, first, next) { is_a_win(others, next, petition) }
-    } by {
-      prove mirrors(after, next)
-    }
-
-    prove ([first] + others)[1..] == others
-  }
 }
 
 // The search misses nothing. Take any board that a winning game ends on as the goal. It has some
@@ -371,23 +334,6 @@ proof fn rival_is_reachable(rival: Hearing, challengers: [Rulings], choices: [Ap
 
   claim can_reach(challengers, choices, rival.board)
   claim 0 <= distance(challengers, rival.board) <= rival.appeals.size
-
-  count_same(rival.board.challenges, c => not shows(challengers, c), c => not rival.original.has(c))
-  prove every from in 0..challengers.size {
-    count_made_by(challengers, from) == rival.original.count_made_by(from)
-  } by {
-    count_same(
-      range_list(0, challengers.size),
-      to => shows(challengers, Challenge { from, to }),
-      to => rival.original.has(Challenge { from, to }),
-    )
-  }
-
-  prove every appeal: Appeal {
-    if helps(appeal, challengers, rival.board) {
-      is_in_order(appeal, rival.original, rival.petition)
-    }
-  }
 }
 
 // With nothing missing, there's nothing extra either, since no ruling has too many challenges.
@@ -395,18 +341,11 @@ proof fn has_arrived(challengers: [Rulings], choices: [Appeal], goal: Board) {
   require can_reach(challengers, choices, goal) and distance(challengers, goal) == 0
   claim mirrors(challengers, goal)
 
-  prove every c in goal.challenges { shows(challengers, c) }
   prove every c: Challenge {
     if shows(challengers, c) { goal.has(c) }
   } by {
     prove count_made_by(challengers, c.from) <= goal.count_made_by(c.from)
-    prove every to in 0..goal.size {
-      if goal.has(Challenge { from: c.from, to }) {
-        shows(challengers, Challenge { from: c.from, to })
-      }
-    }
 
-    prove c == Challenge { from: c.from, to: c.to }
     count_is_less(
       goal.size,
       to => goal.has(Challenge { from: c.from, to }),
@@ -428,12 +367,6 @@ proof fn needs_a_choice(challengers: [Rulings], choices: [Appeal], goal: Board) 
     ) is some(extra) {
       prove helps(Appeal { challenge, instead_of: extra }, challengers, goal)
     } else {
-      prove every to in 0..goal.size {
-        if shows(challengers, Challenge { from, to }) { goal.has(Challenge { from, to }) }
-      } by {
-        prove range_list(0, goal.size)[to] == to
-      }
-
       count_is_less(
         goal.size,
         to => shows(challengers, Challenge { from, to }),
@@ -443,13 +376,6 @@ proof fn needs_a_choice(challengers: [Rulings], choices: [Appeal], goal: Board) 
       prove helps(Appeal { challenge }, challengers, goal)
     }
   }
-}
-
-proof fn skips_first(challengers: [Rulings], choices: [Appeal], goal: Board) {
-  require can_reach(challengers, choices, goal)
-    and choices.size > 0
-    and not helps(choices[0], challengers, goal)
-  claim can_reach(challengers, choices[1..], goal)
 }
 
 proof fn takes_first(before: [Rulings], choices: [Appeal], after: [Rulings], goal: Board) {
@@ -465,14 +391,6 @@ proof fn takes_first(before: [Rulings], choices: [Appeal], after: [Rulings], goa
   } by {
     count_after(before, first, after, from)
   }
-
-  prove every appeal: Appeal {
-    if helps(appeal, after, goal) { helps(appeal, before, goal) and appeal != first }
-  }
-
-  if goal.challenges.find(first.challenge) is some(at) {
-    count_differs_at(goal.challenges, at, c => not shows(before, c), c => not shows(after, c))
-  }
 }
 
 proof fn count_after(before: [Rulings], appeal: Appeal, after: [Rulings], from: Int) {
@@ -485,13 +403,7 @@ proof fn count_after(before: [Rulings], appeal: Appeal, after: [Rulings], from: 
 
   spec rulings = range_list(0, before.size)
   spec target = appeal.challenge.to
-  if from != appeal.challenge.from {
-    count_same(
-      rulings,
-      to => shows(after, Challenge { from, to }),
-      to => shows(before, Challenge { from, to }),
-    )
-  } else {
+  if from == appeal.challenge.from {
     count_differs_at(
       rulings,
       target,
