@@ -25,6 +25,9 @@ pub fn expect_fair(case: Case) {
   for appeal in case.model_answer { hearing.file(appeal) }
   expect hearing.is_won()
 
+  // The petition asks about each of its rulings once.
+  expect Set.of(case.petition.requests.map(it => it.ruling)).size == case.petition.requests.size
+
   // No two rulings share a name, or a place on the chart.
   expect Set.of(case.rulings.map(ruling => ruling.name)).size == case.board.size
   expect Set.of(case.rulings.map(ruling => (ruling.era(), ruling.court))).size == case.board.size

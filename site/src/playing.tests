@@ -1,5 +1,6 @@
 // Plays generated games on the page and on a model, and compares all that the player can see. The
 // model is a list of Hearings, whose rules are proved, and has no animation to fall behind in.
+import json { Json }
 import random { Rng }
 import test_tabs { BrowserTab, css, open_tab, wait }
 import ./appeals { Appeal, Hearing }
@@ -26,15 +27,23 @@ table Pause   | length: Duration {
   until_still | 7s
 }
 
+data Saved { fewest_filings: Map<Text, Size> = Map() }
+Saved is Json
+
 type Model {
+  listing: Listing,
   case: Case,
   now: Hearing,
   past: List<Hearing> = [],
   undone: List<Hearing> = [],
+  fewest_filings: Map<Text, Size> = Map(),
   opinions_read: Int = 0,
 }
 
-fn Model.new(case: Case) -> Model { Model { case, now: case.open_hearing() } }
+fn Model.new(listing: Listing) -> Model {
+  case = listing.to_case()
+  Model { listing, now: case.open_hearing(), case }
+}
 
 fn Model.change_to(edit self, take next: Hearing) {
   @past.push(replace(edit @now, next))
@@ -46,6 +55,10 @@ fn Model.file(edit self, tab: BrowserTab, appeal: Appeal) {
   var next = copy @now
   next.file(appeal) catch _ { return }
   @change_to(next)
+  if @now.is_won() {
+    edit best = @fewest_filings.get_or_insert(@listing.key(), @now.appeals.size)
+    best = min(best, @now.appeals.size)
+  }
 }
 
 fn Model.play(edit self, tab: BrowserTab, move: Move) {
@@ -75,11 +88,15 @@ fn Model.play(edit self, tab: BrowserTab, move: Move) {
     }
     :hint => if not @now.is_won() { tab.press_in("Hint", "enter") }
     :open(pick) => {
-      case = written_cases[pick % written_cases.size]
+      listing = Listing.written(1 + pick % written_cases.size)
       tab.press_in("Docket", "enter")
-      tab.press_in(css(".peg", showing: case.title), "enter")
-      if case != @case {
-        self = Model { ..Model(case), opinions_read: @opinions_read }
+      tab.press_in(css(".peg", showing: listing.to_case().title), "enter")
+      if listing != @listing {
+        self = Model {
+          ..Model(listing),
+          fewest_filings: @fewest_filings,
+          opinions_read: @opinions_read,
+        }
       }
     }
   }
@@ -96,6 +113,8 @@ fn Model.expect_board(self, tab: BrowserTab) {
   expect tab.texts(css(".tally dd")) == ["{@now.appeals.size}", "{@case.par()}"]
   expect tab.is_disabled("Undo") == @past.is_empty()
   expect tab.is_disabled("Redo") == @undone.is_empty()
+  saved = tab.stored(:local, "overruled-again").map(text => json.decode<Saved>(text)) else Saved {}
+  expect saved.fewest_filings == @fewest_filings
 }
 
 // What has to have caught up with the board once the chart is still.
@@ -199,7 +218,7 @@ fn Model.take_turn(edit self, tab: BrowserTab, move: Move, pause: Pause) {
 // The games come from fixed seeds, since the usual 200 generated ones would take minutes.
 fn play_game(listing: Listing, seed: Int) {
   tab = open_tab("/{listing.address()}")
-  var model = Model(listing.to_case()), rng = random.new(seed)
+  var model = Model(listing), rng = random.new(seed)
 
   // A game opens with a stray appeal that's still spreading when a win follows it.
   model.take_turn(tab, :file(rng.below(1000)), :one_wave)
