@@ -30,23 +30,39 @@ The spec left the rest open.
 - The rulings that a petition names are under seal. No challenge can be aimed at one or moved off one, though it can challenge others. Otherwise each request would just take one direct appeal.
 - A ruling's own challenges point back in time, but an appeal may point forward, which is how loops arise. Two cases begin with such an appeal on the board.
 - A ruling can't challenge itself, or challenge the same ruling twice. The three courts are only lanes on the chart, and none outranks another.
+- The opinion's list of appeals has the challenges that are new to the board. One that was moved on again isn't in it, and nor is an original one that was put back.
 - Adding and redirecting each count as one filing. Undoing takes a filing back, and hints are free.
 - Par is the fewest filings that can win. It earns three feathers, one over par earns two, and any other win earns one.
 
 ## What's proved
 
-- **Verdicts** (verdicts.stet). On every board, the verdicts obey rule 1 exactly, and nothing is settled unless the two tests force it, so no loop holds itself up. Judging always ends.
-- **Appeals** (appeals.stet). An appeal is accepted exactly when the rules above allow it, and changes just the one challenge. A refused one changes nothing. A sealed ruling always has the challengers that it began with, and every change to the board belongs to an appeal that was counted. A case is won exactly when every requested verdict holds.
-- **The opinion's reasoning** (reasoning.stet). Every challenge that it cites is on the board. It has a finding on each ruling in the petition, and each finding gives the true verdict, with challenges that justify it. Turning that reasoning into sentences is only tested.
-- **Feathers** (honors.stet). A win earns from one to three, and three exactly when it's within par.
+The proofs are about the rules, and stop where the page draws them. Unless a line says that something always ends, it's proved for the calls that return.
+
+- **The board** (board.stet). Every challenge joins two different rulings on the board, and none is there twice.
+- **Verdicts** (verdicts.stet). On every board, the verdicts obey rule 1 exactly, and nothing is settled unless the two tests force it, so no loop holds itself up. The order in which challenges were made doesn't matter. Judging always ends.
+- **Appeals** (appeals.stet). An appeal is accepted exactly when the rules above allow it, and changes just the one challenge. A refused one changes nothing. A sealed ruling always has the challengers that it began with. Each new challenge takes an appeal of its own, and a challenge can be moved but never dropped. A case is won exactly when every requested verdict holds.
+- **The opinion's reasoning** (reasoning.stet). Every challenge that it cites is on the board, and it lists every challenge on the board that the case didn't begin with. It has one finding on each ruling in the petition, and one on each ruling that it relies on. Each finding gives the true verdict, with challenges that justify it. A finding that a ruling stands or falls rests only on earlier findings, so it never argues in a circle. Undecided rulings do cite each other, since that's why they're undecided. Working it out always ends, and never panics. Turning it into sentences is only tested.
+- **The search** (search.stet). From any position, what it finds is a list of legal appeals that wins, and no way of playing wins in fewer. If it finds nothing, no way of playing wins within the limit that it was given. Its quick judge agrees with the real one.
+- **Circuit cases** (circuit.stet). Whatever the number, its case can be won at par and no faster, and par is two for an even number and three for an odd one.
+- **Hints after the first filing** (hints.stet). The appeal that the clerk picks begins a win within par. In a case that isn't won, the clerk finds none only if there's none to find. Putting that into words is only tested.
+- **A spreading change** (ripple.stet). Its waves reach exactly the rulings whose verdicts changed, and come to an end. Stamping the cards from those waves is only tested.
+- **Feathers** (honors.stet). A win earns three within par, two at one over par, and one otherwise.
+
+## What's checked as it runs
+
+Each of these panics if it's false, and the tests open every written case and many circuit cases.
+
+- A case's challenges and its petition name only its own rulings, and no challenge is written twice.
+- The search is given at most 16 rulings. The chart has room for 15.
 
 ## What's only tested
 
-- That par is the fewest. An exhaustive search checks each written case in the tests, and each circuit case as it's made. The search itself is compared with a slow one that tries everything.
-- That making up a circuit case comes to an end. It keeps trying until it has a good one.
-- That the opinion explains every ruling that it relies on, and each settled one before it's relied on.
-- That arrows join the right cards and pass under none, and that a spreading change reaches each ruling that it changed.
-- The hints, the saved wins, and all that the page shows and does. The tests win all ten cases on the page, and compare each citation with the arrows on the chart.
+- **Par in the ten written cases.** The tests play each model answer, and run the proved search to see that nothing is shorter. The first hint of a case is the model answer's first appeal.
+- **That the page agrees with the board.** Three claims in game.stet are checked after every event of every page test, including random play: the chart's verdicts are the board's once a change has spread, the game belongs to the case that's shown, and the opinion is open only on a win. playing.tests plays a generated game of each written case and of six circuit cases, with refusals, undoing, interrupted changes and roundabout wins. It compares the arrows, stamps, ticks, tally, saved wins and each opinion with a model.
+- **That a number keeps its circuit case.** The puzzles and words of 113 numbers are pinned, and between them they use every entry in the word lists. Four numbers are also compared on the page. Shared addresses and saved wins depend on this, so don't update the pins to suit an edit.
+- **That making up a circuit case comes to an end.** It keeps trying until it has a good one.
+- **That arrows join the right cards and pass under none, and that knobs keep clear of each other.** That's tried in both layouts, on the written cases and some 60 circuit cases, with up to a dozen appeals. A knob takes a free place if the router finds one, which isn't certain on a far more crowded chart.
+- That the opinion has no finding that the petition doesn't rest on, the order of a change's waves, the clerk's words, and all else that the page shows and does.
 
 ## The code
 
@@ -56,6 +72,7 @@ It's all in site/src.
 |-|-|
 | The rules | board, verdicts, petition, appeals, reasoning, honors |
 | The cases | cases, docket, circuit, oddities, listing, search |
+| The longer proofs | proofs/appeals, proofs/search |
 | The words | remarks, hints, pomp |
 | The chart's shapes and timing | geometry, layout, routing, arrow, ripple |
 | The state | game, grip, dragging, drawing, progress, keys |
