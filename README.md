@@ -36,7 +36,7 @@ The spec left the rest open.
 
 ## What's proved
 
-The proofs are about the rules, and stop where the page draws them. Unless a line says that something always ends, it's proved for the calls that return.
+The proofs are about the rules, and stop where the page draws them. Unless a line says that something always ends, it's proved for the calls that return. They take Stet's own libraries on trust.
 
 - **The board** (board.stet). Every challenge joins two different rulings on the board, and none is there twice.
 - **Verdicts** (verdicts.stet). On every board, the verdicts obey rule 1 exactly, and nothing is settled unless the two tests force it, so no loop holds itself up. The order in which challenges were made doesn't matter. Judging always ends.

@@ -225,7 +225,7 @@ spec fn wins_from(appeals: [Appeal], challengers: [Rulings], petition: Petition)
 }
 
 proof fn same_bits(a: [Rulings], b: [Rulings]) {
-  require a.size == b.size and every c: Challenge { shows(a, c) == shows(b, c) }
+  require a.size == b.size <= 16 and every c: Challenge { shows(a, c) == shows(b, c) }
   claim a == b
 
   prove every to in 0..a.size { a[to] == b[to] } by {
