@@ -1,5 +1,5 @@
-import test_tabs { BrowserTab, open_blank_tab, css, open_tab }
-import ./helpers { clerk, has_arrow }
+import test_tabs { BrowserTab, open_blank_tab, css, open_tab, wait }
+import ./helpers { add, clerk, has_arrow }
 
 with test_tabs
 
@@ -86,4 +86,23 @@ test "a second finger calls off the first one's drag" {
   tab.finger_down("Re Drizzle", 20.0, 20.0, finger: 2)
   tab.finger_up()
   expect_nothing_happened(tab)
+}
+
+// Where the middle of something is, measured from the corner of what lies over it.
+fn offset_in(tab: BrowserTab, cover: Str, target: Str) -> (F64, F64) {
+  (outer, inner) = (tab.bounding_box(cover), tab.bounding_box(target))
+  (inner.x + inner.width / 2.0 - outer.x, inner.y + inner.height / 2.0 - outer.y)
+}
+
+test "a press that began before the opinion opened can't file an appeal behind it" {
+  tab = open_tab("/")
+  add(tab, "Re Jack Frost", "Re Drizzle")
+  tab.point_at("Re Poultry", 20.0, 20.0)
+  tab.pointer_down()
+  wait(5s)
+  (x, y) = offset_in(tab, css("dialog"), css("main .ruling", showing: "Re Jack Frost"))
+  tab.point_at(css("dialog"), x, y)
+  tab.pointer_up()
+  expect tab.is_visible("Petition granted")
+  expect not has_arrow(tab, "Re Poultry", "Re Jack Frost")
 }
