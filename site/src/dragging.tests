@@ -106,3 +106,48 @@ test "a press that began before the opinion opened can't file an appeal behind i
   expect tab.is_visible("Petition granted")
   expect not has_arrow(tab, "Re Poultry", "Re Jack Frost")
 }
+
+type Interruption = opinion | undo
+type Ending = mouse_carries_on | mouse_lifts_first | finger_carries_on
+
+// This reaches the place even when the opinion lies over it.
+fn move_over(tab: BrowserTab, ruling: Str, is_finger: Bool) {
+  top = css(if tab.is_visible("Petition granted") { "dialog" } else { "main .chart" })
+  (x, y) = offset_in(tab, top, css("main .ruling", showing: ruling))
+  if is_finger { tab.finger_move(top, x, y) } else { tab.point_at(top, x, y) }
+}
+
+test "a press that the game has overtaken files nothing and picks nothing up, however it ends" {
+  set_time_limit(120s)
+  handle = each("Re Poultry", "Redirect: Re Jack Frost challenges Re Drizzle")
+  (is_drag, interruption, ending) = (each(false, true), each(Interruption.all), each(Ending.all))
+  is_finger = ending == :finger_carries_on
+  tab = open_blank_tab()
+  if is_finger { tab.add_touch_screen() }
+  tab.visit("/")
+  add(tab, "Re Jack Frost", "Re Drizzle")
+  if is_finger {
+    tab.finger_down(handle, 14.0, 14.0)
+  } else {
+    tab.point_at(handle, 14.0, 14.0)
+    tab.pointer_down()
+  }
+
+  if is_drag { move_over(tab, "Goose v. Hatter", is_finger) }
+  match interruption {
+    :opinion => wait(5s)
+    :undo => tab.press("ctrl+z")
+  }
+
+  before = (clerk(tab), tab.texts(css(".tally dd")))
+  if ending == :mouse_lifts_first {
+    tab.pointer_up()
+    if interruption == :opinion { tab.press("escape") }
+  }
+
+  move_over(tab, "Re Jack Frost", is_finger)
+  if ending == :mouse_carries_on { tab.pointer_up() }
+  if is_finger { tab.finger_up() }
+  expect (clerk(tab), tab.texts(css(".tally dd"))) == before
+  expect tab.count(css("[aria-pressed=true]")) == 0
+}

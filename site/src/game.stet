@@ -38,7 +38,8 @@ pub live is_granted = not show_change.running and @hearing.is_won()
 // These are checked after every event of every test on the page, including random play.
 tested claim show_change.running or @verdicts == judge(@hearing.board).verdicts
 tested claim @hearing.original == @case.board and @hearing.petition == @case.petition
-tested claim if @is_opinion_open { @hearing.is_won() }
+tested claim if @is_opinion_open { @hearing.is_won() and @held is none }
+tested claim if @held is some(:challenge(challenge)) { @hearing.board.has(challenge) }
 
 pub live remark = if @held is some(grip) {
   remarks.on_holding(@case, grip)
