@@ -11,8 +11,9 @@ data Press { grip: Grip, pointer_id: Int, start: Point, is_drag: Bool = false }
 
 var press: Press? = none
 
-// The browser sends a click after a drag too, which mustn't pick anything up.
-var was_drag = false
+// The browser also sends a click after a drag, or after a press that was called off. That mustn't
+// pick anything up.
+var is_click_due = true
 
 // Where the pointer is, in the chart's units.
 pub var pointer: Point? = none
@@ -23,9 +24,9 @@ pub live target = if @pointer is some(at) {
   none
 }
 
-// A press that began in another case has nothing left to hold.
+// A press is aimed at the chart that the player saw, so it's off once that changes or is covered.
 task forget_press {
-  restart on game.listing
+  restart on game.listing, game.hearing, game.is_opinion_open
 
   cancel()
 }
@@ -34,7 +35,7 @@ pub fn begin(grip: Grip, event: PointerEvent) {
   if event.button != 0 { return }
   cancel()
   @press = Press { grip, pointer_id: event.id, start: on_screen(event) }
-  @was_drag = false
+  @is_click_due = true
 }
 
 // The event has to be measured from the chart itself.
@@ -52,13 +53,17 @@ pub fn finish(event: PointerEvent) {
   current = copy @press else return
   if current.pointer_id != event.id { return }
   if current.is_drag and @target is some(ruling) { game.put_down(ruling) }
-  @was_drag = current.is_drag
   cancel()
+  @is_click_due = not current.is_drag
 }
 
 // Ends the press, as when the browser takes it over to scroll.
 pub fn cancel() {
-  if @press is some(current) and current.is_drag { game.let_go() }
+  if @press is some(current) {
+    if current.is_drag { game.let_go() }
+    @is_click_due = false
+  }
+
   @press = none
   @pointer = none
 }
@@ -68,6 +73,6 @@ pub fn leave() {
 }
 
 // A click that comes from the keyboard has a count of 0, and never follows a drag.
-pub fn is_true_click(event: PointerEvent) -> Bool { event.click_count == 0 or not @was_drag }
+pub fn is_true_click(event: PointerEvent) -> Bool { event.click_count == 0 or @is_click_due }
 
 fn on_screen(event: PointerEvent) -> Point { Point { x: event.client_x, y: event.client_y } }
