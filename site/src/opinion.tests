@@ -1,4 +1,5 @@
 import test_tabs { css, open_tab, role, wait }
+import ./circuit { circuit_case }
 import ./docket { written_cases }
 import ./helpers { add, has_arrow, play_model_answer, redirect }
 
@@ -91,4 +92,11 @@ test "the court's order follows the verdict on the hat" {
   tab = open_tab("/?case={number}")
   play_model_answer(tab, written_cases[number - 1])
   expect tab.has_text(css(".order"), order)
+}
+
+test "the opinion explains an appeal that left a ruling undecided instead of fallen" {
+  tab = open_tab("/?circuit=13")
+  play_model_answer(tab, circuit_case(13))
+  expect tab.texts(css("article > p cite")).has("Re Borders challenges Re Latin")
+  expect tab.texts(css("article li cite")).has("Re Borders challenges Re Latin")
 }
