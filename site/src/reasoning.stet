@@ -58,6 +58,13 @@ pub fn reason(hearing: Hearing) -> Reasoning {
 
   claim result.findings.all_distinct(finding => finding.ruling)
 
+  // It spares no ruling without dealing with every one of that ruling's challengers.
+  claim every finding in result.findings {
+    every c in hearing.board.challenges {
+      if c.to == finding.ruling and finding.verdict != :fallen { finding.grounds.has(c) }
+    }
+  }
+
   // It never argues in a circle: a settled verdict rests only on findings that come before it.
   claim every at, finding in result.findings {
     if finding.verdict != :undecided {

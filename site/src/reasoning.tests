@@ -1,6 +1,8 @@
+import random
 import ./appeals { Appeal }
 import ./helpers { Few, after_appeals, board_from }
 import ./petition { Petition, Request }
+import ./search { open_appeals }
 
 fn hearing_about(ruling: Int, board: Board) -> Hearing {
   Hearing(board, Petition { requests: [Request { ruling, verdict: :stands }] })
@@ -63,5 +65,22 @@ test "after any appeals, the reasoning has just the findings that the petition r
   for at, finding in findings {
     known = if finding.verdict == :undecided { findings[..] } else { findings[..at] }
     expect finding.grounds.all(c => known.any(other => other.ruling == c.from))
+  }
+}
+
+// The boards come from a seed, since generated lists seldom have a loop with a fallen challenger.
+test "no appeal about rulings that the reasoning leaves out could change the outcome" {
+  var rng = random.new(1)
+  for _ in 0..1000 {
+    var pairs = List<(Few, Few)>()
+    for _ in 0..8 { pairs.push((rng.below(6), rng.below(6))) }
+    hearing = hearing_about(0, board_from(pairs))
+    mentioned = reason(hearing).findings.map(finding => finding.ruling)
+    for appeal in open_appeals(hearing) {
+      if mentioned.any(it => it == appeal.challenge.to or appeal.instead_of == it) { continue }
+      var after = copy hearing
+      after.file(appeal)
+      expect judge(after.board).verdicts[0] == judge(hearing.board).verdicts[0]
+    }
   }
 }
