@@ -99,4 +99,7 @@ test "the opinion explains an appeal that left a ruling undecided instead of fal
   play_model_answer(tab, circuit_case(13))
   expect tab.texts(css("article > p cite")).has("Re Borders challenges Re Latin")
   expect tab.texts(css("article li cite")).has("Re Borders challenges Re Latin")
+  expect tab.texts(css("article li")).any(paragraph => {
+    paragraph.contains("Re Latin challenges") and paragraph.contains("None of those challengers")
+  })
 }

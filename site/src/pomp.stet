@@ -65,7 +65,7 @@ pub fn inference(finding: Finding, turn: Int) -> Text {
       ],
       turn,
     )
-    (:undecided, _) => pick(
+    (:undecided, 1) => pick(
       [
         "No challenger stands, yet not all have fallen. The Court has had to lie down.",
         "We cannot say until that is settled, and that will never be settled.",
@@ -73,6 +73,8 @@ pub fn inference(finding: Finding, turn: Int) -> Text {
       ],
       turn,
     )
+    (:undecided, _) =>
+      "None of those challengers stands, yet not all have fallen. The Court has sent out for more tea."
   }
 }
 

@@ -18,11 +18,9 @@ spec fn is_sound(finding: Finding, board: Board, verdicts: [Verdict]) -> Bool {
     :stands => (every c in board.challenges { c.to != ruling or grounds.has(c) })
       and (every c in grounds { verdicts.get(c.from) == :fallen })
     :fallen => grounds.size == 1 and verdicts.get(grounds[0].from) == :stands
-    :undecided => grounds.size > 0
-      and (every c in grounds { verdicts.get(c.from) == :undecided })
-      and (every c in board.challenges {
-        c.to != ruling or grounds.has(c) or verdicts.get(c.from) == :fallen
-      })
+    :undecided => (every c in board.challenges { c.to != ruling or grounds.has(c) })
+      and (every c in grounds { verdicts.get(c.from) != :stands })
+      and (any c in grounds { verdicts.get(c.from) == :undecided })
   }
 }
 
@@ -174,8 +172,7 @@ fn find(board: Board, judgment: Judgment, ruling: Int) -> Finding {
   Judgment { verdicts, steps } = judgment
   against = board.against(ruling)
   grounds = match verdicts[ruling] {
-    :stands => against
-    :undecided => against.filter(c => verdicts[c.from] == :undecided)
+    :stands | :undecided => against
     :fallen => {
       // A challenger that was settled later might owe its standing to this very fall.
       blow = against.first_where(c => verdicts[c.from] == :stands and steps[c.from] < steps[ruling])
