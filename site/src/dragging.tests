@@ -151,3 +151,15 @@ test "a press that the game has overtaken files nothing and picks nothing up, ho
   expect (clerk(tab), tab.texts(css(".tally dd"))) == before
   expect tab.count(css("[aria-pressed=true]")) == 0
 }
+
+test "a drag that's dropped on the clerk's desk files nothing against the card beneath it" {
+  tab = open_tab("/?case=10")
+  tab.resize(900, 600)
+  tab.point_at("Re Species", 20.0, 20.0)
+  tab.pointer_down()
+  (x, y) = offset_in(tab, css(".desk"), "Re Regalia")
+  expect y > 0.0
+  tab.point_at(css(".desk"), x, y)
+  tab.pointer_up()
+  expect_nothing_happened(tab)
+}
