@@ -163,3 +163,33 @@ test "a drag that's dropped on the clerk's desk files nothing against the card b
   tab.pointer_up()
   expect_nothing_happened(tab)
 }
+
+test "a drag aims at a card just when the pointer is on a part that can be seen" {
+  set_time_limit(120s)
+  (width, height, scroll) = each((390, 700, 0.0), (390, 560, 150.0), (844, 390, 200.0))
+  tab = open_tab("/?case=10")
+  tab.resize(width, height)
+  tab.scroll_by(css("html"), 0.0, scroll)
+  wait(1s)
+  (desk, whole) = (tab.bounding_box(css(".desk")), tab.bounding_box(css("body")))
+  knobs = tab.bounding_boxes(css(".knob"))
+  knob = knobs.first_where(it => 0.0 < it.y < desk.y - it.height) else panic("no knob is in sight")
+  var seen = 0, unseen = 0
+  for card in tab.bounding_boxes(css(".ruling")) {
+    (x, y) = (card.x + card.width / 2.0, card.y + card.height / 2.0)
+
+    // A test's pointer can't leave the window.
+    if not (0.0 <= y < F64(height)) { continue }
+    tab.point_at(css("body"), knob.x + 14.0 - whole.x, knob.y + 14.0 - whole.y)
+    tab.pointer_down()
+    tab.point_at(css("body"), x - whole.x, y - whole.y)
+    is_in_sight = y < desk.y
+    if is_in_sight { seen += 1 } else { unseen += 1 }
+    expect tab.count(css(".aimed")) == (if is_in_sight { 1 } else { 0 })
+    if is_in_sight { tab.press("escape") }
+    tab.pointer_up()
+    expect_nothing_happened(tab)
+  }
+
+  expect seen > 0 and unseen > 0
+}
