@@ -1,4 +1,5 @@
 // Follows the pointer over the chart, and turns a drag into an appeal.
+import page
 import ./drawing
 import ./game
 import ./geometry { Point }
@@ -43,6 +44,7 @@ pub fn move(event: PointerEvent) {
   if @press is some(current) and current.pointer_id != event.id { return }
   @pointer = Point { x: event.x, y: event.y }.times(drawing.layout.width() / max(event.width, 1.0))
   current = copy @press else return
+  if not is_in_sight(event) { @pointer = none }
   if not current.is_drag and current.start.distance_to(on_screen(event)) > slack {
     @press = Press { ..current, is_drag: true }
     game.pick_up(current.grip)
@@ -74,5 +76,12 @@ pub fn leave() {
 
 // A click that comes from the keyboard has a count of 0, and never follows a drag.
 pub fn is_true_click(event: PointerEvent) -> Bool { event.click_count == 0 or @is_click_due }
+
+// A press follows the pointer everywhere, even over the parts of the chart that have scrolled out
+// of the window or under the clerk's desk.
+fn is_in_sight(event: PointerEvent) -> Bool {
+  desk = page.rect(".desk") else panic("the desk is always drawn")
+  0.0 <= event.client_y < desk.y
+}
 
 fn on_screen(event: PointerEvent) -> Point { Point { x: event.client_x, y: event.client_y } }
