@@ -84,3 +84,13 @@ test "random play never breaks the page, or leaves a stamp at odds with the arro
     expect stamps(tab) == judge(board_on_chart(tab)).verdicts.map(it => Text(it.stamp)).join(" ")
   }
 }
+
+test "a knob that's reached by keyboard isn't left under the clerk's desk" {
+  tab = open_tab("/?case=10")
+  tab.resize(900, 700)
+  tab.focus("Redirect: Re Lids challenges Re Regalia")
+  tab.press("tab")
+  wait(1s)
+  expect tab.is_focused("Redirect: Re Re Error challenges Re Error")
+  expect not tab.bounding_box(css(":focus")).overlaps(tab.bounding_box(css(".desk")))
+}
