@@ -94,3 +94,19 @@ test "a knob that's reached by keyboard isn't left under the clerk's desk" {
   expect tab.is_focused("Redirect: Re Re Error challenges Re Error")
   expect not tab.bounding_box(css(":focus")).overlaps(tab.bounding_box(css(".desk")))
 }
+
+test "every card and knob is in full view when Tab reaches it, whatever the window" {
+  set_time_limit(120s)
+  (width, height) = each((340, 560), (844, 390), (900, 700), (1100, 500), (1366, 500))
+  tab = open_tab("/?case=10")
+  tab.resize(width, height)
+  tab.focus("Goose v. Hatter")
+  for _ in 1..tab.count(css(".chart button")) {
+    tab.press("tab")
+    wait(1s)
+    focused = tab.bounding_box(css(".chart :focus"))
+
+    // Scrolling goes by whole pixels.
+    expect focused.y > -1.0 and focused.y + focused.height <= tab.bounding_box(css(".desk")).y
+  }
+}
