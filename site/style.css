@@ -27,6 +27,9 @@
   --filed: #62c4f0;
 }
 
+/* The clerk's desk sticks to the foot of the window, so whatever has the focus must clear it. */
+:root { scroll-padding-bottom: 8rem }
+
 body { margin: 0; background: var(--walnut) }
 
 .courthouse {
@@ -88,5 +91,4 @@ dialog::backdrop { background: #140c08b8 }
   .masthead h1 { font-size: 1.25rem }
   .masthead button { padding-inline: 0.6rem }
   .where, .masthead button svg { display: none }
-  :root { scroll-padding-bottom: 8rem }
 }
