@@ -126,3 +126,10 @@ test "on a phone, a new knob doesn't cover the middle of an old one" {
     expect knobs.count(other => other.overlaps(BoundingBox { x, y, width: 0.1, height: 0.1 })) == 1
   }
 }
+
+test "the clerk doesn't send the player after challengers that a sealed ruling doesn't have" {
+  tab = open_tab("/?case=2")
+  add(tab, "Re Brims", "Re Anatomy")
+  expect clerk(tab).starts_with("Re Anatomy is under seal")
+  expect not clerk(tab).contains("Go after")
+}
