@@ -24,6 +24,8 @@ pub fn on_objection(case: Case, objection: Objection) -> Text {
     :challenges_itself =>
       "A ruling may not challenge itself. It has been tried, and there was a smell."
     :already_made => "That challenge has already been made. The court heard you the first time."
+    :sealed(ruling) if case.board.against(ruling).is_empty() =>
+      "{case.name_of(ruling)} is under seal. Nothing challenges it, and nothing ever shall."
     :sealed(ruling) =>
       "{case.name_of(ruling)} is under seal. Go after the rulings that challenge it."
     :not_on_board => "I can find no such thing in the records."
