@@ -103,3 +103,13 @@ test "the opinion explains an appeal that left a ruling undecided instead of fal
     paragraph.contains("Re Latin challenges") and paragraph.contains("None of those challengers")
   })
 }
+
+test "the keyboard can pick out a paragraph's rulings in the exhibit too" {
+  tab = open_tab("/")
+  play_model_answer(tab, written_cases[0])
+  tab.press("right")
+  tab.press("right")
+  expect tab.count(css(".exhibit div.faded")) == 3
+  expect tab.attribute(css(".exhibit .arrow:not(.faded)"), "data-challenge")
+    == "Re Jack Frost → Re Drizzle"
+}
