@@ -1,4 +1,4 @@
-import test_tabs { css, open_tab, role, wait }
+import test_tabs { BrowserTab, css, open_tab, role, wait }
 import ./circuit { circuit_case }
 import ./docket { written_cases }
 import ./helpers { add, has_arrow, play_model_answer, redirect }
@@ -112,4 +112,41 @@ test "the keyboard can pick out a paragraph's rulings in the exhibit too" {
   expect tab.count(css(".exhibit div.faded")) == 3
   expect tab.attribute(css(".exhibit .arrow:not(.faded)"), "data-challenge")
     == "Re Jack Frost → Re Drizzle"
+}
+
+fn expect_exhibit_of(tab: BrowserTab, number: Int) {
+  paragraph = "article li:nth-child({number})"
+  cited = tab.texts(css("{paragraph} cite"))
+  var names = Set.of(tab.texts(css("{paragraph} i")))
+  expect tab.count(css(".exhibit .arrow:not(.faded)")) == cited.size
+  for citation in cited {
+    (from, to) = citation.cut_text(" challenges ")
+    expect tab.count(css(".exhibit .arrow:not(.faded)[data-challenge=\"{from} → {to else ""}\"]"))
+      == 1
+    names.add(from)
+  }
+
+  expect Set.of(tab.texts(css(".exhibit .pin > div:not(.faded) .name"))) == names
+}
+
+test "the exhibit shows just what each paragraph cites, by keyboard and by mouse" {
+  set_time_limit(120s)
+  number = each(1, 7, 10)
+  tab = open_tab("/?case={number}")
+  play_model_answer(tab, written_cases[number - 1])
+  last = tab.count(css("article li"))
+  for paragraph in 1..=last + 1 {
+    tab.press("right")
+    expect_exhibit_of(tab, min(paragraph, last))
+  }
+
+  for paragraph in reverse 0..last {
+    tab.press("left")
+    expect_exhibit_of(tab, max(paragraph, 1))
+  }
+
+  for paragraph in 1..=last {
+    tab.hover(css("article li:nth-child({paragraph})"))
+    expect_exhibit_of(tab, paragraph)
+  }
 }
