@@ -25,7 +25,7 @@ h2 { margin: 0; font-size: 2rem; line-height: 1.1 }
 
 ol { margin: 0 0 0.8rem; padding-left: 1.6rem }
 li { margin: 0; padding: 0.35rem 0.5rem; border-radius: 4px }
-li:hover { background: #e9c46a40 }
+li.chosen { background: #e9c46a40 }
 li::marker { color: var(--wax); font-weight: 700 }
 li i { font-weight: 700 }
 cite { font-style: normal; text-decoration: underline #c9962b 2px; text-underline-offset: 3px }

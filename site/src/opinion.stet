@@ -17,11 +17,19 @@ live argument = reason(game.hearing)
 live turn = game.case.title.size + game.case.board.challenges.size
 
 pub view Opinion() {
-  var pointed_at: Finding? = none
+  // The paragraph that the exhibit follows. A pointer has to move to choose one, so that a resting
+  // mouse doesn't take over when the keys scroll the text under it.
+  var chosen: Int? = none
+
+  fn move_by(step: Int) {
+    at = (@chosen.map(it => it + step) else 0).clamp(0, @argument.findings.size - 1)
+    @chosen = at
+    Window.scroll_into_view("finding-{at}")
+  }
 
   <dialog.Dialog class="opinion" aria-label="Opinion of the Court" on.close={game.close_opinion()}>
     <div class="sheets">
-      <article tabindex="0" autofocus>
+      <article tabindex="0" autofocus on.keydown.left={move_by(-1)} on.keydown.right={move_by(1)}>
         <Heading/>
         <p class="preamble">{pomp.preamble(game.case, @turn)}</p>
         <p>
@@ -29,14 +37,19 @@ pub view Opinion() {
         </p>
         <ol>
           for at, finding in @argument.findings key finding.ruling {
-            <li on.pointerenter={@pointed_at = finding} on.pointerleave={@pointed_at = none}>
+            <li
+              id="finding-{at}"
+              class.chosen={@chosen == at}
+              on.pointermove={@chosen = at}
+              on.pointerleave={if @chosen == at { @chosen = none }}
+            >
               <Paragraph finding={finding} at={at}/>
             </li>
           }
         </ol>
         <Disposition/>
       </article>
-      <Exhibit finding={@pointed_at}/>
+      <Exhibit finding={@chosen.map(at => @argument.findings[at])}/>
     </div>
     <footer>
       <button on.click={game.close_opinion()}>"Back to the chart"</button>
@@ -103,6 +116,8 @@ view Exhibit(finding: Finding?) {
         }
       </Baize>
     </div>
-    <p><b>"Exhibit A. "</b>"Point at a numbered paragraph to see what it cites."</p>
+    <p>
+      <b>"Exhibit A. "</b>"Point at a numbered paragraph, or press ← and →, to see what it cites."
+    </p>
   </aside>
 }

@@ -73,8 +73,7 @@ pub fn inference(finding: Finding, turn: Int) -> Text {
       ],
       turn,
     )
-    (:undecided, _) =>
-      "None of those challengers stands, yet not all have fallen. The Court has sent out for more tea."
+    (:undecided, _) => "None of those challengers stands, yet not all have fallen. The Court has sent out for more tea."
   }
 }
 
