@@ -25,7 +25,8 @@ pub live target = if @pointer is some(at) {
   none
 }
 
-// A press is aimed at the chart that the player saw, so it's off once that changes or is covered.
+// A press is aimed at the chart that the player saw. It's off once that changes, or once the
+// opinion opens over it.
 task forget_press {
   restart on game.listing, game.hearing, game.is_opinion_open
 

@@ -193,3 +193,15 @@ test "a drag aims at a card just when the pointer is on a part that can be seen"
 
   expect seen > 0 and unseen > 0
 }
+
+test "taps go on working after a drag, and after a filing" {
+  tab = open_blank_tab()
+  tab.add_touch_screen()
+  tab.visit("/")
+  tab.finger_down("Re Jack Frost", 20.0, 20.0)
+  tab.finger_move("Re Poultry", 20.0, 20.0)
+  tab.finger_up()
+  for target in ["Re Drizzle", "Re Poultry", "Re Poultry", "Re Jack Frost"] { tab.tap(target) }
+  expect has_arrow(tab, "Re Drizzle", "Re Poultry")
+    and has_arrow(tab, "Re Poultry", "Re Jack Frost")
+}
