@@ -11,11 +11,20 @@ It's a web page of HTML and SVG, written in Stet. Stet's pages are experimental,
     stet prove          # proves the claims
     stet release        # writes the site to site/dist
 
+## Questions for the owner
+
+- **Should a half-played case be saved?** A reload, Back or a visit to another case drops its filings without asking. Par is at most four, so they're quick to redo.
+- **Should "Next case" after today's case lead to tomorrow's?** It goes to the next number, which is tomorrow's case on all but the last day of a month.
+- **Is a pause acceptable when a hard circuit case opens?** The page is frozen while it makes the case up, with no limit on its tries. That's usually unnoticeable, but case 1943 takes about two seconds on a desktop.
+- **Should there be a limit on filings?** There's none. With some 60 on one chart, each takes a second or more to draw, and knobs can begin to overlap.
+
 ## Playing
 
 - **To add a challenge,** press one ruling and then another, or drag between them. On a phone, dragging a card scrolls, so press.
 - **To redirect a challenge,** press the knob on its arrow and then the new target, or drag the knob there.
 - Tab and Enter work too. Escape puts down what you're holding, H asks for a hint, and Ctrl+Z undoes.
+- A drag files nothing unless it ends on a part of a card that's in sight. It's called off if the board changes or the opinion opens.
+- In the opinion, point at a paragraph or press ← and → to see what it cites on the small chart.
 
 ## The rules
 
@@ -41,7 +50,7 @@ The proofs are about the rules, and stop where the page draws them. Unless a lin
 - **The board** (board.stet). Every challenge joins two different rulings on the board, and none is there twice.
 - **Verdicts** (verdicts.stet). On every board, the verdicts obey rule 1 exactly, and nothing is settled unless the two tests force it, so no loop holds itself up. The order in which challenges were made doesn't matter. Judging always ends.
 - **Appeals** (appeals.stet). An appeal is accepted exactly when the rules above allow it, and changes just the one challenge. A refused one changes nothing. A sealed ruling always has the challengers that it began with. Each new challenge takes an appeal of its own, and a challenge can be moved but never dropped. A case is won exactly when every requested verdict holds.
-- **The opinion's reasoning** (reasoning.stet). Every challenge that it cites is on the board, and it lists every challenge on the board that the case didn't begin with. It has one finding on each ruling in the petition, and one on each ruling that it relies on. Each finding gives the true verdict, with challenges that justify it. A finding that a ruling stands or falls rests only on earlier findings, so it never argues in a circle. Undecided rulings do cite each other, since that's why they're undecided. Working it out always ends, and never panics. Turning it into sentences is only tested.
+- **The opinion's reasoning** (reasoning.stet). Every challenge that it cites is on the board, and it lists every challenge on the board that the case didn't begin with. It has one finding on each ruling in the petition, and one on each ruling that it relies on. Each finding gives the true verdict. One that a ruling falls cites a challenger that stands, and any other cites all the ruling's challengers. A finding that a ruling stands or falls rests only on earlier findings, so it never argues in a circle. Undecided rulings do cite each other, since that's why they're undecided. Working it out always ends, and never panics. Turning it into sentences is only tested.
 - **The search** (search.stet). From any position, what it finds is a list of legal appeals that wins, and no way of playing wins in fewer. If it finds nothing, no way of playing wins within the limit that it was given. Its quick judge agrees with the real one.
 - **Circuit cases** (circuit.stet). Whatever the number, its case can be won at par and no faster, and par is two for an even number and three for an odd one.
 - **Hints after the first filing** (hints.stet). The appeal that the clerk picks begins a win within par. In a case that isn't won, the clerk finds none only if there's none to find. Putting that into words is only tested.
@@ -58,11 +67,11 @@ Each of these panics if it's false, and the tests open every written case and ma
 ## What's only tested
 
 - **Par in the ten written cases.** The tests play each model answer, and run the proved search to see that nothing is shorter. The first hint of a case is the model answer's first appeal.
-- **That the page agrees with the board.** Three claims in game.stet are checked after every event of every page test, including random play: the chart's verdicts are the board's once a change has spread, the game belongs to the case that's shown, and the opinion is open only on a win. playing.tests plays a generated game of each written case and of six circuit cases, with refusals, undoing, interrupted changes and roundabout wins. It compares the arrows, stamps, ticks, tally, saved wins and each opinion with a model.
+- **That the page agrees with the board.** Four claims in game.stet are checked after every event of every page test, including random play: the chart's verdicts are the board's once a change has spread, the game belongs to the case that's shown, the opinion is open only on a win and with nothing in hand, and a challenge that's in hand is on the board. playing.tests plays a generated game of each written case and of six circuit cases, with refusals, undoing, interrupted changes and roundabout wins. It compares the arrows, stamps, ticks, tally, saved wins and each opinion with a model.
 - **That a number keeps its circuit case.** The puzzles and words of 113 numbers are pinned, and between them they use every entry in the word lists. Four numbers are also compared on the page. Shared addresses and saved wins depend on this, so don't update the pins to suit an edit.
 - **That making up a circuit case comes to an end.** It keeps trying until it has a good one.
 - **That arrows join the right cards and pass under none, and that knobs keep clear of each other.** That's tried in both layouts, on the written cases and some 60 circuit cases, with up to a dozen appeals. A knob takes a free place if the router finds one, which isn't certain on a far more crowded chart.
-- That the opinion has no finding that the petition doesn't rest on, the order of a change's waves, the clerk's words, and all else that the page shows and does.
+- That the opinion has no finding that the petition doesn't rest on, that no appeal about the rulings that it leaves out could change the outcome, the order of a change's waves, the clerk's words, and all else that the page shows and does.
 
 ## The code
 
