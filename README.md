@@ -16,7 +16,7 @@ It's a web page of HTML and SVG, written in Stet. Stet's pages are experimental,
 - **Should a half-played case be saved?** A reload, Back or a visit to another case drops its filings without asking. Par is at most four, so they're quick to redo.
 - **Should "Next case" after today's case lead to tomorrow's?** It goes to the next number, which is tomorrow's case on all but the last day of a month.
 - **Is a pause acceptable when a hard circuit case opens?** The page is frozen while it makes the case up, with no limit on its tries. That's usually unnoticeable, but case 1943 takes about two seconds on a desktop.
-- **Should there be a limit on filings?** There's none. With some 60 on one chart, each takes a second or more to draw, and knobs can begin to overlap.
+- **Should there be a limit on filings?** There's none. With some 60 on one chart the page is slow to respond, and in one of 400 such charts two knobs overlapped.
 
 ## Playing
 
