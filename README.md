@@ -2,7 +2,7 @@
 
 The courts of Little Wadding have spent a century arguing about whether a goose may own a hat. Each ruling overturns some earlier ones, but only while it stands itself. You file appeals, watch the consequences spread across the chart, and try to get your client's verdicts in as few filings as you can. The Chief Justice then explains what you did, at length.
 
-There are ten written cases, with a hat to win for each, and then the circuit: cases that are made up from a number, including one for each day. Wins are saved in the browser. A case that's half played isn't.
+There are ten written cases, with a hat to win for each, and then the circuit: cases that are made up from a number, including one for each day. Wins are saved in the browser, and so is a case that's half played.
 
 It's a web page of HTML and SVG, written in Stet. Stet's pages are experimental, and this one has been tried only in Chromium. It needs Node 22.15 or later to run or test.
 
@@ -10,13 +10,6 @@ It's a web page of HTML and SVG, written in Stet. Stet's pages are experimental,
     stet test           # runs the tests, some of them in Chromium
     stet prove          # proves the claims
     stet release        # writes the site to site/dist
-
-## Questions for the owner
-
-- **Should a half-played case be saved?** A reload, Back or a visit to another case drops its filings without asking. Par is at most four, so they're quick to redo.
-- **Should "Next case" after today's case lead to tomorrow's?** It goes to the next number, which is tomorrow's case on all but the last day of a month.
-- **Is a pause acceptable when a hard circuit case opens?** The page is frozen while it makes the case up, with no limit on its tries. That's usually unnoticeable, but case 1943 takes about two seconds on a desktop.
-- **Should there be a limit on filings?** There's none. With some 60 on one chart the page is slow to respond, and in one of 400 such charts two knobs overlapped.
 
 ## Playing
 
@@ -42,6 +35,28 @@ The spec left the rest open.
 - The opinion's list of appeals has the challenges that are new to the board. One that was moved on again isn't in it, and nor is an original one that was put back.
 - Adding and redirecting each count as one filing. Undoing takes a filing back, and hints are free.
 - Par is the fewest filings that can win. It earns three feathers, one over par earns two, and any other win earns one.
+
+## A half-played case
+
+Two rules must always hold.
+
+1. A reopened case has exactly the board and the count that its kept filings give under the rules, so no reload makes a win cheaper or breaks a seal.
+2. Wins that are already saved are kept, and every circuit number keeps its case.
+
+And this is how it works.
+
+- Each case, written or circuit, keeps its filings in the browser after every change. It reopens as it was left, already settled, and the clerk says that the hearing is resumed.
+- Undo then takes those filings back one at a time, to the opening board. Filings that were undone aren't kept for Redo.
+- Start over drops the kept filings, and undoing that keeps them again.
+- A case opens fresh if it was left won, if its kept filings are damaged, or if any of them would be refused.
+- The docket marks a written case "In progress" if opening it would resume a hearing.
+- If storage is full or shut off, play goes on without a word about the filings. The case reopens from the last ones that could be kept.
+- A chart never changes because of another tab. Two tabs on different cases each keep their filings. On the same case, the later change is kept.
+
+## Known limits
+
+- The page is frozen while it makes up a circuit case, with no limit on its tries. That's usually unnoticeable, but case 1943 takes about two seconds on a desktop.
+- Filings have no limit. With some 60 on one chart the page is slow to respond, and in one of 400 such charts two knobs overlapped.
 
 ## What's proved
 
