@@ -1,4 +1,5 @@
-import test_tabs { BrowserTab, css, open_tab, role, wait }
+import clock { FakeClock }
+import test_tabs { BrowserTab, css, open_blank_tab, open_tab, role, wait }
 import ./circuit { circuit_case }
 import ./helpers { add, play_model_answer, stamps }
 
@@ -93,4 +94,33 @@ test "wins are saved under the names that earlier visits used" {
   expect tab.stored(:local, "overruled-again") == `{"fewest_filings":{"circuit 2":2,"top_hat":1}}`
   expect written_listings().map(listing => listing.key()).join(" ")
     == "bowler bonnet top_hat nightcap fez boater party_hat tricorn toque crown"
+}
+
+fn circuit_number(tab: BrowserTab) -> Int {
+  place(tab).strip_prefix("Circuit case ")?.to_int() else panic("this isn't a circuit case")
+}
+
+fn clock_at(moment: Str) -> FakeClock {
+  FakeClock { ms: (time.parse(moment) else panic("this isn't a moment")).ms() }
+}
+
+fn win_case_of_8_january(tab: BrowserTab) {
+  tab.visit("/?circuit=20270108")
+  add(tab, "Re Snoring", "Re Swans")
+  add(tab, "Re Knees", "Re Spelling")
+  wait(6s)
+}
+
+test "the next case after today's isn't tomorrow's" with Clock = clock_at("2027-01-08T12:00:00Z") {
+  tab = open_blank_tab()
+  win_case_of_8_january(tab)
+  tab.click("Next case")
+  expect 1 <= circuit_number(tab) <= 99_999
+}
+
+test "the next case after yesterday's is today's" with Clock = clock_at("2027-01-09T12:00:00Z") {
+  tab = open_blank_tab()
+  win_case_of_8_january(tab)
+  tab.click("Next case")
+  expect circuit_number(tab) == 20270109
 }
