@@ -1,6 +1,6 @@
 import clock { FakeClock }
 import test_tabs { BrowserTab, css, open_blank_tab, open_tab, role, wait }
-import ./circuit { circuit_case }
+import ./circuit { CircuitNumber, circuit_case }
 import ./helpers { add, play_model_answer, stamps }
 
 with test_tabs
@@ -121,6 +121,47 @@ test "the next case after today's isn't tomorrow's" with Clock = clock_at("2027-
 test "the next case after yesterday's is today's" with Clock = clock_at("2027-01-09T12:00:00Z") {
   tab = open_blank_tab()
   win_case_of_8_january(tab)
+  tab.click("Next case")
+  expect circuit_number(tab) == 20270109
+}
+
+// Whether this is the case of a day that comes after `today`, which is written as 2027-01-08.
+fn is_yet_to_come(number: Int, today: Str) -> Bool {
+  digits = number.zero_pad(8)
+  day = "{digits[..4]}-{digits[4..6]}-{digits[6..]}"
+  time.Date.parse(day) is not none and day > today
+}
+
+const late_in_february = "2028-02-28T10:30:00Z"
+
+test "only a day that's yet to come is skipped, in any zone"
+    with Clock = clock_at(late_in_february) {
+  set_time_limit(120s)
+  (zone, today) = each(
+    ("Pacific/Pago_Pago", "2028-02-27"),
+    ("UTC", "2028-02-28"),
+    ("Pacific/Kiritimati", "2028-02-29"),
+  )
+  number: CircuitNumber =
+    each(1, 20280226, 20280227, 20280228, 20280229, 20280300, 20290228, 99991230)
+  tab = open_blank_tab()
+  tab.set_time_zone(zone)
+  tab.visit("/?circuit={number}")
+  play_model_answer(tab, circuit_case(number))
+  tab.click("Next case")
+  if is_yet_to_come(number + 1, today) {
+    expect 1 <= circuit_number(tab) <= 99_999
+  } else {
+    expect circuit_number(tab) == number + 1
+  }
+}
+
+test "an opinion that's read past midnight leads to the new day's case"
+    with Clock = clock_at("2027-01-08T23:59:00Z") {
+  tab = open_blank_tab()
+  win_case_of_8_january(tab)
+  expect tab.attribute("Next case", "href") != "?circuit=20270109"
+  wait(1m)
   tab.click("Next case")
   expect circuit_number(tab) == 20270109
 }
