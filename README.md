@@ -35,6 +35,7 @@ The spec left the rest open.
 - The opinion's list of appeals has the challenges that are new to the board. One that was moved on again isn't in it, and nor is an original one that was put back.
 - Adding and redirecting each count as one filing. Undoing takes a filing back, and hints are free.
 - Par is the fewest filings that can win. It earns three feathers, one over par earns two, and any other win earns one.
+- "Next case" opens the next number. If that's the case of a day after today, by the player's own date, it opens a random circuit case instead, as "Any case" does. An address opens any case.
 
 ## A half-played case
 
@@ -70,6 +71,7 @@ The proofs are about the rules, and stop where the page draws them. Unless a lin
 - **Circuit cases** (circuit.stet). Whatever the number, its case can be won at par and no faster, and par is two for an even number and three for an odd one.
 - **Hints after the first filing** (hints.stet). The appeal that the clerk picks begins a win within par. In a case that isn't won, the clerk finds none only if there's none to find. Putting that into words is only tested.
 - **A spreading change** (ripple.stet). Its waves reach exactly the rulings whose verdicts changed, and come to an end. Stamping the cards from those waves is only tested.
+- **"Next case"** (listing.stet). The next number is passed over exactly when it's the case of a day after the date that's given. Reading the player's date, and drawing the case that takes its place, are only tested.
 - **Feathers** (honors.stet). A win earns three within par, two at one over par, and one otherwise.
 
 ## What's checked as it runs

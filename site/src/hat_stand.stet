@@ -1,14 +1,12 @@
 // The docket: every case, with the hats that have been won so far.
 import icons { Icon }
-import locale
-import time
 import widgets/dialog
 import ./docket { written_cases }
 import ./feathers { Feathers }
 import ./game
 import ./hats { HatShape }
 import ./honors { feathers_for, most_feathers }
-import ./listing { Listing, written_listings }
+import ./listing { Listing, local_today, written_listings }
 import ./progress
 
 fn feathers_won(listing: Listing) -> Int {
@@ -62,8 +60,8 @@ view Peg(listing: Listing, number: Int, on.choose) {
 }
 
 view Circuit(on.choose) {
-  var today = Listing.of_day(locale.local_date(Clock.now()) else time.date(Clock.now()))
-  var at_random = Listing.circuit(1 + Random.below(99_999))
+  var today = Listing.of_day(local_today())
+  var at_random = Listing.at_random()
 
   <section class="circuit">
     <p>

@@ -1,5 +1,6 @@
 import clock { FakeClock }
 import test_tabs { BrowserTab, css, open_blank_tab, open_tab, role, wait }
+import time
 import ./circuit { CircuitNumber, circuit_case }
 import ./helpers { add, play_model_answer, stamps }
 

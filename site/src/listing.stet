@@ -1,4 +1,5 @@
 // Names each case that can be played, for addresses and for saved wins.
+import locale
 import time
 import ./cases { Case }
 import ./circuit { CircuitNumber, circuit_case }
@@ -47,8 +48,17 @@ pub fn Listing.to_case(self) -> Case {
   }
 }
 
+// Where a win leads. The case of a day that's yet to come is passed over, so as not to spoil it.
+pub fn Listing.next(self, today: time.Date, instead: Listing) -> Listing {
+  spec is_yet_to_come = any day: time.Date { day > today and Listing.of_day(day) == @following() }
+  claim result == if is_yet_to_come { instead } else { @following() }
+
+  following = @following()
+  if following.day() is some(day) and day > today { instead } else { following }
+}
+
 // The circuit begins where the written cases end.
-pub fn Listing.next(self) -> Listing {
+fn Listing.following(self) -> Listing {
   match self {
     :written(number) => if number < written_cases.size { :written(number + 1) } else { :circuit(1) }
     :circuit(number) => :circuit(CircuitNumber.of(number + 1) else 1)
@@ -59,3 +69,14 @@ pub fn Listing.next(self) -> Listing {
 pub fn Listing.of_day(date: time.Date) -> Listing {
   :circuit(CircuitNumber.of(Int(date.year) * 10_000 + Int(date.month) * 100 + date.day) else 1)
 }
+
+// The day whose case this is, if there is one.
+fn Listing.day(self) -> time.Date? {
+  :circuit(number) = self else return none
+  time.Date.of(number / 10_000, number / 100 % 100, number % 100)
+}
+
+pub fn Listing.at_random() -> Listing { :circuit(1 + Random.below(99_999)) }
+
+// The date where the player is.
+pub fn local_today() -> time.Date { locale.local_date(Clock.now()) else time.date(Clock.now()) }

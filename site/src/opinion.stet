@@ -7,6 +7,7 @@ import ./feathers { Feathers }
 import ./game
 import ./goose { Goose }
 import ./honors { feathers_for }
+import ./listing { Listing, local_today }
 import ./pomp
 import ./reasoning { Finding, reason }
 import ./remarks
@@ -53,9 +54,24 @@ pub view Opinion() {
     </div>
     <footer>
       <button on.click={game.close_opinion()}>"Back to the chart"</button>
-      <a class="button primary" href={game.listing.next().address()}>"Next case"</a>
+      <NextCase/>
     </footer>
   </dialog.Dialog>
+}
+
+view NextCase() {
+  var today = local_today()
+  var at_random = Listing.at_random()
+
+  // An opinion can be left open past midnight.
+  task follow_date {
+    loop {
+      await sleep(1s)
+      @today = local_today()
+    }
+  }
+
+  <a class="button primary" href={game.listing.next(@today, @at_random).address()}>"Next case"</a>
 }
 
 view Heading() {
