@@ -1,0 +1,67 @@
+// Taking up a half-played case again. Only its filings are kept, and never its board or its count,
+// so whatever was kept has to get past the clerk a second time.
+import ./appeals { Appeal, Hearing, is_a_game }
+import ./board { Board }
+import ./petition { Petition }
+import ./verdicts { is_judged, order_is_ignored }
+
+// The boards that a game passes through, from the opening one to the last.
+spec data Game { boards: List<Board> }
+
+spec fn Game.leads(self, from: Board, appeals: [Appeal], to: Board, petition: Petition) -> Bool {
+  is_a_game(appeals, @boards, petition) and @boards[0] == from and @boards[appeals.size] == to
+}
+
+// The hearing that these filings lead to. It's a fresh one if any of them is refused, or if they
+// leave the case won.
+pub fn resume(board: Board, petition: Petition, filings: [Appeal]) -> Hearing {
+  require petition.requests.all(request => 0 <= request.ruling < board.size)
+  claim result.original == board and result.petition == petition
+
+  // All of the filings count, or none does.
+  claim result.appeals == filings or result.appeals.is_empty()
+
+  // The board is the one that the counted filings give under the rules.
+  claim any game: Game { game.leads(board, result.appeals, result.board, petition) }
+
+  // Reopening a case never wins it.
+  claim result.appeals.is_empty() or not petition.is_granted_on(result.board)
+
+  // No work is lost: filings that the rules allow, and that don't win, are all taken up.
+  claim every boards: List<Board> {
+    if is_a_game(filings, boards, petition)
+        and boards[0].is_like(board)
+        and is_judged(boards[filings.size])
+        and not petition.is_granted_on(boards[filings.size]) {
+      result.appeals == filings
+    }
+  }
+
+  fresh = Hearing(board, petition)
+  var hearing = copy fresh
+  spec var seen: List<Board> = [board]
+  prove Game { boards: seen }.leads(board, fresh.appeals, fresh.board, petition)
+  for at, appeal in filings {
+    invariant hearing.original == board and hearing.petition == petition
+    invariant hearing.appeals == filings[..at] and is_a_game(hearing.appeals, seen, petition)
+    invariant identical(seen[0], board) and identical(seen[at], hearing.board)
+    invariant every boards: List<Board> {
+      if is_a_game(filings, boards, petition) and boards[0].is_like(board) {
+        boards[at].is_like(hearing.board)
+      }
+    }
+
+    hearing.file(appeal) catch _ { return fresh }
+    spec seen += [hearing.board]
+  }
+
+  prove Game { boards: seen }.leads(board, hearing.appeals, hearing.board, petition)
+  is_won = hearing.is_won()
+  prove every other: Board {
+    if other.is_like(hearing.board) and is_judged(other) { petition.is_granted_on(other) == is_won }
+  } by {
+    order_is_ignored(other, hearing.board)
+  }
+
+  if is_won { fresh } else { hearing }
+}
