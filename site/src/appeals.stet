@@ -1,4 +1,5 @@
 // What an appeal may do to the board.
+import json { Json }
 import ./board { Board, Challenge }
 import ./petition { Petition }
 import ./verdicts { is_judged, judge, order_is_ignored }
@@ -8,6 +9,7 @@ part proofs/appeals
 // Every appeal makes one new challenge. A redirect also gives up the challenge that the same ruling
 // had aimed at `instead_of`.
 pub data Appeal { challenge: Challenge, instead_of: Int? = none }
+pub Appeal is Json
 
 pub fn Appeal.add(from: Int, to: Int) -> Appeal { Appeal { challenge: Challenge { from, to } } }
 

@@ -1,7 +1,9 @@
 // The board: some rulings, which are known by their positions, and the challenges between them.
+import json { Json }
 
 // The ruling `from` overturns the ruling `to`, for as long as `from` itself stands.
 pub data Challenge { from: Int, to: Int }
+pub Challenge is Json
 
 pub type Board { pub readonly size: Size, pub readonly challenges: List<Challenge> }
   // Every challenge joins two different rulings that are on the board.

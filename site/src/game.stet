@@ -5,6 +5,7 @@ import ./appeals { Appeal, Hearing }
 import ./board { Board }
 import ./grip { Grip }
 import ./hints { hint_for }
+import ./keeping
 import ./listing { Listing }
 import ./progress
 import ./remarks
@@ -18,14 +19,14 @@ var home = progress.first_unwon() else Listing.written(1)
 
 pub var listing = listing_in_address()
 pub var case = @listing.to_case()
-pub var hearing = @case.open_hearing()
-pub var history = undo.History<Hearing>.new()
+pub var hearing = keeping.reopen(@listing, @case)
+pub var history = history_of(@hearing)
 pub var held: Grip? = none
 pub var hinted = List<Int>()
 pub var is_opinion_open = false
 
 // What the clerk had to say about the last thing that happened.
-var news: Text? = none
+var news = remarks.on_resuming(@hearing.appeals.size)
 
 // The verdicts on the chart, which lag behind the board while a change spreads, and the rulings
 // that the change has just reached.
@@ -60,11 +61,23 @@ task follow_address {
 
 fn open(wanted: Listing) {
   show_change.stop()
-  @history.clear()
   (@listing, @case) = (wanted, wanted.to_case())
-  @hearing = @case.open_hearing()
-  (@verdicts, @latest_wave) = (judge(@case.board).verdicts, [])
-  (@held, @hinted, @news, @is_opinion_open) = (none, [], none, false)
+  @hearing = keeping.reopen(@listing, @case)
+  @history = history_of(@hearing)
+  @news = remarks.on_resuming(@hearing.appeals.size)
+  (@verdicts, @latest_wave) = (judge(@hearing.board).verdicts, [])
+  (@held, @hinted, @is_opinion_open) = (none, [], false)
+}
+
+// A step for each filing, however many there are, so that Undo leads back to the opening board.
+fn history_of(resumed: Hearing) -> undo.History<Hearing> {
+  var steps = undo.History<Hearing>.new(max_steps: Size.max_items())
+  var so_far = Hearing(resumed.original, resumed.petition)
+  for appeal in resumed.appeals {
+    steps.change(edit so_far, it => it.file(appeal)) catch _ { panic("it was accepted before") }
+  }
+
+  steps
 }
 
 pub fn pick_up(grip: Grip) { @held = grip }
@@ -84,7 +97,6 @@ fn file(appeal: Appeal) {
     return
   }
 
-  if @hearing.is_won() { progress.record_win(@listing, @hearing.appeals.size) }
   show_change(before, remarks.on_filing(@case, appeal, before, @hearing.board), is_filing: true)
 }
 
@@ -114,11 +126,18 @@ pub fn start_over() {
   show_change(before, none)
 }
 
-// Follows every change to the board. If an earlier change is still spreading, that skips to its
-// end.
+// Dropping a won case's filings comes first, since that may make room for the win.
+fn save() {
+  keeping.keep(@listing, @hearing)
+  if @hearing.is_won() { progress.record_win(@listing, @hearing.appeals.size) }
+}
+
+// Follows every change to the board, and saves it at once. If an earlier change is still spreading,
+// that skips to its end.
 action show_change(before: Board, words: Text?, is_filing: Bool = false) {
   restart if running
 
+  save()
   (@held, @hinted, @news) = (none, [], words)
   (@verdicts, @latest_wave) = (judge(before).verdicts, [])
   after = judge(@hearing.board).verdicts

@@ -58,6 +58,13 @@ pub fn redirect(tab: BrowserTab, from: Str, instead_of: Str, to: Str) {
 
 pub fn clerk(tab: BrowserTab) -> Text { tab.texts(css(".remark")).join("") }
 
+pub fn filings(tab: BrowserTab) -> Text { tab.texts(css(".tally dd"))[0] }
+
+pub fn open_from_docket(tab: BrowserTab, title: Str) {
+  tab.click("Docket")
+  tab.click(css(".peg", showing: title))
+}
+
 // This uses only the keyboard.
 pub fn press_appeal(tab: BrowserTab, case: Case, appeal: Appeal) {
   from = case.name_of(appeal.challenge.from)

@@ -11,6 +11,12 @@ pub fn on_opening(case: Case) -> Text {
   "The court is in session. It can be done in {case.par().with_noun("filing", "filings")}."
 }
 
+// A hearing that opens with no filings is a fresh one.
+pub fn on_resuming(filings: Size) -> Text? {
+  if filings == 0 { return none }
+  "The hearing is resumed, with {filings.with_noun("filing", "filings")} on the record. Nobody has moved."
+}
+
 pub fn on_holding(case: Case, grip: Grip) -> Text {
   match grip {
     :ruling(ruling) => "Which ruling shall {case.name_of(ruling)} challenge?"
