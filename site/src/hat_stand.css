@@ -8,6 +8,7 @@ ol { display: grid; grid-template-columns: repeat(5, minmax(0, 1fr)); gap: 0.6re
 li { display: grid; margin: 0 }
 
 .peg {
+  position: relative;
   display: grid;
   grid-template-rows: auto 1fr;
   justify-items: center;
@@ -24,6 +25,8 @@ li { display: grid; margin: 0 }
 .peg:hover { background: #e9c46a40 }
 .peg[aria-current] { border-color: var(--wax); box-shadow: 0 0 0 1px var(--wax) }
 .peg small { color: var(--faint-ink) }
+
+.in-progress { position: absolute; top: -0.45rem; padding: 0.1rem 0.5rem; border-radius: 3px; background: var(--wax); color: #fff; font-size: 0.8rem; font-weight: 700 }
 
 /* A hat is only a shadow until its case is won. */
 .peg > svg { width: 5rem; filter: brightness(0); opacity: 0.17; transition: rotate 0.2s }

@@ -1,11 +1,13 @@
 // The docket: every case, with the hats that have been won so far.
 import icons { Icon }
+import storage
 import widgets/dialog
 import ./docket { written_cases }
 import ./feathers { Feathers }
 import ./game
 import ./hats { HatShape }
 import ./honors { feathers_for, most_feathers }
+import ./keeping
 import ./listing { Listing, local_today, written_listings }
 import ./progress
 
@@ -39,6 +41,12 @@ pub view HatStand(on.close) {
 }
 
 view Peg(listing: Listing, number: Int, on.choose) {
+  var is_in_progress = keeping.is_in_progress(listing)
+  live other_tabs = storage.watch(
+    keeping.key_prefix,
+    on.outside_change: @is_in_progress = keeping.is_in_progress(listing),
+  )
+
   case = listing.to_case()
   best = progress.best(listing)
 
@@ -56,6 +64,7 @@ view Peg(listing: Listing, number: Int, on.choose) {
       if best is some(filings) { ", your best {filings}" }
     </small>
     <Feathers count={feathers_won(listing)}/>
+    if @is_in_progress { <span class="in-progress">"In progress"</span> }
   </a>
 }
 

@@ -7,7 +7,7 @@ import ./cases { Case }
 import ./listing { Listing }
 import ./resuming { resume }
 
-const key_prefix = "overruled-again/filings/"
+pub const key_prefix = "overruled-again/filings/"
 
 data Kept { filings: List<Appeal> }
 Kept is Json { is_saved = true }
@@ -29,4 +29,8 @@ pub fn reopen(listing: Listing, case: Case) -> Hearing {
   // A lenient reading would take a redirect with a damaged field for an added challenge.
   kept = json.decode_strict<Kept>(text) catch _ { return case.open_hearing() }
   resume(case.board, case.petition, kept.filings)
+}
+
+pub fn is_in_progress(listing: Listing) -> Bool {
+  not reopen(listing, listing.to_case()).appeals.is_empty()
 }

@@ -1,5 +1,6 @@
 import test_tabs { BrowserTab, css, open_tab, role, wait }
 import ./circuit { circuit_case }
+import ./docket { written_cases }
 import ./helpers {
   add, clerk, filings, has_arrow, open_from_docket, play_model_answer, press_appeal, redirect,
   stamps, stamps_now,
@@ -12,6 +13,12 @@ const nightcap_opening = "Stands Fallen Fallen Stands Stands Fallen Stands"
 fn verdict_on(tab: BrowserTab, ruling: Str) -> Text {
   at = tab.texts(css("main .name")).find(ruling) else panic("no card has this name")
   tab.texts(css("main .stamp"))[at]
+}
+
+// The docket is left open.
+fn cases_in_progress(tab: BrowserTab) -> List<Text> {
+  tab.click("Docket")
+  tab.texts(css(".peg:has(.in-progress) b"))
 }
 
 test "a reload resumes a case already settled, unless it was left won" {
@@ -33,7 +40,7 @@ test "a reload resumes a case already settled, unless it was left won" {
   tab.reload()
   expect filings(tab) == "0" and stamps_now(tab) == nightcap_opening
   expect tab.count(css(".arrow")) == 5 and not clerk(tab).contains("resumed")
-  tab.click("Docket")
+  expect cases_in_progress(tab).is_empty()
   expect tab.texts(css(".won small")) == ["Par 2, your best 2"]
 }
 
@@ -45,6 +52,9 @@ test "Back resumes a case, and Undo takes its filings back one at a time" {
   left = stamps(tab)
   open_from_docket(tab, "Bowler")
   expect filings(tab) == "0" and tab.is_disabled("Undo")
+  expect cases_in_progress(tab) == ["8. The Plundered Tricorn"]
+  expect tab.texts(css(".in-progress")) == ["In progress"]
+  tab.click("Close")
   tab.back()
   expect filings(tab) == "2" and stamps_now(tab) == left and left != opening
   expect clerk(tab).starts_with("The hearing is resumed, with 2 filings")
@@ -93,4 +103,17 @@ test "filings are kept in the form that later visits will look for" {
   redirect(tab, "Re Honk", "Re Polly", "Re Parrots")
   expect tab.stored(:local, "overruled-again/filings/tricorn")
     == `{"filings":[{"challenge":{"from":5,"to":7}},{"challenge":{"from":6,"to":3},"instead_of":5}]}`
+}
+
+test "an open docket follows another tab's play, and a won case can be in progress too" {
+  (watcher, player) = (open_tab("/?case=2"), open_tab("/?case=1"))
+  play_model_answer(player, written_cases[0])
+  expect cases_in_progress(watcher).is_empty()
+  player.reload()
+  add(player, "Re Jack Frost", "Re Poultry")
+  wait(1s)
+  expect watcher.count(css(".won .in-progress")) == 1
+  player.click("Undo")
+  wait(1s)
+  expect watcher.count(css(".in-progress")) == 0
 }
