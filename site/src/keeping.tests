@@ -1,4 +1,4 @@
-import test_tabs { BrowserTab, css, open_tab, role, wait }
+import test_tabs { BrowserTab, css, open_blank_tab, open_tab, role, wait }
 import ./circuit { circuit_case }
 import ./docket { written_cases }
 import ./helpers {
@@ -8,6 +8,7 @@ import ./helpers {
 
 with test_tabs
 
+const nightcap_key = "overruled-again/filings/nightcap"
 const nightcap_opening = "Stands Fallen Fallen Stands Stands Fallen Stands"
 
 fn verdict_on(tab: BrowserTab, ruling: Str) -> Text {
@@ -116,4 +117,111 @@ test "an open docket follows another tab's play, and a won case can be in progre
   player.click("Undo")
   wait(1s)
   expect watcher.count(css(".in-progress")) == 0
+}
+
+test "kept filings that are damaged or refused give a fresh case, and cost nothing else" {
+  set_time_limit(120s)
+  damaged = each(
+    // Goose v. Hatter is sealed, and so is Re Fees.
+    `{"filings":[{"challenge":{"from":2,"to":0}}]}`,
+    `{"filings":[{"challenge":{"from":4,"to":3},"instead_of":2}]}`,
+    // There are seven rulings.
+    `{"filings":[{"challenge":{"from":2,"to":7}}]}`,
+    `{"filings":[{"challenge":{"from":-9223372036854775808,"to":4}}]}`,
+    `{"filings":[{"challenge":{"from":2,"to":4},"instead_of":99999999999999999999}]}`,
+    // The first filing is a good one.
+    `{"filings":[{"challenge":{"from":2,"to":4}},{"challenge":{"from":2,"to":4}}]}`,
+    `{"filings":[{"challenge":{"from":2,"to":4}},{"challenge":{"from":5}}]}`,
+    `{"filings":[{"challenge":{"from":6,"to":4},"instead_0f":5}]}`,
+    `{"filings":[{"challenge":{"from":2,"to":4}}`,
+    "honk",
+    "",
+    // These win, so the page can't have kept them.
+    `{"filings":[{"challenge":{"from":2,"to":4}},{"challenge":{"from":5,"to":6}}]}`,
+  )
+  tab = open_tab("/?case=1")
+  play_model_answer(tab, written_cases[0])
+  tab.visit("/?case=5")
+  add(tab, "Re Bouquet", "Re Begonias")
+  tab.visit("/?case=4")
+  add(tab, "Re Fees", "Re Haste")
+  expect tab.stored(:local, nightcap_key) == `{"filings":[{"challenge":{"from":2,"to":4}}]}`
+  tab.store(:local, nightcap_key, damaged)
+  tab.reload()
+  expect filings(tab) == "0" and stamps_now(tab) == nightcap_opening
+  expect tab.is_disabled("Undo") and not clerk(tab).contains("resumed")
+  expect cases_in_progress(tab) == ["5. The Fez, or Flowerpot"]
+  expect tab.texts(css(".won b")) == ["1. The Matter of the Bowler"]
+  tab.click("Close")
+  add(tab, "Re Fees", "Re Haste")
+  tab.reload()
+  expect filings(tab) == "1"
+}
+
+test "wins that an earlier version saved are untouched by filings" {
+  wins = `{"fewest_filings":{"bowler":1,"nightcap":3,"circuit 2":2}}`
+  tab = open_blank_tab()
+  tab.store(:local, "overruled-again", wins)
+  tab.visit("/?case=4")
+  add(tab, "Re Fees", "Re Haste")
+  tab.reload()
+  tab.click("Start over")
+  expect tab.stored(:local, "overruled-again") == wins
+}
+
+test "play goes on quietly while storage is full, and is kept again once there's room" {
+  tab = open_tab("/?case=8")
+  add(tab, "Re Polly", "Re Quills")
+  tab.set_storage_full(true)
+  add(tab, "Re Polly", "Re Disguises")
+  expect filings(tab) == "2" and clerk(tab).starts_with("Filed: Re Polly challenges Re Disguises.")
+  expect not tab.is_visible(role(:alert))
+  expect filings(open_tab("/?case=8")) == "1"
+  tab.set_storage_full(false)
+  add(tab, "Re Finders", "Re Polly")
+  tab.reload()
+  expect filings(tab) == "3"
+}
+
+test "tabs on different cases each keep their filings, and neither changes the other's chart" {
+  (first, second) = (open_tab("/?case=4"), open_tab("/?case=5"))
+  add(first, "Re Fees", "Re Haste")
+  add(second, "Re Bouquet", "Re Begonias")
+  first.reload()
+  second.reload()
+  expect filings(first) == "1" and filings(second) == "1"
+  before = first.screen()
+  open_from_docket(second, "Nightcap")
+  second.click("Start over")
+  wait(6s)
+  expect first.screen() == before and has_arrow(first, "Re Fees", "Re Haste")
+  first.reload()
+  expect filings(first) == "0"
+}
+
+test "of two tabs on one case, the later change is kept, whatever the other does short of one" {
+  (first, second) = (open_tab("/?case=4"), open_tab("/?case=4"))
+  add(first, "Re Fees", "Re Haste")
+  add(second, "Re Lodgings", "Re Bedtime")
+  add(first, "Re Haste", "Goose v. Hatter")
+  first.press("ctrl+shift+z")
+  first.click("Hint")
+  wait(6s)
+  expect has_arrow(first, "Re Fees", "Re Haste")
+  open_from_docket(first, "Bowler")
+  first.back()
+  expect filings(first) == "1" and has_arrow(first, "Re Lodgings", "Re Bedtime")
+  expect not has_arrow(first, "Re Fees", "Re Haste")
+}
+
+test "Undo reaches the opening board from over a thousand kept filings" {
+  set_time_limit(120s)
+  there_and_back = [Appeal.redirect(6, 5, 4), Appeal.redirect(6, 4, 5)]
+  kept = Kept { filings: List.filled_by(1002, at => there_and_back[at % 2]) }
+  tab = open_blank_tab()
+  tab.store(:local, nightcap_key, json.encode(kept))
+  tab.visit("/?case=4")
+  expect filings(tab) == "1002"
+  for _ in 0..1002 { tab.press_in("Undo", "enter") }
+  expect filings(tab) == "0" and tab.is_disabled("Undo")
 }
