@@ -8,8 +8,8 @@ import ./board { Challenge }
 import ./cases { Case }
 import ./circuit { CircuitNumber }
 import ./docket { written_cases }
-import ./helpers { has_arrow, press_appeal }
-import ./listing { Listing }
+import ./helpers { clerk, has_arrow, press_appeal }
+import ./listing { Listing, written_listings }
 import ./reasoning { reason }
 import ./search { open_appeals, shortest_win }
 import ./verdicts { Verdict, judge }
@@ -17,7 +17,18 @@ import ./verdicts { Verdict, judge }
 with test_tabs
 
 // `add` may be refused. `win` plays a shortest win, and starts over first if none is near.
-type Move = add(Int, Int) | file(Int) | win | undo | redo | start_over | hint | open(Int)
+// `look_at` opens a case and goes Back.
+type Move =
+  | add(Int, Int)
+  | file(Int)
+  | win
+  | undo
+  | redo
+  | start_over
+  | hint
+  | open(Int)
+  | look_at(Int)
+  | reload
 
 // How long the player waits after a move. A short wait leaves its change half spread.
 table Pause   | length: Duration {
@@ -38,11 +49,38 @@ type Model {
   undone: List<Hearing> = [],
   fewest_filings: Map<Text, Size> = Map(),
   opinions_read: Int = 0,
+  // How each case was when it was last left.
+  left: Map<Text, Hearing> = Map(),
 }
 
 fn Model.new(listing: Listing) -> Model {
   case = listing.to_case()
   Model { listing, now: case.open_hearing(), case }
+}
+
+// A case reopens as it was left, unless that was won, and with a step to undo for each filing.
+fn Model.reopen(edit self, tab: BrowserTab, listing: Listing) {
+  @left[@listing.key()] = @now
+  self = Model {
+    ..Model(listing),
+    fewest_filings: @fewest_filings,
+    opinions_read: @opinions_read,
+    left: @left,
+  }
+
+  was = copy @left.get(listing.key()) else @case.open_hearing()
+  if not was.is_won() {
+    for appeal in was.appeals {
+      @past.push(@now)
+      @now.file(appeal)
+    }
+
+    expect @now == was
+  }
+
+  expect clerk(tab).starts_with("The hearing is resumed") == not @now.appeals.is_empty()
+  @expect_board(tab)
+  @expect_verdicts(tab)
 }
 
 fn Model.change_to(edit self, take next: Hearing) {
@@ -87,19 +125,35 @@ fn Model.play(edit self, tab: BrowserTab, move: Move) {
       @change_to(@case.open_hearing())
     }
     :hint => if not @now.is_won() { tab.press_in("Hint", "enter") }
-    :open(pick) => {
-      listing = Listing.written(1 + pick % written_cases.size)
+    :open(pick) | :look_at(pick) => {
+      (here, there) = (@listing, Listing.written(1 + pick % written_cases.size))
       tab.press_in("Docket", "enter")
-      tab.press_in(css(".peg", showing: listing.to_case().title), "enter")
-      if listing != @listing {
-        self = Model {
-          ..Model(listing),
-          fewest_filings: @fewest_filings,
-          opinions_read: @opinions_read,
-        }
+      expect tab.texts(css(".peg:has(.in-progress) b")) == @in_progress()
+      tab.press_in(css(".peg", showing: there.to_case().title), "enter")
+      if there == here { return }
+      @reopen(tab, there)
+      if move is :look_at(_) {
+        tab.back()
+        @reopen(tab, here)
       }
     }
+    :reload => {
+      tab.reload()
+      @reopen(tab, copy @listing)
+    }
   }
+}
+
+fn Model.in_progress(self) -> List<Text> {
+  var titles = List<Text>()
+  for at, listing in written_listings() {
+    hearing = if listing == @listing { @now } else { @left.get(listing.key()) else continue }
+    if not hearing.appeals.is_empty() and not hearing.is_won() {
+      titles.push("{at + 1}. {listing.to_case().title}")
+    }
+  }
+
+  titles
 }
 
 // What follows the board at once, even while a change is spreading.
@@ -202,6 +256,8 @@ fn draw_turn(edit rng: Rng) -> (Move, Pause) {
     :redo,
     :start_over,
     :hint,
+    :look_at(a),
+    :reload,
   ]
   move = if rng.chance(0.03) { Move.open(a) } else { moves[rng.below(moves.size)] }
   (move, Pause.all[rng.below(Pause.all.size)])
@@ -223,7 +279,7 @@ fn play_game(listing: Listing, seed: Int) {
   // A game opens with a stray appeal that's still spreading when a win follows it.
   model.take_turn(tab, :file(rng.below(1000)), :one_wave)
   model.take_turn(tab, :win, :until_still)
-  for _ in 0..24 {
+  for _ in 0..28 {
     (move, pause) = draw_turn(edit rng)
     model.take_turn(tab, move, pause)
   }
