@@ -6,17 +6,22 @@ h3 { font-size: 1.15rem }
 
 .law { display: grid; gap: 0.35rem; padding: 0; list-style: none }
 .law li { display: flex; align-items: center; gap: 0.6rem; margin: 0; line-height: 1.15 }
-.law svg { flex: none; width: 3.25rem; border-radius: 4px; background: var(--baize); stroke-linecap: round; stroke-linejoin: round }
-.law path { stroke: currentColor; stroke-width: 3; fill: currentColor }
+.law svg { flex: none; width: 5rem; border-radius: 4px; background: var(--baize); stroke-linecap: round; stroke-linejoin: round }
+.rulebook .law svg { width: 6.5rem }
 
-.stands b { color: var(--stands) }
-.stands svg { color: var(--biting); fill: var(--paper) }
+.stands { --tone: var(--stands) }
+.fallen { --tone: var(--fallen) }
+.undecided { --tone: var(--undecided) }
+.law b { color: var(--tone) }
 
-.fallen b { color: var(--fallen) }
-.fallen svg { color: var(--spent); fill: #b9b7a2 }
-.fallen svg path { fill: none; stroke-width: 1.5 }
-.fallen .shaft { stroke-dasharray: 4 4 }
+.slip { fill: var(--paper) }
+.slip path { stroke: var(--faint-ink); stroke-width: 1.5 }
+.slip .mark { fill: var(--tone) }
+.fallen .slip { fill: #b9b7a2; rotate: -9deg }
+.undecided .slip { fill: #e7dcfa; rotate: 4deg }
 
-.undecided b { color: var(--undecided) }
-.undecided svg { color: var(--doubtful); fill: #e7dcfa }
-.undecided .shaft { stroke-dasharray: 0.1 6 }
+.shot { color: var(--biting); fill: currentColor; stroke: currentColor; stroke-width: 3 }
+.shot.fallen { color: var(--spent); fill: none; stroke-width: 1.5 }
+.shot.fallen .shaft { stroke-dasharray: 4 4 }
+.shot.undecided { color: var(--doubtful) }
+.shot.undecided .shaft { stroke-dasharray: 0.1 6 }

@@ -41,24 +41,45 @@ pub view Rulebook(on.close) {
   </dialog.Dialog>
 }
 
-// The two tests, each beside the kind of arrow that such a ruling has.
+// The two tests, each beside a picture of it: a challenger, its arrow, and the ruling that it
+// decides.
 pub view TheLaw() {
   <ul class="law">
-    <Clause verdict={:stands}>
+    <Clause challenger={:fallen} verdict={:stands}>
       "A ruling "<b>"stands"</b>" when all its challengers have fallen."
     </Clause>
-    <Clause verdict={:fallen}>"It "<b>"falls"</b>" when any challenger stands."</Clause>
-    <Clause verdict={:undecided}>"Anything else is "<b>"undecided"</b>"."</Clause>
+    <Clause challenger={:stands} verdict={:fallen}>
+      "It "<b>"falls"</b>" when any challenger stands."
+    </Clause>
+    <Clause challenger={:undecided} verdict={:undecided}>
+      "Anything else is "<b>"undecided"</b>"."
+    </Clause>
   </ul>
 }
 
-view Clause(verdict: Verdict, children: view()) {
-  <li class={verdict.name}>
-    <svg viewBox="0 0 52 24" aria-hidden="true">
-      <rect x="-3" y="4" width="13" height="16" rx="2"/>
-      <path class="shaft" d="M15 12H37"/>
-      <path class="head" d="M47 12L37 7V17Z"/>
+view Clause(challenger: Verdict, verdict: Verdict, children: view()) {
+  <li>
+    <svg viewBox="0 0 88 28" aria-hidden="true">
+      <g class="challenger {challenger.name}" transform="translate(15 14)"><SmallCard/></g>
+      <SmallArrow verdict={challenger}/>
+      <g class="decided {verdict.name}" transform="translate(73 14)"><SmallCard/></g>
     </svg>
-    <span>children()</span>
+    <span class={verdict.name}>children()</span>
   </li>
+}
+
+view SmallCard() {
+  <g class="slip">
+    <rect x="-11" y="-9" width="22" height="18" rx="1.5"/>
+    <path d="M-7 -4.5H7"/>
+    <rect class="mark" x="-4" y="1" width="12" height="5" rx="1"/>
+  </g>
+}
+
+// As on the chart, an arrow takes the look of the ruling that it comes from.
+view SmallArrow(verdict: Verdict) {
+  <g class="shot {verdict.name}">
+    <path class="shaft" d="M30 14H48"/>
+    <path class="head" d="M58 14L49 9.5V18.5Z"/>
+  </g>
 }
