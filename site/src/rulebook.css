@@ -4,10 +4,11 @@ header { display: flex; align-items: center; justify-content: space-between }
 h2 { margin: 0; font-size: 1.7rem }
 h3 { font-size: 1.15rem }
 
-.law { display: grid; gap: 0.35rem; padding: 0; list-style: none }
-.law li { display: flex; align-items: center; gap: 0.6rem; margin: 0; line-height: 1.15 }
-.law svg { flex: none; width: 5rem; border-radius: 4px; background: var(--baize); stroke-linecap: round; stroke-linejoin: round }
+.law, .knobs { display: grid; gap: 0.35rem; padding: 0; list-style: none }
+:is(.law, .knobs) li { display: flex; align-items: center; gap: 0.6rem; margin: 0; line-height: 1.15 }
+:is(.law, .knobs) svg { flex: none; width: 5rem; border-radius: 4px; background: var(--baize); stroke-linecap: round; stroke-linejoin: round }
 .rulebook .law svg { width: 6.5rem }
+.knobs svg { width: 3.25rem }
 
 .stands { --tone: var(--stands) }
 .fallen { --tone: var(--fallen) }

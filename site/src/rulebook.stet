@@ -36,6 +36,8 @@ pub view Rulebook(on.close) {
         "is the fewest filings that can win, and earns three feathers. Undoing is free."
       </li>
     </ul>
+    <h3>"Knobs"</h3>
+    <Knobs/>
     <h3>"Keys"</h3>
     <shortcuts.Sheet commands={keys.commands}/>
   </dialog.Dialog>
@@ -65,6 +67,30 @@ view Clause(challenger: Verdict, verdict: Verdict, children: view()) {
       <g class="decided {verdict.name}" transform="translate(73 14)"><SmallCard/></g>
     </svg>
     <span class={verdict.name}>children()</span>
+  </li>
+}
+
+view Knobs() {
+  <ul class="knobs">
+    <KnobKind fill="var(--brass)">
+      <b>"A brass knob "</b>"is on a challenge that the case began with. You can redirect it."
+    </KnobKind>
+    <KnobKind fill="var(--filed)">
+      <b>"A blue knob "</b>"is on one that you added or redirected. You can move it again."
+    </KnobKind>
+    <KnobKind fill="none">
+      <b>"No knob "</b>"means that the challenge is aimed at a sealed ruling, and can't be moved."
+    </KnobKind>
+  </ul>
+}
+
+view KnobKind(fill: Literal, children: view()) {
+  <li>
+    <svg viewBox="22 0 44 28" aria-hidden="true">
+      <SmallArrow verdict={:stands}/>
+      <circle cx="40" cy="14" r="5" style.fill={fill}/>
+    </svg>
+    <span>children()</span>
   </li>
 }
 

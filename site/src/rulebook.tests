@@ -1,5 +1,6 @@
 import test_tabs { css, open_tab }
 import ./board { Board }
+import ./helpers { add, redirect }
 import ./verdicts { judge }
 
 with test_tabs
@@ -23,4 +24,20 @@ test "each picture of the law shows a challenger, its arrow, and the verdict tha
   picture =
     ".challenger.{verdicts[1].name} + .shot.{verdicts[1].name} + .decided.{verdicts[0].name}"
   expect tab.texts(css("{place} .law li:has({picture}) b")) == [word]
+}
+
+test "the rules say what each kind of knob means, and the chart bears them out" {
+  tab = open_tab("/?case=2")
+  tab.click("Rules")
+  expect tab.texts(css(".knobs li")) == [
+    "A brass knob is on a challenge that the case began with. You can redirect it.",
+    "A blue knob is on one that you added or redirected. You can move it again.",
+    "No knob means that the challenge is aimed at a sealed ruling, and can't be moved.",
+  ]
+  tab.click("Close")
+  expect tab.count(css(".arrow")) == 4 and tab.count(css(".knob")) == 2
+  expect tab.count(css(".knob.filed")) == 0
+  redirect(tab, "Re Anatomy", "Beak v. Board", "Re Brims")
+  add(tab, "Re Scarves", "Re Brims")
+  expect tab.count(css(".knob")) == 3 and tab.count(css(".knob.filed")) == 2
 }
