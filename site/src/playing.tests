@@ -164,6 +164,8 @@ fn Model.expect_board(self, tab: BrowserTab) {
   }
 
   expect tab.count(css(".knob")) == @now.board.challenges.count(c => not @case.petition.seals(c.to))
+  expect tab.texts(css("main .paper:has(.lock) .name"))
+    == @names_where(ruling => @case.petition.seals(ruling))
   expect tab.texts(css(".tally dd")) == ["{@now.appeals.size}", "{@case.par()}"]
   expect tab.is_disabled("Undo") == @past.is_empty()
   expect tab.is_disabled("Redo") == @undone.is_empty()
@@ -194,6 +196,8 @@ fn Model.expect_verdicts(self, tab: BrowserTab) {
 
   expect tab.texts(css(".requests .met i")) == met.map(it => Text(@case.name_of(it.ruling)))
   expect tab.texts(css("main .paper:has(.seal.met) .name"))
+    == @names_where(ruling => met.any(it => it.ruling == ruling))
+  expect tab.texts(css("main .paper:has(.tick) .name"))
     == @names_where(ruling => met.any(it => it.ruling == ruling))
   expect tab.is_visible("Opinion") == (met.size == requests.size)
 }
