@@ -92,8 +92,8 @@
 .seal {
   display: flex;
   align-items: center;
-  justify-content: center;
-  gap: 0.3em;
+  justify-content: safe center;
+  gap: 0.15em;
   padding: 0.25em 0;
   background: var(--wax);
   color: #fff;

@@ -105,7 +105,8 @@ pub view Card(ruling: Int) {
     </span>
     if game.case.petition.wanted_for(ruling) is some(wanted) {
       <span class="seal" class.met={wanted == verdict}>
-        <Icon name={if wanted == verdict { icons.check } else { icons.lock }}/>
+        <Icon class="lock" name={icons.lock}/>
+        if wanted == verdict { <Icon class="tick" name={icons.check}/> }
         {wanted.demand}
       </span>
     }
