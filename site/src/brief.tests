@@ -1,4 +1,4 @@
-import test_tabs { css, open_tab, wait }
+import test_tabs { BoundingBox, BrowserTab, css, open_tab, wait }
 import ./helpers { add }
 
 with test_tabs
@@ -28,4 +28,24 @@ test "the goose's hat follows the first ruling" {
   add(tab, "Re Jack Frost", "Re Poultry")
   wait(3s)
   expect tab.name_of(css(".goose")) == "The goose is wearing the bowler."
+}
+
+test "on a phone, the first screen of case 10 lists all six requests" {
+  tab = open_tab("/?case=10")
+  tab.resize(390, 760)
+  expect tab.texts(css(".requests li")) == [
+    "Goose v. Hatter must stand (met)",
+    "Re Succession must stand (not yet)",
+    "Re Courts must be undecided (not yet)",
+    "Re King Otto must fall (met)",
+    "Re Lids must fall (not yet)",
+    "Re Everything must stand (not yet)",
+  ]
+  expect tab.bounding_box(css(".requests")).height < 80.0
+  expect tab.bounding_boxes(css(".requests li")).all(row => is_in_sight(tab, row))
+}
+
+// Below the top of the window, and above the clerk's desk.
+fn is_in_sight(tab: BrowserTab, box: BoundingBox) -> Bool {
+  box.y >= 0.0 and box.y + box.height <= tab.bounding_box(css(".desk")).y
 }
