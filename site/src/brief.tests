@@ -1,5 +1,6 @@
-import test_tabs { BoundingBox, BrowserTab, css, open_tab, wait }
+import test_tabs { BoundingBox, BrowserTab, css, open_blank_tab, open_tab, wait }
 import ./helpers { add }
+import ./listing { Listing, written_listings }
 
 with test_tabs
 
@@ -48,4 +49,23 @@ test "on a phone, the first screen of case 10 lists all six requests" {
 // Below the top of the window, and above the clerk's desk.
 fn is_in_sight(tab: BrowserTab, box: BoundingBox) -> Bool {
   box.y >= 0.0 and box.y + box.height <= tab.bounding_box(css(".desk")).y
+}
+
+test "every request of every case is on the first screen, at any width" {
+  set_time_limit(120s)
+  (width, height) = each((320, 568), (390, 760), (720, 900), (999, 600), (1000, 640), (1366, 768))
+  tab = open_blank_tab()
+  tab.resize(width, height)
+  for listing in written_listings() + [Listing.circuit(1), :circuit(20270109)] {
+    tab.visit("/{listing.address()}")
+    case = listing.to_case()
+    expect tab.texts(css(".requests i"))
+      == case.petition.requests.map(it => Text(case.name_of(it.ruling)))
+    expect tab.bounding_boxes(css(".requests svg")).size == case.petition.requests.size
+    expect not tab.overflows_horizontally(css("html, .requests li"))
+    desk = tab.bounding_box(css(".desk"))
+    for row in tab.bounding_boxes(css(".requests li")) {
+      expect row.y + row.height <= F64(height) and not row.overlaps(desk)
+    }
+  }
 }
