@@ -46,7 +46,7 @@ test "an opinion waits until the rules are closed, and can't be undone from unde
 
 test "nothing is cut off, and the chart stays still while the clerk talks" {
   set_time_limit(120s)
-  (width, height) = each((340, 640), (720, 900), (1024, 640), (1366, 768))
+  (width, height) = each((320, 568), (340, 640), (720, 900), (1024, 640), (1366, 768))
   tab = open_tab("/?case=2")
   tab.resize(width, height)
   before = tab.bounding_box(css(".chart"))
@@ -54,7 +54,7 @@ test "nothing is cut off, and the chart stays still while the clerk talks" {
   expect tab.bounding_box(css(".chart")) == before
   tab.visit("/?case=10")
   expect not tab.overflows_horizontally(css("html"))
-  expect tab.count(css(".chart.tall")) == (if width == 340 { 1 } else { 0 })
+  expect tab.count(css(".chart.tall")) == (if width < 700 { 1 } else { 0 })
   chart = tab.bounding_box(css(".chart"))
   for card in tab.bounding_boxes(css(".ruling")) {
     expect chart.x < card.x and card.x + card.width < chart.x + chart.width
