@@ -29,3 +29,7 @@
   .remark { min-height: 3lh; align-content: center; font-size: 0.95rem }
   .tools button { flex: 1 1 auto; min-height: 2.4rem; padding-inline: 0.3rem }
 }
+
+@media (width < 360px) {
+  .tools :global(svg) { display: none }
+}
