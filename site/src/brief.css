@@ -34,13 +34,15 @@ h2 { margin: 0; font-size: 1.45rem; line-height: 1.12 }
   .reminder { display: none }
 }
 
-/* On a small screen it's a strip above the chart, whose ribbons already list the requests. */
+/* On a small screen it's a strip above the chart. */
 @media (width < 1000px) {
   .brief { display: grid; grid-template-columns: minmax(0, 1fr) clamp(7rem, 22vw, 11rem); gap: 0.4rem 0.8rem; padding: 0.7rem 0.9rem }
   .portrait { grid-area: 1 / 2 / 3; align-self: center }
   h2 { font-size: 1.2rem }
   .story { font-size: 0.92rem }
-  .requests, .reminder { display: none }
+  .requests { grid-column: 1 / -1; grid-template-columns: repeat(auto-fill, minmax(min(45%, 11rem), 1fr)); gap: 0.1rem 0.3rem; padding-top: 0.4rem; font-size: 0.82rem }
+  .requests li { gap: 0.25rem }
+  .reminder { display: none }
   .tally { grid-column: 1 / -1 }
   .tally dd { font-size: 1.15rem }
 }
