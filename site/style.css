@@ -28,7 +28,7 @@
 }
 
 /* The clerk's desk sticks to the foot of the window, so whatever has the focus must clear it. */
-:root { scroll-padding-bottom: 8rem }
+:root { scroll-padding-bottom: 9rem }
 
 body { margin: 0; background: var(--walnut) }
 
@@ -59,6 +59,12 @@ main { display: grid; grid-template: auto 1fr / minmax(0, 1fr); padding: 0 }
 .cloth {
   display: flex;
   background: radial-gradient(ellipse at 50% 40%, #27564a, var(--baize) 60%, #153129);
+}
+
+/* On a small screen the desk stays in the window, even while the brief fills it. */
+@media (width < 1000px) {
+  main { grid-template-rows: auto 1fr auto }
+  .table { display: contents }
 }
 
 /* With room enough, everything fits the window, and the chart is as large as its cloth allows. */

@@ -1,5 +1,5 @@
 import test_tabs { BoundingBox, BrowserTab, css, open_blank_tab, open_tab, wait }
-import ./helpers { add }
+import ./helpers { add, stamps_now }
 import ./listing { Listing, written_listings }
 
 with test_tabs
@@ -67,5 +67,36 @@ test "every request of every case is on the first screen, at any width" {
     for row in tab.bounding_boxes(css(".requests li")) {
       expect row.y + row.height <= F64(height) and not row.overlaps(desk)
     }
+  }
+}
+
+test "on a small screen, the count of met requests is in sight wherever the page is scrolled" {
+  set_time_limit(120s)
+  (width, height) = each((390, 760), (320, 568), (568, 320), (667, 375), (844, 290), (999, 600))
+  tab = open_tab("/?case=10")
+  tab.resize(width, height)
+  for distance in [0.0, 150.0, 5000.0] {
+    tab.scroll_by(css("html"), 0.0, distance)
+    wait(1s)
+    count = tab.bounding_box(css(".met-count", text: "2 of 6 met"))
+    expect count.y >= 0.0 and count.y + count.height <= F64(height)
+    expect count.x >= 0.0 and count.x + count.width <= F64(width)
+  }
+
+  expect tab.bounding_box(css(".masthead")).y < 0.0
+}
+
+test "the count of met requests changes along with the stamps" {
+  tab = open_tab("/")
+  tab.resize(390, 760)
+  add(tab, "Re Jack Frost", "Re Drizzle")
+  for (pause, stamps, count) in [
+    (500ms, "Fallen Stands Fallen Fallen Stands", "0 of 2 met"),
+    (420ms, "Fallen Stands Stands Fallen Stands", "1 of 2 met"),
+    (420ms, "Fallen Fallen Stands Fallen Stands", "1 of 2 met"),
+    (420ms, "Stands Fallen Stands Fallen Stands", "2 of 2 met"),
+  ] {
+    wait(pause)
+    expect stamps_now(tab) == stamps and tab.texts(css(".met-count")) == [count]
   }
 }

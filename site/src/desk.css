@@ -16,6 +16,8 @@
 /* There's room for the longest remark, so that the chart doesn't jump when the clerk speaks. */
 .remark { grid-area: remark; min-height: 2lh; margin: 0; font-size: 1.05rem; line-height: 1.3 }
 
+.met-count { display: none; grid-area: count; margin: 0; color: var(--brass); font-size: 0.95rem; font-weight: 700; line-height: 1.1; font-variant-numeric: lining-nums }
+
 .tools { grid-area: tools; display: flex; gap: 0.4rem }
 
 @media (width < 1340px) {
@@ -23,9 +25,13 @@
   .tools button { min-height: 1.9rem; padding-block: 0 }
 }
 
+@media (width < 1000px) {
+  .desk { grid-template: "speaker count tools" "remark remark remark" / minmax(0, 1fr) auto auto }
+  .met-count { display: block }
+}
+
 @media (width < 700px) {
-  .desk { grid-template: "remark" "tools" / minmax(0, 1fr); padding-inline: 0.75rem }
-  .speaker { display: none }
+  .desk { grid-template: "speaker count" "remark remark" "tools tools" / minmax(0, 1fr) auto; padding: 0.3rem 0.75rem 0.5rem }
   .remark { min-height: 3lh; align-content: center; font-size: 0.95rem }
   .tools button { flex: 1 1 auto; min-height: 2.4rem; padding-inline: 0.3rem }
 }

@@ -6,6 +6,7 @@ import ./game
 pub view Desk() {
   <div class="desk">
     <p class="kicker speaker">"The Clerk"</p>
+    <MetCount/>
     <p class="remark" role="status">{game.remark}</p>
     <div class="tools">
       if game.is_granted {
@@ -28,4 +29,12 @@ pub view Desk() {
       </button>
     </div>
   </div>
+}
+
+// On a small screen the brief scrolls away, and the desk doesn't.
+view MetCount() {
+  requests = game.case.petition.requests
+  met = requests.count(request => request.is_met(game.verdicts))
+
+  <p class="met-count">"{met} of {requests.size} met"</p>
 }

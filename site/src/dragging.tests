@@ -166,7 +166,7 @@ test "a drag that's dropped on the clerk's desk files nothing against the card b
 
 test "a drag aims at a card just when the pointer is on a part that can be seen" {
   set_time_limit(120s)
-  (width, height, scroll) = each((390, 700, 0.0), (390, 560, 150.0), (844, 390, 200.0))
+  (width, height, scroll) = each((390, 780, 0.0), (390, 560, 230.0), (844, 390, 200.0))
   tab = open_tab("/?case=10")
   tab.resize(width, height)
   tab.scroll_by(css("html"), 0.0, scroll)
