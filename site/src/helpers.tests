@@ -2,6 +2,7 @@ import test_tabs { BrowserTab, css, wait }
 import ./appeals { Appeal, Hearing }
 import ./board { Board, Challenge }
 import ./cases { Case }
+import ./geometry { Line, Point }
 import ./search { open_appeals, shortest_win }
 
 // There are few enough of these that generated challenges often meet and form loops.
@@ -87,4 +88,14 @@ pub fn after_appeals(take hearing: Hearing, picks: [u16]) -> Hearing {
   }
 
   hearing
+}
+
+// How far a point is from the path through these corners.
+pub fn gap_to(corners: [Point], point: Point) -> F64 {
+  var gap = F64.infinity()
+  for at in 1..corners.size {
+    gap = min(gap, Line { from: corners[at - 1], to: corners[at] }.distance_to(point))
+  }
+
+  gap
 }

@@ -1,7 +1,12 @@
-import test_tabs { BoundingBox, css, open_tab, wait }
+import test_tabs { BoundingBox, BrowserTab, css, open_tab, wait }
 import ./appeals { Appeal }
 import ./circuit { circuit_case }
-import ./helpers { add, clerk, has_arrow, press_appeal, redirect, stamps }
+import ./docket { written_cases }
+import ./geometry { Point }
+import ./helpers {
+  add, clerk, gap_to, has_arrow, play_model_answer, press_appeal, redirect, stamps,
+}
+import ./layout { Layout }
 
 with test_tabs
 
@@ -132,4 +137,28 @@ test "the clerk doesn't send the player after challengers that a sealed ruling d
   add(tab, "Re Brims", "Re Anatomy")
   expect clerk(tab).starts_with("Re Anatomy is under seal")
   expect not clerk(tab).contains("Go after")
+}
+
+// The corners of an arrow's shaft, in the window's pixels.
+fn shaft_on_screen(tab: BrowserTab, label: Str) -> List<Point> {
+  chart = tab.bounding_box(css("main .chart"))
+  path =
+    tab.attribute(css("main .arrow[data-challenge=\"{label}\"] .shaft"), "d") else panic("no path")
+  path[1..].split('L').list().map(pair => {
+    [x, y] = pair.words().list().filter_map(word => word.to_float()) else panic("not a point")
+    Point { x, y }.times(chart.width / Layout.wide.width()).plus(Point { x: chart.x, y: chart.y })
+  })
+}
+
+test "in case 10, the arrow to Re Millennium doesn't touch the knob that it passes" {
+  tab = open_tab("/?case=10")
+  tab.resize(1366, 768)
+  play_model_answer(tab, written_cases[9])
+  tab.click("Back to the chart")
+  knob = tab.bounding_box("Redirect: Re Everything challenges Re Re Error")
+  middle = Point { x: knob.x + knob.width / 2.0, y: knob.y + knob.height / 2.0 }
+  expect gap_to(shaft_on_screen(tab, "Re Everything → Re Re Error"), middle) < 1.0
+
+  // The arrow is 4 pixels wide, and has to miss the whole button.
+  expect gap_to(shaft_on_screen(tab, "Re Turnip → Re Millennium"), middle) > knob.width / 2.0 + 2.0
 }
