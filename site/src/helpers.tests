@@ -90,6 +90,16 @@ pub fn after_appeals(take hearing: Hearing, picks: [u16]) -> Hearing {
   hearing
 }
 
+// Reads an SVG path of straight lines.
+pub fn corners_of(path: Str) -> List<Point> {
+  corners = path[1..].replace("Z", "").split('L').list().map(pair => {
+    [x, y] = pair.words().list().filter_map(word => word.to_float()) else panic("not a point")
+    Point { x, y }
+  })
+
+  if path.ends_with("Z") { corners + [corners[0]] } else { corners }
+}
+
 // How far a point is from the path through these corners.
 pub fn gap_to(corners: [Point], point: Point) -> F64 {
   var gap = F64.infinity()

@@ -3,7 +3,7 @@ import ./appeals { Hearing }
 import ./cases { Case }
 import ./circuit { circuit_case }
 import ./docket { written_cases }
-import ./helpers { after_appeals }
+import ./helpers { after_appeals, corners_of, gap_to }
 import ./search { open_appeals }
 
 fn expect_clear_way(arrow: Arrow, challenge: Challenge, cards: [Area]) {
@@ -66,7 +66,8 @@ fn expect_clear_chart(layout: Layout, case: Case, hearings: [Hearing]) {
   for hearing in hearings {
     var router = copy opening, knobs = List<Point>()
     kept = original.filter(routed => hearing.board.has(routed.challenge))
-    for routed in kept + router.route_all(hearing.new_challenges()) {
+    arrows = kept + router.route_all(hearing.new_challenges())
+    for routed in arrows {
       expect_clear_way(routed.arrow, routed.challenge, cards)
       knob = routed.arrow.knob()
       expect not cards.any(card => card.contains(knob))
@@ -74,6 +75,63 @@ fn expect_clear_chart(layout: Layout, case: Case, hearings: [Hearing]) {
       expect knobs.all(other => other.distance_to(knob) > 30.0)
       knobs.push(knob)
     }
+
+    movable = arrows.filter(routed => not case.petition.seals(routed.challenge.to))
+    expect_clear_knobs(Map.of(movable, it => (it.challenge, it.arrow.knob())), arrows, cards)
+  }
+}
+
+// A knob is on its own arrow. If another arrow comes within its button, then no free place on its
+// own is any clearer, give or take the steps in which places are tried.
+fn expect_clear_knobs(knobs: Map<Challenge, Point>, arrows: [Routed], cards: [Area]) {
+  drawn = arrows.flat_map(it => {
+    [it.arrow.shaft_path(), it.arrow.head_path()].map(path => (it.challenge, corners_of(path)))
+  })
+
+  for routed in arrows {
+    knob = knobs.get(routed.challenge) else continue
+    expect gap_to(routed.arrow.points, knob) < 0.1
+    gap = gap_to_others(drawn, routed.challenge, knob)
+    if gap > 20.25 { continue }
+    for place in places_behind_head(routed.arrow) {
+      is_free = knobs.all((other, at) => other == routed.challenge or at.distance_to(place) > 38.0)
+        and not cards.any(card => card.grown(13.0).contains(place))
+      if is_free {
+        expect gap_to_others(drawn, routed.challenge, place) < gap + 2.0
+      }
+    }
+  }
+}
+
+fn gap_to_others(drawn: [(Challenge, List<Point>)], own: Challenge, point: Point) -> F64 {
+  var gap = F64.infinity()
+  for (challenge, corners) in drawn {
+    if challenge != own { gap = min(gap, gap_to(corners, point)) }
+  }
+
+  gap
+}
+
+fn places_behind_head(arrow: Arrow) -> List<Point> {
+  var places = List<Point>()
+  for at in 1..arrow.points.size {
+    for step in 0..=50 {
+      places.push(arrow.points[at - 1].toward(arrow.points[at], F64(step) / 50.0))
+    }
+  }
+
+  places.filter(place => place.distance_to(arrow.tip()) >= 25.0)
+}
+
+test "in every written case, knobs are clear of other arrows at each step of the model answer" {
+  for case in written_cases {
+    var hearing = case.open_hearing(), hearings: List<Hearing> = [case.open_hearing()]
+    for appeal in case.model_answer {
+      hearing.file(appeal)
+      hearings.push(hearing)
+    }
+
+    for layout in Layout.all { expect_clear_chart(layout, case, hearings) }
   }
 }
 

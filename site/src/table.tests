@@ -4,7 +4,7 @@ import ./circuit { circuit_case }
 import ./docket { written_cases }
 import ./geometry { Point }
 import ./helpers {
-  add, clerk, gap_to, has_arrow, play_model_answer, press_appeal, redirect, stamps,
+  add, clerk, corners_of, gap_to, has_arrow, play_model_answer, press_appeal, redirect, stamps,
 }
 import ./layout { Layout }
 
@@ -144,9 +144,8 @@ fn shaft_on_screen(tab: BrowserTab, label: Str) -> List<Point> {
   chart = tab.bounding_box(css("main .chart"))
   path =
     tab.attribute(css("main .arrow[data-challenge=\"{label}\"] .shaft"), "d") else panic("no path")
-  path[1..].split('L').list().map(pair => {
-    [x, y] = pair.words().list().filter_map(word => word.to_float()) else panic("not a point")
-    Point { x, y }.times(chart.width / Layout.wide.width()).plus(Point { x: chart.x, y: chart.y })
+  corners_of(path).map(corner => {
+    corner.times(chart.width / Layout.wide.width()).plus(Point { x: chart.x, y: chart.y })
   })
 }
 
