@@ -4,6 +4,8 @@ import ./geometry { Line, Point }
 const head_length = 17.0
 const head_spread = 0.48
 const knob_setback = 31.0
+const least_knob_setback = 25.0
+const knob_step = 2.0
 const corner_radius = 46.0
 const corner_steps = 8
 
@@ -34,16 +36,36 @@ fn short_of(corner: Point, neighbor: Point) -> Point {
 
 pub fn Arrow.tip(self) -> Point { @points[@points.size - 1] }
 
-// Where the player takes hold of the arrow to redirect it.
+// The usual place for the knob, by which the player takes hold of the arrow to redirect it.
 pub fn Arrow.knob(self) -> Point { @back_from_tip(knob_setback) }
+
+// Every place for the knob between the head and the tail, starting with the nearest to its usual
+// one.
+pub fn Arrow.knob_places(self) -> List<Point> {
+  length = lines_through(@points).sum(line => line.length())
+  var setbacks = List<F64>(), setback = least_knob_setback
+  while setback < length {
+    setbacks.push(setback)
+    setback += knob_step
+  }
+
+  setbacks.sorted_by(it => (it - knob_setback).abs()).map(it => @back_from_tip(it))
+}
+
+// All that's drawn: the shaft, and the edges of the head.
+pub fn Arrow.lines(self) -> List<Line> {
+  lines_through(@points) + lines_through(@head() + [@tip()])
+}
 
 pub fn Arrow.shaft_path(self) -> Text { path_through(@points) }
 
-pub fn Arrow.head_path(self) -> Text {
+pub fn Arrow.head_path(self) -> Text { path_through(@head()) + "Z" }
+
+fn Arrow.head(self) -> List<Point> {
   base = @back_from_tip(head_length)
   along = @tip().minus(base)
   wing = Point { x: -along.y, y: along.x }.times(head_spread)
-  path_through([@tip(), base.plus(wing), base.minus(wing)]) + "Z"
+  [@tip(), base.plus(wing), base.minus(wing)]
 }
 
 fn Arrow.back_from_tip(self, distance: F64) -> Point {
@@ -55,6 +77,10 @@ fn Arrow.back_from_tip(self, distance: F64) -> Point {
   }
 
   @points[0]
+}
+
+fn lines_through(points: [Point]) -> List<Line> {
+  List.filled_by(points.size - 1, at => Line { from: points[at], to: points[at + 1] })
 }
 
 fn path_through(points: [Point]) -> Text {

@@ -1,5 +1,6 @@
 // How the chart is turned on this screen, and where everything on it is.
 import ./game
+import ./knobs { place_knobs }
 import ./layout { Layout }
 import ./routing { Routed, Router }
 
@@ -28,6 +29,7 @@ fn route_opening() -> (Router, List<Routed>) {
 }
 
 pub live arrows = route_board()
+pub live knobs = place_knobs(@arrows, game.case.petition, @cards)
 
 fn route_board() -> List<Routed> {
   var router = copy @opening.0

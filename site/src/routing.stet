@@ -19,9 +19,9 @@ const covered_knob_cost = 100_000.0
 const door_margin = 7.0
 const card_margin = 14.0
 const lane_width = 15.0
-const knob_room = 36.0
+pub const knob_room = 36.0
 
-// `lines` and `knobs` are what the arrows so far have taken up.
+// `lines` and `knobs` are what the arrows so far have taken up, with each knob in its usual place.
 pub type Router {
   cards: List<Area>,
   bends: List<Point>,

@@ -4,6 +4,7 @@ import ./cases { Case }
 import ./circuit { circuit_case }
 import ./docket { written_cases }
 import ./helpers { after_appeals, corners_of, gap_to }
+import ./knobs { place_knobs }
 import ./search { open_appeals }
 
 fn expect_clear_way(arrow: Arrow, challenge: Challenge, cards: [Area]) {
@@ -64,20 +65,27 @@ fn expect_clear_chart(layout: Layout, case: Case, hearings: [Hearing]) {
   var opening = Router(layout, cards)
   original = opening.route_all(case.board.challenges)
   for hearing in hearings {
-    var router = copy opening, knobs = List<Point>()
+    var router = copy opening, usual_places = List<Point>()
     kept = original.filter(routed => hearing.board.has(routed.challenge))
     arrows = kept + router.route_all(hearing.new_challenges())
     for routed in arrows {
       expect_clear_way(routed.arrow, routed.challenge, cards)
-      knob = routed.arrow.knob()
-      expect not cards.any(card => card.contains(knob))
-      expect 0.0 < knob.x < layout.width() and 0.0 < knob.y < layout.height()
-      expect knobs.all(other => other.distance_to(knob) > 30.0)
-      knobs.push(knob)
+      usual_places.push(routed.arrow.knob())
     }
 
-    movable = arrows.filter(routed => not case.petition.seals(routed.challenge.to))
-    expect_clear_knobs(Map.of(movable, it => (it.challenge, it.arrow.knob())), arrows, cards)
+    knobs = place_knobs(arrows, case.petition, cards)
+    expect arrows.all(it => knobs.has(it.challenge) != case.petition.seals(it.challenge.to))
+    expect_within_reach(usual_places, layout, cards)
+    expect_within_reach(knobs.values(), layout, cards)
+    expect_clear_knobs(knobs, arrows, cards)
+  }
+}
+
+fn expect_within_reach(knobs: [Point], layout: Layout, cards: [Area]) {
+  for at, knob in knobs {
+    expect not cards.any(card => card.contains(knob))
+    expect 0.0 < knob.x < layout.width() and 0.0 < knob.y < layout.height()
+    expect knobs[..at].all(other => other.distance_to(knob) > 30.0)
   }
 }
 

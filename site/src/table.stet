@@ -26,8 +26,8 @@ pub view PlayableChart() {
       <Pin at={card.center}><RulingButton ruling={ruling}/></Pin>
     }
     for routed in drawing.arrows key (routed.challenge.from, routed.challenge.to) {
-      if game.case.petition.seals(routed.challenge.to) { continue }
-      <Pin at={routed.arrow.knob()}><Knob challenge={routed.challenge}/></Pin>
+      at = drawing.knobs.get(routed.challenge) else continue
+      <Pin at={at}><Knob challenge={routed.challenge}/></Pin>
     }
     <ArrowInHand/>
   </Baize>
