@@ -37,7 +37,7 @@ fn clearer_place(
   arrows: [Routed],
   cards: [Area],
 ) -> Point? {
-  lines =
+  var lines =
     arrows.filter(other => other.challenge != own.challenge).flat_map(other => other.arrow.lines())
   var best: Point? = none, best_gap = gap_between(knobs[own.challenge], lines)
   for place in own.arrow.knob_places() {
@@ -45,8 +45,14 @@ fn clearer_place(
     is_taken = cards.any(card => card.grown(card_gap).contains(place))
       or knobs.any((other, knob) => other != own.challenge and knob.distance_to(place) < knob_room)
     if is_taken { continue }
-    gap = gap_between(place, lines)
-    if gap > best_gap + least_gain { (best, best_gap) = (place, gap) }
+
+    // A line that rules out one place will probably rule out the next, so it goes to the front.
+    if lines.find_where(line => line.distance_to(place) <= best_gap + least_gain) is some(at) {
+      lines.swap(0, at)
+      continue
+    }
+
+    (best, best_gap) = (place, gap_between(place, lines))
   }
 
   best
