@@ -1,4 +1,5 @@
-import test_tabs { BoundingBox, BrowserTab, css, open_tab, wait }
+import json
+import test_tabs { BoundingBox, BrowserTab, css, open_blank_tab, open_tab, wait }
 import ./appeals { Appeal }
 import ./circuit { circuit_case }
 import ./docket { written_cases }
@@ -7,6 +8,7 @@ import ./helpers {
   add, clerk, corners_of, gap_to, has_arrow, play_model_answer, press_appeal, redirect, stamps,
 }
 import ./layout { Layout }
+import ./search { open_appeals }
 
 with test_tabs
 
@@ -160,4 +162,18 @@ test "in case 10, the arrow to Re Millennium doesn't touch the knob that it pass
 
   // The arrow is 4 pixels wide, and has to miss the whole button.
   expect gap_to(shaft_on_screen(tab, "Re Turnip → Re Millennium"), middle) > knob.width / 2.0 + 2.0
+}
+
+test "on a phone, a knob that slides to the chart's edge doesn't make the page scroll sideways" {
+  set_time_limit(120s)
+  case = written_cases[9]
+  adds = open_appeals(case.open_hearing()).filter(appeal => appeal.instead_of is none)
+  tab = open_blank_tab()
+  tab.resize(390, 760)
+  tab.store(:local, "overruled-again/filings/crown", `{"filings":` + json.encode(adds) + "}")
+  tab.visit("/?case=10")
+  expect tab.bounding_boxes(css(".knob")).any(knob => knob.x + knob.width > 391.0)
+  expect tab.bounding_boxes(css(".tack"))
+    .all(tack => tack.x >= 0.0 and tack.x + tack.width <= 390.0)
+  expect not tab.overflows_horizontally(css("html"))
 }
