@@ -56,8 +56,10 @@ main { display: grid; grid-template: auto 1fr / minmax(0, 1fr); padding: 0 }
 
 .table { display: grid; grid-template: minmax(0, 1fr) auto / minmax(0, 1fr) }
 
+/* A knob's button may stick out past the chart's edge, and mustn't widen the page. */
 .cloth {
   display: flex;
+  overflow-x: clip;
   background: radial-gradient(ellipse at 50% 40%, #27564a, var(--baize) 60%, #153129);
 }
 
