@@ -42,7 +42,6 @@ pub fn resume(board: Board, petition: Petition, filings: [Appeal]) -> Hearing {
   spec var seen: List<Board> = [board]
   prove Game { boards: seen }.leads(board, fresh.appeals, fresh.board, petition)
   for at, appeal in filings {
-    invariant hearing.original == board and hearing.petition == petition
     invariant hearing.appeals == filings[..at] and is_a_game(hearing.appeals, seen, petition)
     invariant identical(seen[0], board) and identical(seen[at], hearing.board)
     invariant every boards: List<Board> {
@@ -55,7 +54,6 @@ pub fn resume(board: Board, petition: Petition, filings: [Appeal]) -> Hearing {
     spec seen += [hearing.board]
   }
 
-  prove Game { boards: seen }.leads(board, hearing.appeals, hearing.board, petition)
   is_won = hearing.is_won()
   prove every other: Board {
     if other.is_like(hearing.board) and is_judged(other) { petition.is_granted_on(other) == is_won }
