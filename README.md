@@ -59,7 +59,8 @@ And this is how it works.
 ## Known limits
 
 - The page is frozen while it makes up a circuit case, with no limit on its tries. That's usually unnoticeable, but case 1943 takes about two seconds on a desktop.
-- Filings have no limit. With some 60 on one chart the page is slow to respond, and in one of 400 such charts two knobs overlapped.
+- Filings have no limit. With some 60 on one chart the page is slow to respond, two knobs can overlap, and reopening the case takes some seconds.
+- A knob stays on another arrow if its own has no free place that's clear. In 110 cases, that was true of no knob on an opening board, and of about one in 200 once they were won.
 
 ## What's proved
 
@@ -68,6 +69,7 @@ The proofs are about the rules, and stop where the page draws them. Unless a lin
 - **The board** (board.stet). Every challenge joins two different rulings on the board, and none is there twice.
 - **Verdicts** (verdicts.stet). On every board, the verdicts obey rule 1 exactly, and nothing is settled unless the two tests force it, so no loop holds itself up. The order in which challenges were made doesn't matter. Judging always ends.
 - **Appeals** (appeals.stet). An appeal is accepted exactly when the rules above allow it, and changes just the one challenge. A refused one changes nothing. A sealed ruling always has the challengers that it began with. Each new challenge takes an appeal of its own, and a challenge can be moved but never dropped. A case is won exactly when every requested verdict holds.
+- **Resuming** (resuming.stet). Given any list of filings, a reopened hearing counts all of them or none, and has just the board that the counted ones give under the rules. It counts them all if the rules allow each in turn and they don't leave the case won, and otherwise it's fresh. What's proved of appeals, such as the seals, holds of it too. Writing the filings to the browser and reading them back are only tested.
 - **The opinion's reasoning** (reasoning.stet). Every challenge that it cites is on the board, and it lists every challenge on the board that the case didn't begin with. It has one finding on each ruling in the petition, and one on each ruling that it relies on. Each finding gives the true verdict. One that a ruling falls cites a challenger that stands, and any other cites all the ruling's challengers. A finding that a ruling stands or falls rests only on earlier findings, so it never argues in a circle. Undecided rulings do cite each other, since that's why they're undecided. Working it out always ends, and never panics. Turning it into sentences is only tested.
 - **The search** (search.stet). From any position, what it finds is a list of legal appeals that wins, and no way of playing wins in fewer. If it finds nothing, no way of playing wins within the limit that it was given. Its quick judge agrees with the real one.
 - **Circuit cases** (circuit.stet). Whatever the number, its case can be won at par and no faster, and par is two for an even number and three for an odd one.
@@ -81,15 +83,17 @@ The proofs are about the rules, and stop where the page draws them. Unless a lin
 Each of these panics if it's false, and the tests open every written case and many circuit cases.
 
 - A case's challenges and its petition name only its own rulings, and no challenge is written twice.
+- The filings of a resumed hearing are accepted again when Undo's history is built from them.
 - The search is given at most 16 rulings. The chart has room for 15.
 
 ## What's only tested
 
 - **Par in the ten written cases.** The tests play each model answer, and run the proved search to see that nothing is shorter. The first hint of a case is the model answer's first appeal.
-- **That the page agrees with the board.** Four claims in game.stet are checked after every event of every page test, including random play: the chart's verdicts are the board's once a change has spread, the game belongs to the case that's shown, the opinion is open only on a win and with nothing in hand, and a challenge that's in hand is on the board. playing.tests plays a generated game of each written case and of six circuit cases, with refusals, undoing, interrupted changes and roundabout wins. It compares the arrows, stamps, ticks, tally, saved wins and each opinion with a model.
+- **That the page agrees with the board.** Four claims in game.stet are checked after every event of every page test, including random play: the chart's verdicts are the board's once a change has spread, the game belongs to the case that's shown, the opinion is open only on a win and with nothing in hand, and a challenge that's in hand is on the board. playing.tests plays a generated game of each written case and of six circuit cases, with refusals, undoing, interrupted changes, reloads, looks at other cases and roundabout wins. It compares the arrows, stamps, locks, ticks, tally, saved wins, the docket's marks and each opinion with a model.
+- **That filings are kept, and cost no win.** keeping.tests tries damaged filings, full storage, two tabs, wins from an earlier version, and over a thousand filings. Storage that's shut off isn't tested, but Stet reports it as empty and full.
 - **That a number keeps its circuit case.** The puzzles and words of 113 numbers are pinned, and between them they use every entry in the word lists. Four numbers are also compared on the page. Shared addresses and saved wins depend on this, so don't update the pins to suit an edit.
 - **That making up a circuit case comes to an end.** It keeps trying until it has a good one.
-- **That arrows join the right cards and pass under none, and that knobs keep clear of each other.** That's tried in both layouts, on the written cases and some 60 circuit cases, with up to a dozen appeals. A knob takes a free place if the router finds one, which isn't certain on a far more crowded chart.
+- **That arrows join the right cards and pass under none, and that knobs keep clear of each other, and of other arrows where there's room.** That's tried in both layouts, on the written cases and some 60 circuit cases, with up to a dozen appeals. A knob takes a free place if the router finds one, which isn't certain on a far more crowded chart.
 - That the opinion has no finding that the petition doesn't rest on, that no appeal about the rulings that it leaves out could change the outcome, the order of a change's waves, the clerk's words, and all else that the page shows and does.
 
 ## The code
@@ -98,12 +102,12 @@ It's all in site/src.
 
 | Part | Files |
 |-|-|
-| The rules | board, verdicts, petition, appeals, reasoning, honors |
+| The rules | board, verdicts, petition, appeals, resuming, reasoning, honors |
 | The cases | cases, docket, circuit, oddities, listing, search |
 | The longer proofs | proofs/appeals, proofs/search |
 | The words | remarks, hints, pomp |
-| The chart's shapes and timing | geometry, layout, routing, arrow, ripple |
-| The state | game, grip, dragging, drawing, progress, keys |
+| The chart's shapes and timing | geometry, layout, routing, arrow, knobs, ripple |
+| The state | game, grip, dragging, drawing, progress, keeping, keys |
 | The views | app, table, chart, brief, desk, opinion, hat_stand, rulebook, goose, hats, feathers |
 
 It uses Stet's look, dialog, shortcuts, icons and undo. It leaves out these parts that might have fitted:
