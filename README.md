@@ -17,7 +17,7 @@ It's a web page of HTML and SVG, written in Stet. Stet's pages are experimental,
 - **To redirect a challenge,** press the knob on its arrow and then the new target, or drag the knob there.
 - A brass knob is on a challenge that the case began with, and a blue one on a challenge that you filed. A challenge to a sealed ruling has none. A knob slides along its own arrow to keep clear of the others.
 - A sealed card always has a lock, and a tick too while its request is met. The brief lists every request. Below 1,000 px the desk also counts those that are met, and stays in sight.
-- Tab and Enter work too. Escape puts down what you're holding, H asks for a hint, and Ctrl+Z undoes.
+- Tab and Enter work too. Escape puts down what you're holding, H asks for a hint, W asks why, and Ctrl+Z undoes.
 - A drag files nothing unless it ends on a part of a card that's in sight. It's called off if the board changes or the opinion opens.
 - In the opinion, point at a paragraph or press ← and → to see what it cites on the small chart.
 
@@ -35,7 +35,7 @@ The spec left the rest open.
 - A ruling's own challenges point back in time, but an appeal may point forward, which is how loops arise. Two cases begin with such an appeal on the board.
 - A ruling can't challenge itself, or challenge the same ruling twice. The three courts are only lanes on the chart, and none outranks another.
 - The opinion's list of appeals has the challenges that are new to the board. One that was moved on again isn't in it, and nor is an original one that was put back.
-- Adding and redirecting each count as one filing. Undoing takes a filing back, and hints are free.
+- Adding and redirecting each count as one filing. Undoing takes a filing back, and withdrawals, hints and asking why are free.
 - Par is the fewest filings that can win. It earns three feathers, one over par earns two, and any other win earns one.
 - "Next case" opens the next number. If that's the case of a day after today, by the player's own date, it opens a random circuit case instead, as "Any case" does. An address opens any case.
 
@@ -55,6 +55,39 @@ And this is how it works.
 - The docket marks a written case "In progress" if opening it would resume a hearing.
 - If storage is full or shut off, play goes on without a word about the filings. The case reopens from the last ones that could be kept.
 - A chart never changes because of another tab. Two tabs on different cases each keep their filings. On the same case, the later change is kept.
+
+## Help for a player who is stuck
+
+Three rules must always hold.
+
+1. The board and the count are always exactly what the record's filings give under the rules, so no withdrawal breaks a seal or cheapens a win.
+2. From any position, doing as the blunt hints say ends in a win at par.
+3. An explanation gives true verdicts, and rests only on challenges that are on the board.
+
+### The record
+
+- The record lists the filings in force, in order, numbered from 1. It's in the brief, or under the chart below 1,000 px.
+- Pointing at an entry, or focusing it, picks out its arrow, unless a later filing has moved that arrow.
+- Any entry can be withdrawn. The case is then as though the other filings had been made in order from the opening board. If one of them would be refused, nothing changes, and the clerk gives the number that the first such filing has on the record.
+- A withdrawal is one step for Undo and Redo, and what remains is kept as usual.
+- A withdrawal that leaves the petition granted is a win with the filings that remain, even if the case was won already. The opinion opens, and the best is saved.
+
+### Hints
+
+- Hint is offered until the case is won at par. The first hint on a position is gentle, and the rest are blunt.
+- While par can still be made, the gentle hint names a ruling to challenge, and the blunt one the whole filing.
+- Otherwise the gentle hint gives the fewest withdrawals, each allowed in its turn, after which the case is won at par or can be. If the case isn't won, and one or two more filings would win it, the clerk also says how few.
+- The blunt hint then names a filing that begins such a way back, the latest among equals. It picks out that entry, scrolls to it, and picks out its arrow as pointing would.
+- With more than eight filings, the clerk just advises Start over.
+- A hint takes two seconds at most on a desktop.
+
+### Why?
+
+- "Why?" or W puts down whatever is held and starts asking. Pressing any card then explains its verdict. Nothing can be filed meanwhile, though a filing can be withdrawn.
+- For a standing ruling, the clerk names all its challengers as fallen, or says that it has none. For a fallen one, he names just those that stand. For an undecided one, he names just those that are undecided, and one loop of undecided rulings from which the doubt reaches it, by undecided rulings alone.
+- The chart picks out the ruling, the named cards, the arrows that the explanation rests on, and the cards and arrows on the way from the loop. The rest fades.
+- A change that's still spreading skips to its end when a card is asked about. If it won the case, the opinion still opens a moment later.
+- Asking ends on Escape, on "Why?" or W again, on a hint, when the opinion opens, and on any change of board or case. A refused withdrawal isn't a change.
 
 ## Known limits
 
