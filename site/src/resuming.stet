@@ -3,14 +3,8 @@
 import ./appeals { Appeal, Hearing, is_a_game }
 import ./board { Board }
 import ./petition { Petition }
+import ./record { Game, replay }
 import ./verdicts { is_judged, order_is_ignored }
-
-// The boards that a game passes through, from the opening one to the last.
-spec data Game { boards: List<Board> }
-
-spec fn Game.leads(self, from: Board, appeals: [Appeal], to: Board, petition: Petition) -> Bool {
-  is_a_game(appeals, @boards, petition) and @boards[0] == from and @boards[appeals.size] == to
-}
 
 // The hearing that these filings lead to. It's a fresh one if any of them is refused, or if they
 // leave the case won.
@@ -38,22 +32,8 @@ pub fn resume(board: Board, petition: Petition, filings: [Appeal]) -> Hearing {
   }
 
   fresh = Hearing(board, petition)
-  var hearing = copy fresh
-  spec var seen: List<Board> = [board]
-  prove Game { boards: seen }.leads(board, fresh.appeals, fresh.board, petition)
-  for at, appeal in filings {
-    invariant hearing.appeals == filings[..at] and is_a_game(hearing.appeals, seen, petition)
-    invariant identical(seen[0], board) and identical(seen[at], hearing.board)
-    invariant every boards: List<Board> {
-      if is_a_game(filings, boards, petition) and boards[0].is_like(board) {
-        boards[at].is_like(hearing.board)
-      }
-    }
-
-    hearing.file(appeal) catch _ { return fresh }
-    spec seen += [hearing.board]
-  }
-
+  prove Game { boards: [board] }.leads(board, fresh.appeals, fresh.board, petition)
+  :heard(hearing) = replay(board, petition, filings) else return fresh
   is_won = hearing.is_won()
   prove every other: Board {
     if other.is_like(hearing.board) and is_judged(other) { petition.is_granted_on(other) == is_won }

@@ -1,0 +1,109 @@
+// The record is the list of filings in force. A hearing is only ever made from such a list by
+// getting each filing past the clerk in turn.
+import ./appeals { Appeal, Hearing, is_a_game, is_in_order }
+import ./board { Board, Challenge }
+import ./petition { Petition }
+
+// The boards that a game passes through, from the opening one to the last.
+pub spec data Game { boards: List<Board> }
+
+pub spec fn Game.leads(
+  self,
+  from: Board,
+  appeals: [Appeal],
+  to: Board,
+  petition: Petition,
+) -> Bool {
+  is_a_game(appeals, @boards, petition) and @boards[0] == from and @boards[appeals.size] == to
+}
+
+// The rules allow each filing before this position, and not the one that's at it.
+spec fn is_first_refused(at: Int, filings: [Appeal], from: Board, petition: Petition) -> Bool {
+  0 <= at < filings.size and any game: Game {
+    game.boards.size == at + 1
+      and game.leads(from, filings[..at], game.boards[at], petition)
+      and not is_in_order(filings[at], game.boards[at], petition)
+  }
+}
+
+// A refusal has the position of the first filing that's out of order.
+pub type Outcome = heard(Hearing) | refused(Int)
+
+// Makes these filings in order, from the opening board.
+pub fn replay(board: Board, petition: Petition, filings: [Appeal]) -> Outcome {
+  require petition.requests.all(request => 0 <= request.ruling < board.size)
+  claim if result is :heard(heard) {
+    heard.original == board and heard.petition == petition and heard.appeals == filings
+  }
+
+  claim if result is :heard(heard) {
+    any game: Game { game.leads(board, filings, heard.board, petition) }
+  }
+
+  claim if result is :refused(at) { is_first_refused(at, filings, board, petition) }
+
+  // Filings that the rules allow are never refused, and can lead to only one board.
+  claim every boards: List<Board> {
+    if is_a_game(filings, boards, petition) and boards[0].is_like(board) {
+      result is :heard(heard) and boards[filings.size].is_like(heard.board)
+    }
+  }
+
+  var hearing = Hearing(board, petition)
+  spec var seen: List<Board> = [board]
+  for at, appeal in filings {
+    invariant hearing.appeals == filings[..at] and is_a_game(hearing.appeals, seen, petition)
+    invariant identical(seen[0], board) and identical(seen[at], hearing.board)
+    invariant every boards: List<Board> {
+      if is_a_game(filings, boards, petition) and boards[0].is_like(board) {
+        boards[at].is_like(hearing.board)
+      }
+    }
+
+    prove Game { boards: seen }.leads(board, filings[..at], seen[at], petition)
+    hearing.file(appeal) catch _ { return :refused(at) }
+    spec seen += [hearing.board]
+  }
+
+  prove Game { boards: seen }.leads(board, filings, hearing.board, petition)
+  :heard(hearing)
+}
+
+// The hearing as though the filing at this position had never been made. A refusal gives a position
+// in the record as it stands, with that filing still in it.
+pub fn without(hearing: Hearing, at: Int) -> Outcome {
+  require 0 <= at < hearing.appeals.size
+  spec others = hearing.appeals[..at] + hearing.appeals[at + 1..]
+
+  // All the other filings still count, and the board is the one that they give under the rules.
+  claim if result is :heard(left) {
+    left.original == hearing.original
+      and left.petition == hearing.petition
+      and left.appeals == others
+  }
+
+  claim if result is :heard(left) {
+    any game: Game {
+      game.leads(hearing.original, others, left.board, hearing.petition)
+    }
+  }
+
+  // No withdrawal gives a sealed ruling a challenger, or rids it of one.
+  claim if result is :heard(left) {
+    every c: Challenge {
+      if hearing.petition.seals(c.to) { left.board.has(c) == hearing.board.has(c) }
+    }
+  }
+
+  // It's refused only if the rules don't allow the others, and then for the first that they don't.
+  claim if result is :refused(later) {
+    later > at and is_first_refused(later - 1, others, hearing.original, hearing.petition)
+  }
+
+  remaining = hearing.appeals[..at] + hearing.appeals[at + 1..]
+  match replay(hearing.original, hearing.petition, remaining) {
+    :heard(left) => :heard(left)
+    :refused(place) if place >= at => :refused(place + 1)
+    :refused(_) => panic("an earlier filing was accepted before")
+  }
+}
