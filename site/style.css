@@ -65,7 +65,7 @@ main { display: grid; grid-template: auto 1fr / minmax(0, 1fr); padding: 0 }
 
 /* On a small screen the desk stays in the window, even while the brief fills it. */
 @media (width < 1000px) {
-  main { grid-template-rows: auto 1fr auto }
+  main { grid-template-rows: auto 1fr auto auto }
   .table { display: contents }
 }
 

@@ -3,6 +3,8 @@ import icons { Icon }
 import site
 import ./brief { Brief }
 import ./desk { Desk }
+import ./drawing
+import ./entries { Record }
 import ./game
 import ./hat_stand { HatStand }
 import ./keys
@@ -29,6 +31,8 @@ view Page() {
       <Brief/>
       <section class="table">
         <div class="cloth"><PlayableChart/></div>
+        // Above the chart, the record would push it down with each filing.
+        if not drawing.is_side_by_side { <Record/> }
         <Desk/>
       </section>
     </main>

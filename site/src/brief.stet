@@ -1,5 +1,7 @@
 // The brief beside the chart: who's asking, what they want, and how it's going.
 import icons { Icon }
+import ./drawing
+import ./entries { Record }
 import ./game
 import ./goose { Goose }
 import ./petition { Request }
@@ -19,6 +21,7 @@ pub view Brief() {
       }
     </ul>
     <Tally/>
+    if drawing.is_side_by_side { <Record/> }
     <div class="reminder"><TheLaw/></div>
   </aside>
 }

@@ -18,10 +18,10 @@ pub view Desk() {
           <Icon name={icons.lightbulb}/>"Hint"
         </button>
       }
-      <button disabled={not game.history.can_undo()} on.click={game.withdraw()}>
+      <button disabled={not game.history.can_undo()} on.click={game.step_back()}>
         <Icon name={icons.undo_2}/>"Undo"
       </button>
-      <button disabled={not game.history.can_redo()} on.click={game.reinstate()}>
+      <button disabled={not game.history.can_redo()} on.click={game.step_forward()}>
         <Icon name={icons.redo_2}/>"Redo"
       </button>
       <button disabled={game.hearing.appeals.is_empty()} on.click={game.start_over()}>

@@ -6,16 +6,22 @@ import ./routing { Routed, Router }
 
 pub var layout = layout_for_window()
 
+// Whether the brief is beside the chart, as style.css has it, or above.
+pub var is_side_by_side = has_room_for_brief()
+
 task follow_window {
   loop {
     await Window.wait_for(["resize"])
     @layout = layout_for_window()
+    @is_side_by_side = has_room_for_brief()
   }
 }
 
 fn layout_for_window() -> Layout {
   if Window.size().0 < 700 { :tall } else { :wide }
 }
+
+fn has_room_for_brief() -> Bool { Window.size().0 >= 1000 }
 
 pub live cards = @layout.cards(game.case.rulings)
 

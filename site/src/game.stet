@@ -8,6 +8,7 @@ import ./hints { hint_for }
 import ./keeping
 import ./listing { Listing }
 import ./progress
+import ./record { without }
 import ./remarks
 import ./ripple { waves_between }
 import ./verdicts { judge }
@@ -97,7 +98,7 @@ fn file(appeal: Appeal) {
     return
   }
 
-  show_change(before, remarks.on_filing(@case, appeal, before, @hearing.board), is_filing: true)
+  show_change(before, remarks.on_filing(@case, appeal, before, @hearing.board), can_win: true)
 }
 
 pub fn ask_for_hint() {
@@ -106,18 +107,27 @@ pub fn ask_for_hint() {
   (@held, @hinted, @news) = (none, hint.rulings, hint.words)
 }
 
-pub fn withdraw() {
-  before = copy @hearing.board
-  if @history.undo(edit @hearing) {
-    show_change(before, "Struck from the record. The court saw nothing.")
+// Takes the filing at this position off the record.
+pub fn withdraw(at: Int) {
+  before = copy @hearing
+  match without(before, at) {
+    :refused(later) => (@held, @news) = (none, remarks.on_refused_withdrawal(at, later))
+    :heard(left) => {
+      @history.change(edit @hearing, it => it = copy left)
+      words = remarks.on_withdrawal(@case, before.appeals[at], before.board, left.board)
+      show_change(before.board, words, can_win: true)
+    }
   }
 }
 
-pub fn reinstate() {
-  before = copy @hearing.board
-  if @history.redo(edit @hearing) {
-    show_change(before, "Restored to the record. Do make up your mind.")
-  }
+pub fn step_back() {
+  before = copy @hearing
+  if @history.undo(edit @hearing) { show_change(before.board, remarks.on_step(before, @hearing)) }
+}
+
+pub fn step_forward() {
+  before = copy @hearing
+  if @history.redo(edit @hearing) { show_change(before.board, remarks.on_step(before, @hearing)) }
 }
 
 pub fn start_over() {
@@ -134,7 +144,7 @@ fn save() {
 
 // Follows every change to the board, and saves it at once. If an earlier change is still spreading,
 // that skips to its end.
-action show_change(before: Board, words: Text?, is_filing: Bool = false) {
+action show_change(before: Board, words: Text?, can_win: Bool = false) {
   restart if running
 
   save()
@@ -149,7 +159,7 @@ action show_change(before: Board, words: Text?, is_filing: Bool = false) {
 
   await sleep(wave_time)
   @latest_wave = []
-  if is_filing and @hearing.is_won() {
+  if can_win and @hearing.is_won() {
     // The goose gets a moment to enjoy it.
     await sleep(500ms)
     open_opinion()

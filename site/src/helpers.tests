@@ -61,6 +61,14 @@ pub fn clerk(tab: BrowserTab) -> Text { tab.texts(css(".remark")).join("") }
 
 pub fn filings(tab: BrowserTab) -> Text { tab.texts(css(".tally dd"))[0] }
 
+// The record's entries, each after its number.
+pub fn entries(tab: BrowserTab) -> List<Text> {
+  (numbers, words) = (tab.texts(css(".record .number")), tab.texts(css(".record .words")))
+  List.filled_by(words.size, at => "{numbers[at]} {words[at]}")
+}
+
+pub fn feathers(tab: BrowserTab) -> Text { tab.name_of(css(".granted .feathers")) }
+
 pub fn open_from_docket(tab: BrowserTab, title: Str) {
   tab.click("Docket")
   tab.click(css(".peg", showing: title))

@@ -15,8 +15,8 @@ var listener = shortcuts.Listener()
 
 pub fn press(event: KeyEvent) {
   match @listener.press(event, commands) else return {
-    :undo => game.withdraw()
-    :redo => game.reinstate()
+    :undo => game.step_back()
+    :redo => game.step_forward()
     :hint => game.ask_for_hint()
     :let_go => game.let_go()
   }

@@ -8,7 +8,7 @@ import ./board { Challenge }
 import ./cases { Case }
 import ./circuit { CircuitNumber }
 import ./docket { written_cases }
-import ./helpers { clerk, has_arrow, press_appeal }
+import ./helpers { clerk, entries, has_arrow, press_appeal }
 import ./listing { Listing, written_listings }
 import ./reasoning { reason }
 import ./search { open_appeals, shortest_win }
@@ -16,12 +16,13 @@ import ./verdicts { Verdict, judge }
 
 with test_tabs
 
-// `add` may be refused. `win` plays a shortest win, and starts over first if none is near.
-// `look_at` opens a case and goes Back.
+// `add` and `withdraw` may be refused. `win` plays a shortest win, and starts over first if none is
+// near. `look_at` opens a case and goes Back.
 type Move =
   | add(Int, Int)
   | file(Int)
   | win
+  | withdraw(Int)
   | undo
   | redo
   | start_over
@@ -93,6 +94,25 @@ fn Model.file(edit self, tab: BrowserTab, appeal: Appeal) {
   var next = copy @now
   next.file(appeal) catch _ { return }
   @change_to(next)
+  @note_any_win()
+}
+
+fn Model.withdraw(edit self, tab: BrowserTab, withdrawn: Int) {
+  tab.press_in("Withdraw filing {withdrawn + 1}", "enter")
+  var next = @case.open_hearing()
+  for at, appeal in @now.appeals {
+    if at == withdrawn { continue }
+    next.file(appeal) catch _ {
+      expect clerk(tab).contains("because filing {at + 1} would")
+      return
+    }
+  }
+
+  @change_to(next)
+  @note_any_win()
+}
+
+fn Model.note_any_win(edit self) {
   if @now.is_won() {
     edit best = @fewest_filings.get_or_insert(@listing.key(), @now.appeals.size)
     best = min(best, @now.appeals.size)
@@ -112,6 +132,7 @@ fn Model.play(edit self, tab: BrowserTab, move: Move) {
       if nearby is none { @play(tab, :start_over) }
       for appeal in nearby else copy @case.model_answer { @file(tab, appeal) }
     }
+    :withdraw(pick) => if not @now.appeals.is_empty() { @withdraw(tab, pick % @now.appeals.size) }
     :undo => if @past.pop() is some(earlier) {
       tab.press_in("Undo", "enter")
       @undone.push(replace(edit @now, earlier))
@@ -167,6 +188,12 @@ fn Model.expect_board(self, tab: BrowserTab) {
   expect tab.texts(css("main .paper:has(.lock) .name"))
     == @names_where(ruling => @case.petition.seals(ruling))
   expect tab.texts(css(".tally dd")) == ["{@now.appeals.size}", "{@case.par()}"]
+  expect entries(tab) == List.filled_by(@now.appeals.size, at => {
+    Appeal { challenge, instead_of } = @now.appeals[at]
+    instead = instead_of.map(former => " instead of {@case.name_of(former)}") else ""
+    "{at + 1}. {@citations([challenge])[0]}{instead}"
+  })
+
   expect tab.is_disabled("Undo") == @past.is_empty()
   expect tab.is_disabled("Redo") == @undone.is_empty()
   saved = tab.stored(:local, "overruled-again").map(text => json.decode<Saved>(text)) else Saved {}
@@ -253,6 +280,9 @@ fn draw_turn(edit rng: Rng) -> (Move, Pause) {
     :file(a),
     :win,
     :win,
+    :withdraw(a),
+    :withdraw(a),
+    :withdraw(a),
     :undo,
     :undo,
     :undo,

@@ -1,5 +1,5 @@
 // What the clerk of the court says.
-import ./appeals { Appeal, Objection }
+import ./appeals { Appeal, Hearing, Objection }
 import ./board { Board, Challenge }
 import ./cases { Case }
 import ./grip { Grip }
@@ -39,6 +39,27 @@ pub fn on_objection(case: Case, objection: Objection) -> Text {
 }
 
 pub fn on_filing(case: Case, appeal: Appeal, before: Board, after: Board) -> Text {
+  "Filed: {cite(case, appeal.challenge)}. {consequences(before, after)}."
+}
+
+pub fn on_withdrawal(case: Case, appeal: Appeal, before: Board, after: Board) -> Text {
+  "Withdrawn: {cite(case, appeal.challenge)}. {consequences(before, after)}."
+}
+
+pub fn on_refused_withdrawal(at: Int, later: Int) -> Text {
+  "Filing {at + 1} can't be withdrawn, because filing {later + 1} would then be refused."
+}
+
+// Undo restores a filing if the step was a withdrawal, and Redo then strikes it.
+pub fn on_step(before: Hearing, after: Hearing) -> Text {
+  if after.appeals.size < before.appeals.size {
+    "Struck from the record. The court saw nothing."
+  } else {
+    "Restored to the record. Do make up your mind."
+  }
+}
+
+fn consequences(before: Board, after: Board) -> Text {
   verdicts = judge(after).verdicts
   changed = changed_rulings(judge(before).verdicts, verdicts)
   effects = [
@@ -50,12 +71,17 @@ pub fn on_filing(case: Case, appeal: Appeal, before: Board, after: Board) -> Tex
     if count > 0 { "{count} {word}" } else { none }
   })
 
-  outcome = if effects.is_empty() { "No verdict changes" } else { effects.join(", ") }
-  "Filed: {cite(case, appeal.challenge)}. {outcome}."
+  if effects.is_empty() { "No verdict changes" } else { effects.join(", ") }
 }
 
 pub fn cite(case: Case, challenge: Challenge) -> Text {
   "{case.name_of(challenge.from)} challenges {case.name_of(challenge.to)}"
+}
+
+// A filing as the record has it.
+pub fn entry(case: Case, appeal: Appeal) -> Text {
+  instead = appeal.instead_of.map(former => " instead of {case.name_of(former)}") else ""
+  cite(case, appeal.challenge) + instead
 }
 
 // All that a ruling's card and its arrows show, for someone who can't see them.

@@ -1,0 +1,38 @@
+// The record: an entry for each filing in force, with a button to withdraw it.
+import ./appeals { Appeal }
+import ./game
+import ./remarks
+
+pub view Record() {
+  <section id="record" class="record" tabindex="-1" aria-label="The record">
+    <h3 class="kicker">"The record"</h3>
+    if game.hearing.appeals.is_empty() {
+      <p>"Nothing has been filed."</p>
+    } else {
+      <ol>
+        for at, appeal in game.hearing.appeals key at {
+          <Entry at={at} appeal={appeal}/>
+        }
+      </ol>
+    }
+  </section>
+}
+
+view Entry(at: Int, appeal: Appeal) {
+  // Once this filing has gone, its button would be the next one's, so it gives up the focus.
+  fn withdraw() {
+    count = game.hearing.appeals.size
+    game.withdraw(at)
+    if game.hearing.appeals.size < count { Window.focus("record") }
+  }
+
+  words = remarks.entry(game.case, appeal)
+
+  <li>
+    <b class="number">"{at + 1}."</b>
+    <span class="words">{words}</span>
+    <button aria-label="Withdraw filing {at + 1}" aria-description={words} on.click={withdraw()}>
+      "Withdraw"
+    </button>
+  </li>
+}

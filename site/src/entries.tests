@@ -1,0 +1,119 @@
+import test_tabs { css, open_tab, wait }
+import ./helpers { add, clerk, entries, feathers, filings, has_arrow, redirect, stamps, stamps_now }
+
+with test_tabs
+
+test "a filing is withdrawn from the middle, as one step, and what remains is kept" {
+  tab = open_tab("/?case=8")
+  expect entries(tab).is_empty() and tab.is_visible("Nothing has been filed.")
+  add(tab, "Re Polly", "Re Quills")
+  add(tab, "Re Finders", "Re Polly")
+  redirect(tab, "Re Honk", "Re Polly", "Re Parrots")
+  three = entries(tab)
+  expect three == [
+    "1. Re Polly challenges Re Quills",
+    "2. Re Finders challenges Re Polly",
+    "3. Re Honk challenges Re Parrots instead of Re Polly",
+  ]
+  tab.click("Withdraw filing 2")
+  two = entries(tab)
+  expect two == [three[0], "2. Re Honk challenges Re Parrots instead of Re Polly"]
+  expect filings(tab) == "2" and not has_arrow(tab, "Re Finders", "Re Polly")
+  expect clerk(tab) == "Withdrawn: Re Finders challenges Re Polly. No verdict changes."
+  tab.click("Undo")
+  expect entries(tab) == three and clerk(tab).starts_with("Restored to the record.")
+  tab.click("Redo")
+  expect entries(tab) == two and clerk(tab).starts_with("Struck from the record.")
+  tab.reload()
+  expect entries(tab) == two
+  add(tab, "Re Polly", "Re Disguises")
+  wait(6s)
+  expect filings(tab) == "3" and feathers(tab) == "3 of 3 feathers"
+}
+
+test "a withdrawal that a later filing depends on is refused, and changes nothing" {
+  tab = open_tab("/?case=6")
+  add(tab, "Re Soundings", "Re Cargo")
+  redirect(tab, "Re Soundings", "Re Cargo", "Re Splash")
+  redirect(tab, "Re Soundings", "Re Wading", "Re Cargo")
+  before = (entries(tab), stamps(tab))
+  tab.click("Withdraw filing 1")
+  expect clerk(tab) == "Filing 1 can't be withdrawn, because filing 2 would then be refused."
+
+  // The clerk is heard even if something was in hand.
+  tab.click("Re Drought")
+  tab.click("Withdraw filing 2")
+  expect clerk(tab) == "Filing 2 can't be withdrawn, because filing 3 would then be refused."
+  expect filings(tab) == "3" and (entries(tab), stamps(tab)) == before
+  tab.click("Undo")
+  expect entries(tab) == before.0[..2]
+}
+
+test "a withdrawal spreads, and can win the case" {
+  tab = open_tab("/?case=5")
+  add(tab, "Re Tassels", "Re Bouquet")
+  add(tab, "Re Bouquet", "Re Begonias")
+  add(tab, "Goose v. Hatter", "Re Runoff")
+  all_undecided = ["Undecided"; 8].join(" ")
+  expect stamps(tab) == all_undecided
+  tab.click("Withdraw filing 1")
+  expect clerk(tab) == "Withdrawn: Re Tassels challenges Re Bouquet. 4 toppled, 4 revived."
+  expect stamps_now(tab) == all_undecided
+  wait(500ms)
+  expect tab.texts(css(".paper.stands .name")) == ["Re Bouquet"]
+  wait(6s)
+  expect filings(tab) == "2" and feathers(tab) == "3 of 3 feathers"
+  cited = tab.texts(css("cite"))
+  expect cited.has("Re Bouquet challenges Re Begonias")
+  expect not cited.has("Re Tassels challenges Re Bouquet")
+  tab.reload()
+  expect filings(tab) == "0"
+  tab.click("Docket")
+  expect tab.texts(css(".won small")) == ["Par 2, your best 2"]
+}
+
+test "a withdrawal from a won case is a better win, but only if the petition is still granted" {
+  tab = open_tab("/?case=1")
+  add(tab, "Re Jack Frost", "Re Poultry")
+  add(tab, "Re Jack Frost", "Re Drizzle")
+  wait(6s)
+  tab.click("Back to the chart")
+  tab.click("Withdraw filing 2")
+  wait(6s)
+  expect not tab.is_visible("Petition granted")
+  expect tab.stored(:local, "overruled-again") == `{"fewest_filings":{"bowler":2}}`
+  tab.click("Undo")
+  tab.click("Withdraw filing 1")
+  expect tab.stored(:local, "overruled-again") == `{"fewest_filings":{"bowler":1}}`
+  wait(6s)
+  expect tab.is_visible("Petition granted")
+}
+
+test "a second Enter doesn't withdraw a second filing, and Tab goes on from the record" {
+  tab = open_tab("/?case=8")
+  add(tab, "Re Polly", "Re Quills")
+  add(tab, "Re Finders", "Re Polly")
+  tab.press_in("Withdraw filing {each(1, 2)}", "enter")
+  tab.press("enter")
+  expect filings(tab) == "1"
+  tab.press("tab")
+  expect tab.is_focused("Withdraw filing 1")
+}
+
+test "the record neither covers the chart nor moves it, at any width" {
+  set_time_limit(120s)
+  (width, height) = each((320, 568), (999, 600), (1000, 640), (1366, 768))
+  tab = open_tab("/?case=8")
+  tab.resize(width, height)
+  before = tab.bounding_box(css(".chart"))
+  for _ in 0..4 {
+    redirect(tab, "Re Translation", "Re Honk", "Re Disguises")
+    redirect(tab, "Re Translation", "Re Disguises", "Re Honk")
+  }
+
+  tab.scroll_by(css("html"), 0.0, -5000.0)
+  wait(1s)
+  expect entries(tab).size == 8 and tab.bounding_box(css(".chart")) == before
+  expect not tab.bounding_box(css(".record")).overlaps(before)
+  expect not tab.overflows_horizontally(css("html, .brief, .record li"))
+}
