@@ -38,6 +38,9 @@
 .arrow.undecided { color: var(--doubtful) }
 .arrow.undecided .shaft { stroke-dasharray: 0.1 9 }
 
+/* A spent arrow is faint to begin with, so it's made brighter when it's picked out. */
+:global(.cloth) .arrows:has(.faded) .arrow.fallen:not(.faded) { color: var(--paper) }
+
 .paper {
   --tone: var(--stands);
   display: flex;

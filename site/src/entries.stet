@@ -1,6 +1,7 @@
 // The record: an entry for each filing in force, with a button to withdraw it.
 import ./appeals { Appeal }
 import ./game
+import ./pointing
 import ./remarks
 
 pub view Record() {
@@ -28,7 +29,15 @@ view Entry(at: Int, appeal: Appeal) {
 
   words = remarks.entry(game.case, appeal)
 
-  <li>
+  // It can take the focus itself, so that a finger can choose it without withdrawing it.
+  <li
+    tabindex="-1"
+    class.chosen={pointing.entry == at}
+    on.pointermove={pointing.hover(at)}
+    on.pointerleave={pointing.leave()}
+    on.focusin={pointing.focus(at)}
+    on.focusout={pointing.blur()}
+  >
     <b class="number">"{at + 1}."</b>
     <span class="words">{words}</span>
     <button aria-label="Withdraw filing {at + 1}" aria-description={words} on.click={withdraw()}>

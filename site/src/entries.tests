@@ -1,5 +1,7 @@
 import test_tabs { css, open_tab, wait }
-import ./helpers { add, clerk, entries, feathers, filings, has_arrow, redirect, stamps, stamps_now }
+import ./helpers {
+  add, clerk, entries, feathers, filings, has_arrow, picked_out, redirect, stamps, stamps_now,
+}
 
 with test_tabs
 
@@ -116,4 +118,41 @@ test "the record neither covers the chart nor moves it, at any width" {
   expect entries(tab).size == 8 and tab.bounding_box(css(".chart")) == before
   expect not tab.bounding_box(css(".record")).overlaps(before)
   expect not tab.overflows_horizontally(css("html, .brief, .record li"))
+}
+
+test "pointing at an entry or focusing it picks out its arrow, unless that was moved" {
+  tab = open_tab("/?case=6")
+  add(tab, "Re Soundings", "Re Cargo")
+  redirect(tab, "Re Soundings", "Re Cargo", "Re Splash")
+  redirect(tab, "Re Soundings", "Re Wading", "Re Cargo")
+  is_by_keyboard = each(false, true)
+  expected: List<List<Text>> = [[], ["Re Soundings → Re Splash"], ["Re Soundings → Re Cargo"]]
+  for at in [0, 2, 1, 0, 2] {
+    if is_by_keyboard {
+      tab.focus("Withdraw filing {at + 1}")
+    } else {
+      tab.hover(css(".record li:nth-child({at + 1})"))
+    }
+
+    expect picked_out(tab) == expected[at]
+  }
+
+  if is_by_keyboard { tab.focus("Undo") } else { tab.hover("Undo") }
+  expect tab.count(css(".arrow.faded")) == 0
+}
+
+test "the later of the pointer and the focus counts, and neither outlasts its entry" {
+  tab = open_tab("/?case=8")
+  add(tab, "Re Polly", "Re Quills")
+  add(tab, "Re Finders", "Re Polly")
+  tab.hover(css(".record li:first-child"))
+  tab.focus("Withdraw filing 2")
+  expect picked_out(tab) == ["Re Finders → Re Polly"]
+  tab.hover("Withdraw filing 1")
+  expect picked_out(tab) == ["Re Polly → Re Quills"]
+  tab.hover("Undo")
+  expect picked_out(tab) == ["Re Finders → Re Polly"]
+  tab.press("ctrl+z")
+  tab.press("ctrl+shift+z")
+  expect entries(tab).size == 2 and tab.count(css(".arrow.faded")) == 0
 }

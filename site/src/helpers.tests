@@ -47,6 +47,19 @@ pub fn has_arrow(tab: BrowserTab, from: Str, to: Str) -> Bool {
   tab.count(css("main .arrow[data-challenge=\"{from} → {to}\"]")) == 1
 }
 
+// The arrows that stand out because the others have faded, in alphabetical order.
+pub fn picked_out(tab: BrowserTab) -> List<Text> {
+  if tab.count(css("main .arrow.faded")) == 0 { return [] }
+  var labels = List<Text>()
+  for at in 1..=tab.count(css("main .arrow")) {
+    // The axes come first.
+    arrow = css("main .arrow:not(.faded):nth-child({at + 1})")
+    if tab.count(arrow) == 1 { labels.push(tab.attribute(arrow, "data-challenge") else "") }
+  }
+
+  labels.sorted()
+}
+
 pub fn add(tab: BrowserTab, from: Str, to: Str) {
   tab.click(from)
   tab.click(to)

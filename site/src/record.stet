@@ -107,3 +107,10 @@ pub fn without(hearing: Hearing, at: Int) -> Outcome {
     :refused(_) => panic("an earlier filing was accepted before")
   }
 }
+
+// The arrow that a filing put on the board, unless a later one has moved it. Another arrow may have
+// taken its place since, but that's another filing's.
+pub fn arrow_of(filings: [Appeal], at: Int) -> Challenge? {
+  made = (try filings.get(at)).challenge
+  if filings[at + 1..].any(later => later.given_up() == made) { none } else { made }
+}

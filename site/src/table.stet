@@ -7,10 +7,22 @@ import ./dragging
 import ./drawing
 import ./game
 import ./grip { Grip }
+import ./pointing
+import ./record { arrow_of }
 import ./remarks
 
+// The arrows that are picked out, or none if they're all alike.
+fn picked_arrows() -> List<Challenge>? {
+  if pointing.entry is some(at) and arrow_of(game.hearing.appeals, at) is some(made) {
+    return [made]
+  }
+
+  if game.held is some(:challenge(held)) { return [held] }
+  none
+}
+
 pub view PlayableChart() {
-  live lit: List<Challenge>? = if game.held is some(:challenge(held)) { [held] } else { none }
+  live lit = picked_arrows()
 
   <Baize
     role="group"
