@@ -18,7 +18,7 @@
 
 .met-count { display: none; grid-area: count; margin: 0; color: var(--brass); font-size: 0.95rem; font-weight: 700; line-height: 1.1; font-variant-numeric: lining-nums }
 
-.tools { grid-area: tools; display: flex; gap: 0.4rem }
+.tools { grid-area: tools; display: flex; flex-wrap: wrap; gap: 0.4rem }
 
 @media (width < 1340px) {
   .desk { grid-template-areas: "speaker tools" "remark remark" }

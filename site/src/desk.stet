@@ -13,8 +13,9 @@ pub view Desk() {
         <button class="brass" on.click={game.open_opinion()}>
           <Icon name={icons.scroll_text}/>"Opinion"
         </button>
-      } else {
-        <button disabled={game.hearing.is_won()} on.click={game.ask_for_hint()}>
+      }
+      if game.offers_hint or not game.is_granted {
+        <button disabled={not game.offers_hint} on.click={game.ask_for_hint()}>
           <Icon name={icons.lightbulb}/>"Hint"
         </button>
       }

@@ -4,6 +4,7 @@ p { margin: 0; color: var(--faint-ink); font-style: italic }
 ol { margin: 0 -0.4rem; padding: 0; list-style: none }
 li { display: flex; align-items: center; gap: 0.4rem; margin: 0; padding: 0.2rem 0.4rem; border-radius: 4px }
 li.chosen { background: #e9c46a66 }
+li.hinted { outline: 2px dashed #1f6f9b; outline-offset: -2px }
 .number { font-variant-numeric: lining-nums }
 .words { flex: 1 }
 

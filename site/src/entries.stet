@@ -5,6 +5,12 @@ import ./pointing
 import ./remarks
 
 pub view Record() {
+  task reveal_hinted {
+    restart on game.hint
+
+    if game.hint?.filing is some(at) { Window.scroll_into_view("filing-{at}") }
+  }
+
   <section id="record" class="record" tabindex="-1" aria-label="The record">
     <h3 class="kicker">"The record"</h3>
     if game.hearing.appeals.is_empty() {
@@ -31,7 +37,9 @@ view Entry(at: Int, appeal: Appeal) {
 
   // It can take the focus itself, so that a finger can choose it without withdrawing it.
   <li
+    id="filing-{at}"
     tabindex="-1"
+    class.hinted={game.hint?.filing == at}
     class.chosen={pointing.entry == at}
     on.pointermove={pointing.hover(at)}
     on.pointerleave={pointing.leave()}

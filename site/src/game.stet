@@ -4,7 +4,7 @@ import extra/undo
 import ./appeals { Appeal, Hearing }
 import ./board { Board }
 import ./grip { Grip }
-import ./hints { hint_for }
+import ./hints { Hint, has_hint, hint_for }
 import ./keeping
 import ./listing { Listing }
 import ./progress
@@ -23,7 +23,7 @@ pub var case = @listing.to_case()
 pub var hearing = keeping.reopen(@listing, @case)
 pub var history = history_of(@hearing)
 pub var held: Grip? = none
-pub var hinted = List<Int>()
+pub var hint: Hint? = none
 pub var is_opinion_open = false
 
 // What the clerk had to say about the last thing that happened.
@@ -36,6 +36,8 @@ pub var latest_wave = List<Int>()
 
 // This waits for the chart to catch up, so that the news doesn't arrive before its cause.
 pub live is_granted = not show_change.running and @hearing.is_won()
+
+pub live offers_hint = has_hint(@case, @hearing)
 
 // These are checked after every event of every test on the page, including random play.
 tested claim show_change.running or @verdicts == judge(@hearing.board).verdicts
@@ -67,7 +69,7 @@ fn open(wanted: Listing) {
   @history = history_of(@hearing)
   @news = remarks.on_resuming(@hearing.appeals.size)
   (@verdicts, @latest_wave) = (judge(@hearing.board).verdicts, [])
-  (@held, @hinted, @is_opinion_open) = (none, [], false)
+  (@held, @hint, @is_opinion_open) = (none, none, false)
 }
 
 // A step for each filing, however many there are, so that Undo leads back to the opening board.
@@ -102,9 +104,9 @@ fn file(appeal: Appeal) {
 }
 
 pub fn ask_for_hint() {
-  if @hearing.is_won() { return }
-  hint = hint_for(@case, @hearing, is_blunt: not @hinted.is_empty())
-  (@held, @hinted, @news) = (none, hint.rulings, hint.words)
+  if not @offers_hint { return }
+  given = hint_for(@case, @hearing, is_blunt: @hint is not none)
+  (@held, @hint, @news) = (none, given, given.words)
 }
 
 // Takes the filing at this position off the record.
@@ -148,7 +150,7 @@ action show_change(before: Board, words: Text?, can_win: Bool = false) {
   restart if running
 
   save()
-  (@held, @hinted, @news) = (none, [], words)
+  (@held, @hint, @news) = (none, none, words)
   (@verdicts, @latest_wave) = (judge(before).verdicts, [])
   after = judge(@hearing.board).verdicts
   for wave in waves_between(before, @hearing.board) {

@@ -1,7 +1,9 @@
-import test_tabs { css, open_tab, wait }
+import random
+import test_tabs { css, open_blank_tab, open_tab, wait }
 import ./circuit { circuit_case }
 import ./docket { written_cases }
-import ./helpers { add, after_appeals, clerk, redirect }
+import ./helpers { add, after_appeals, clerk, feathers, filings, picked_out, redirect }
+import ./record { without }
 import ./search { open_appeals }
 
 test "following the hints wins every case at par" {
@@ -33,13 +35,100 @@ test "a hint builds on the player's own first move" with test_tabs {
   expect clerk(tab).starts_with("Re Haste could do with a new challenger.")
 }
 
-test "the clerk says when par is out of reach, and has no hint after a win" with test_tabs {
+test "the clerk says when par is out of reach, and has hints until it's made" with test_tabs {
   tab = open_tab("/")
   add(tab, "Re Jack Frost", "Re Poultry")
   tab.click("Hint")
-  expect clerk(tab).starts_with("It can't be won at par from here.")
+  expect clerk(tab).starts_with("Par needs 1 withdrawal. As things stand, 1 more filing would win.")
   add(tab, "Re Jack Frost", "Re Drizzle")
+  wait(6s)
+  expect feathers(tab) == "2 of 3 feathers"
+  tab.click("Back to the chart")
+  tab.click("Hint")
+  expect clerk(tab) == "Par needs 1 withdrawal. Ask again, and I'll be blunt."
+  expect tab.is_visible("Opinion")
+  tab.click("Hint")
+  expect clerk(tab) == "Withdraw filing 1: Re Jack Frost challenges Re Poultry. We never spoke."
+  tab.click("Withdraw filing 1")
   expect tab.is_disabled("Hint")
+  wait(6s)
+  expect feathers(tab) == "3 of 3 feathers"
+  tab.click("Back to the chart")
+  tab.press("h")
+  expect not tab.is_visible("Hint") and clerk(tab).starts_with("Withdrawn:")
+  tab.click("Docket")
+  expect tab.texts(css(".won small")) == ["Par 1, your best 1"]
+}
+
+test "the hints lead back past a good filing, and then on to a win at par" with test_tabs {
+  tab = open_tab("/?case=5")
+  add(tab, "Re Watering", "Re Tassels")
+  add(tab, "Re Bouquet", "Re Begonias")
+  tab.click("Hint")
+  expect clerk(tab)
+    == "Par needs 1 withdrawal. As things stand, 2 more filings would win. Ask again, and I'll be blunt."
+  expect tab.count(css(".hinted, .arrow.faded")) == 0
+  tab.click("Hint")
+  expect clerk(tab) == "Withdraw filing 1: Re Watering challenges Re Tassels. We never spoke."
+  expect tab.texts(css(".hinted .number")) == ["1."]
+  expect picked_out(tab) == ["Re Watering → Re Tassels"]
+  tab.click("Withdraw filing 1")
+  expect tab.count(css(".hinted")) == 0
+  for _ in 0..2 { tab.click("Hint") }
+  expect clerk(tab) == "Have Goose v. Hatter challenge Re Runoff. We never spoke."
+  add(tab, "Goose v. Hatter", "Re Runoff")
+  wait(6s)
+  expect filings(tab) == "2" and feathers(tab) == "3 of 3 feathers"
+}
+
+test "the clerk counts only withdrawals that are allowed in their turn" with test_tabs {
+  tab = open_tab("/?case=6")
+  add(tab, "Re Soundings", "Re Cargo")
+  redirect(tab, "Re Soundings", "Re Cargo", "Re Splash")
+  redirect(tab, "Re Soundings", "Re Wading", "Re Cargo")
+
+  // This is refused, and leaves the focus on an entry that the hint won't name.
+  tab.press_in("Withdraw filing 2", "enter")
+  tab.press("h")
+  expect clerk(tab)
+    .starts_with("Par needs 3 withdrawals. As things stand, 1 more filing would win.")
+  tab.press("h")
+  expect clerk(tab)
+    == "Withdraw filing 3: Re Soundings challenges Re Cargo instead of Re Wading. We never spoke."
+  expect picked_out(tab) == ["Re Soundings → Re Cargo"]
+  tab.hover("Withdraw filing 1")
+  expect picked_out(tab).is_empty()
+}
+
+test "with more than eight filings, the clerk just advises Start over" with test_tabs {
+  tab = open_tab("/?case=4")
+  add(tab, "Re Fees", "Re Bedtime")
+  for _ in 0..4 {
+    redirect(tab, "Re Fees", "Re Bedtime", "Re Pillows")
+    redirect(tab, "Re Fees", "Re Pillows", "Re Bedtime")
+  }
+
+  expect filings(tab) == "9"
+  for _ in 0..2 {
+    tab.click("Hint")
+    expect clerk(tab) == "This record is past untangling. I should press Start over, if I were you."
+  }
+
+  tab.click("Undo")
+  tab.click("Hint")
+  expect clerk(tab).starts_with("Par needs 8 withdrawals.")
+  tab.click("Hint")
+  expect clerk(tab).starts_with("Withdraw filing 8:")
+}
+
+test "on a phone, the entry that a hint names is brought into sight" with test_tabs {
+  tab = open_tab("/?case=5")
+  tab.resize(320, 568)
+  add(tab, "Re Watering", "Re Tassels")
+  for _ in 0..2 { tab.click("Hint") }
+  wait(1s)
+  entry = tab.bounding_box(css(".record .hinted"))
+  expect entry.y >= 0.0 and entry.y + entry.height <= tab.bounding_box(css(".desk")).y
 }
 
 // Reads the appeal back from the words of a blunt hint, as a player would.
@@ -57,7 +146,7 @@ test "whatever the first appeal, the clerk's words lead to a win at par or say t
   for case in written_cases[3..9] + [circuit_case(2), circuit_case(7)] {
     for at, first in open_appeals(case.open_hearing()) {
       var hearing = after_appeals(case.open_hearing(), [u16(at)])
-      if hint_for(case, hearing, is_blunt: false).words.starts_with("It can't be won at par") {
+      if hint_for(case, hearing, is_blunt: false).words.starts_with("Par needs 1 withdrawal.") {
         expect not case.model_answer.has(first)
         too_late += 1
         continue
@@ -77,4 +166,37 @@ test "whatever the first appeal, the clerk's words lead to a win at par or say t
   }
 
   expect led_to_a_win > 20 and too_late > 20
+}
+
+// Does as a blunt hint says, going only by its words.
+fn obey(case: Case, edit hearing: Hearing) {
+  hint = hint_for(case, hearing, is_blunt: true)
+  if hint.words.contains("Start over") {
+    hearing = case.open_hearing()
+  } else if hint.words.strip_prefix("Withdraw filing ") is some(rest) {
+    number = rest.cut(':').0.to_int() else panic("the hint gives no number")
+    :heard(left) = without(hearing, number - 1) else panic("the withdrawal was refused")
+    hearing = left
+  } else {
+    hearing.file(appeal_in(hint, case, hearing) else panic("the hint names no open appeal"))
+  }
+}
+
+test "from any position, doing as the blunt hints say ends in a win at par" {
+  set_time_limit(120s)
+  case = (written_cases + [circuit_case(2), circuit_case(7)])[each(0..12)]
+  var rng = random.new(case.board.challenges.size)
+  for count in 0..=10 {
+    var hearing = case.open_hearing()
+    while hearing.appeals.size < count {
+      choices = if rng.chance(0.3) { copy case.model_answer } else { open_appeals(hearing) }
+      hearing.file(rng.choice(choices) else break) catch _ { continue }
+    }
+
+    for _ in 0..hearing.appeals.size + case.par() {
+      if has_hint(case, hearing) { obey(case, edit hearing) }
+    }
+
+    expect hearing.is_won() and hearing.appeals.size == case.par()
+  }
 }

@@ -7,9 +7,9 @@ var focused: Int? = none
 
 pub live entry = if @hovered is none { @focused } else { @hovered }
 
-// An entry that's removed never hears that it has been left.
+// An entry that's removed never hears that it has been left. A new hint gets its turn too.
 task forget {
-  restart on game.listing, game.hearing, drawing.is_side_by_side
+  restart on game.listing, game.hearing, game.hint, drawing.is_side_by_side
 
   (@hovered, @focused) = (none, none)
 }

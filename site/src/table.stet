@@ -18,7 +18,10 @@ fn picked_arrows() -> List<Challenge>? {
   }
 
   if game.held is some(:challenge(held)) { return [held] }
-  none
+
+  // The hint's arrow mustn't pass for that of an entry which has none.
+  if pointing.entry is not none { return none }
+  [try arrow_of(game.hearing.appeals, try game.hint?.filing)]
 }
 
 pub view PlayableChart() {
@@ -55,7 +58,7 @@ view RulingButton(ruling: Int) {
     class="plain ruling"
     class.open={@appeal is not none and not @is_barred}
     class.barred={@is_barred}
-    class.hinted={game.hinted.has(ruling)}
+    class.hinted={game.hint is some(hint) and hint.rulings.has(ruling)}
     class.aimed={dragging.target == ruling}
     aria-label={game.case.name_of(ruling)}
     aria-description={remarks.describe(
