@@ -30,6 +30,9 @@
 /* The clerk's desk sticks to the foot of the window, so whatever has the focus must clear it. */
 :root { scroll-padding-bottom: 9rem }
 
+/* A long explanation makes the desk taller. */
+:root:has(.asking) { scroll-padding-bottom: clamp(9rem, 55dvh, 18rem) }
+
 body { margin: 0; background: var(--walnut) }
 
 .courthouse {
@@ -62,6 +65,8 @@ main { display: grid; grid-template: auto 1fr / minmax(0, 1fr); padding: 0 }
   overflow-x: clip;
   background: radial-gradient(ellipse at 50% 40%, #27564a, var(--baize) 60%, #153129);
 }
+
+.cloth.asking { box-shadow: inset 0 0 0 3px var(--brass), inset 0 0 2.5rem #e9c46a55 }
 
 /* On a small screen the desk stays in the window, even while the brief fills it. */
 @media (width < 1000px) {

@@ -30,7 +30,7 @@ view Page() {
     <main key={game.listing.key()}>
       <Brief/>
       <section class="table">
-        <div class="cloth"><PlayableChart/></div>
+        <div class="cloth" class.asking={game.is_asking}><PlayableChart/></div>
         // Above the chart, the record would push it down with each filing.
         if not drawing.is_side_by_side { <Record/> }
         <Desk/>

@@ -20,7 +20,7 @@ test "the shortcuts do what the rules say" {
   tab = open_tab("/")
   tab.click("Rules")
   expect tab.texts(css(".shortcuts dt"))
-    == ["Undo", "Redo", "Ask for a hint", "Put down what you're holding"]
+    == ["Undo", "Redo", "Ask for a hint", "Ask why", "Put down what you're holding, or stop asking"]
   tab.press("escape")
   tab.press("h")
   expect clerk(tab).starts_with("Re Drizzle could do with a new challenger.")

@@ -12,15 +12,16 @@
 }
 
 .speaker { grid-area: speaker; align-self: end; color: var(--brass) }
+.speaker b { padding: 0.1em 0.5em; border-radius: 3px; background: var(--brass); color: var(--ink); white-space: nowrap }
 
-/* There's room for the longest remark, so that the chart doesn't jump when the clerk speaks. */
+/* There's room for all but a long explanation, so that the chart doesn't jump when the clerk speaks. */
 .remark { grid-area: remark; min-height: 2lh; margin: 0; font-size: 1.05rem; line-height: 1.3 }
 
 .met-count { display: none; grid-area: count; margin: 0; color: var(--brass); font-size: 0.95rem; font-weight: 700; line-height: 1.1; font-variant-numeric: lining-nums }
 
 .tools { grid-area: tools; display: flex; flex-wrap: wrap; gap: 0.4rem }
 
-@media (width < 1340px) {
+@media (width < 1700px) {
   .desk { grid-template-areas: "speaker tools" "remark remark" }
   .tools button { min-height: 1.9rem; padding-block: 0 }
 }
@@ -30,12 +31,19 @@
   .met-count { display: block }
 }
 
+/* A case that's won over par has six buttons. */
+@media (width < 1100px) {
+  .tools button { padding-inline: 0.6rem }
+  .tools :global(svg) { display: none }
+}
+
 @media (width < 700px) {
   .desk { grid-template: "speaker count" "remark remark" "tools tools" / minmax(0, 1fr) auto; padding: 0.3rem 0.75rem 0.5rem }
   .remark { min-height: 3lh; align-content: center; font-size: 0.95rem }
   .tools button { flex: 1 1 auto; min-height: 2.4rem; padding-inline: 0.3rem }
 }
 
-@media (width < 360px) {
-  .tools :global(svg) { display: none }
+@media (width < 400px) {
+  .tools { gap: 0.2rem }
+  .tools button { padding-inline: 0.15rem; font-size: 0.85rem }
 }

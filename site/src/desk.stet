@@ -5,7 +5,9 @@ import ./game
 
 pub view Desk() {
   <div class="desk">
-    <p class="kicker speaker">"The Clerk"</p>
+    <p class="kicker speaker">
+      if game.is_asking { <b>"Asking why"</b> } else { "The Clerk" }
+    </p>
     <MetCount/>
     <p class="remark" role="status">{game.remark}</p>
     <div class="tools">
@@ -19,6 +21,13 @@ pub view Desk() {
           <Icon name={icons.lightbulb}/>"Hint"
         </button>
       }
+      <button
+        class.brass={game.is_asking}
+        aria-pressed={game.is_asking}
+        on.click={game.toggle_asking()}
+      >
+        <Icon name={icons.message_circle_question_mark}/>"Why?"
+      </button>
       <button disabled={not game.history.can_undo()} on.click={game.step_back()}>
         <Icon name={icons.undo_2}/>"Undo"
       </button>

@@ -25,10 +25,10 @@ pub live target = if @pointer is some(at) {
   none
 }
 
-// A press is aimed at the chart that the player saw. It's off once that changes, or once the
-// opinion opens over it.
+// A press is aimed at the chart that the player saw. It's off once that changes, once the opinion
+// opens over it, or once the player starts or stops asking why.
 task forget_press {
-  restart on game.listing, game.hearing, game.is_opinion_open
+  restart on game.listing, game.hearing, game.is_opinion_open, game.is_asking
 
   cancel()
 }
@@ -46,6 +46,7 @@ pub fn move(event: PointerEvent) {
   @pointer = Point { x: event.x, y: event.y }.times(drawing.layout.width() / max(event.width, 1.0))
   current = copy @press else return
   if not is_in_sight(event) { @pointer = none }
+  if game.is_asking { return }
   if not current.is_drag and current.start.distance_to(on_screen(event)) > slack {
     @press = Press { ..current, is_drag: true }
     game.pick_up(current.grip)

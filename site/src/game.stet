@@ -3,6 +3,7 @@ import router
 import extra/undo
 import ./appeals { Appeal, Hearing }
 import ./board { Board }
+import ./explaining { Explanation, explain }
 import ./grip { Grip }
 import ./hints { Hint, has_hint, hint_for }
 import ./keeping
@@ -15,6 +16,9 @@ import ./verdicts { judge }
 
 const wave_time = 420ms
 
+// What the clerk is saying while the player is asking why, and what the chart shows with it.
+pub data Inquiry { words: Text, explanation: Explanation? = none }
+
 // An address that names no case leads here. It stays put after a win, so that Back returns to it.
 var home = progress.first_unwon() else Listing.written(1)
 
@@ -24,6 +28,7 @@ pub var hearing = keeping.reopen(@listing, @case)
 pub var history = history_of(@hearing)
 pub var held: Grip? = none
 pub var hint: Hint? = none
+pub var inquiry: Inquiry? = none
 pub var is_opinion_open = false
 
 // What the clerk had to say about the last thing that happened.
@@ -38,15 +43,23 @@ pub var latest_wave = List<Int>()
 pub live is_granted = not show_change.running and @hearing.is_won()
 
 pub live offers_hint = has_hint(@case, @hearing)
+pub live is_asking = @inquiry is not none
 
 // These are checked after every event of every test on the page, including random play.
 tested claim show_change.running or @verdicts == judge(@hearing.board).verdicts
 tested claim @hearing.original == @case.board and @hearing.petition == @case.petition
 tested claim if @is_opinion_open { @hearing.is_won() and @held is none }
 tested claim if @held is some(:challenge(challenge)) { @hearing.board.has(challenge) }
+tested claim if @inquiry is not none { @held is none and not @is_opinion_open }
+
+tested claim if @inquiry?.explanation is some(shown) {
+  shown == explain(@hearing.board, shown.ruling) and @verdicts == judge(@hearing.board).verdicts
+}
 
 pub live remark = if @held is some(grip) {
   remarks.on_holding(@case, grip)
+} else if @inquiry is some(inquiry) {
+  inquiry.words
 } else {
   @news else remarks.on_opening(@case)
 }
@@ -69,7 +82,7 @@ fn open(wanted: Listing) {
   @history = history_of(@hearing)
   @news = remarks.on_resuming(@hearing.appeals.size)
   (@verdicts, @latest_wave) = (judge(@hearing.board).verdicts, [])
-  (@held, @hint, @is_opinion_open) = (none, none, false)
+  (@held, @hint, @inquiry, @is_opinion_open) = (none, none, none, false)
 }
 
 // A step for each filing, however many there are, so that Undo leads back to the opening board.
@@ -83,7 +96,9 @@ fn history_of(resumed: Hearing) -> undo.History<Hearing> {
   steps
 }
 
-pub fn pick_up(grip: Grip) { @held = grip }
+pub fn pick_up(grip: Grip) {
+  if not @is_asking { @held = grip }
+}
 
 pub fn let_go() { @held = none }
 
@@ -106,14 +121,31 @@ fn file(appeal: Appeal) {
 pub fn ask_for_hint() {
   if not @offers_hint { return }
   given = hint_for(@case, @hearing, is_blunt: @hint is not none)
-  (@held, @hint, @news) = (none, given, given.words)
+  (@held, @hint, @inquiry, @news) = (none, given, none, given.words)
+}
+
+pub fn toggle_asking() {
+  if @is_asking { return stop_asking() }
+  (@held, @inquiry) = (none, Inquiry { words: remarks.on_asking })
+}
+
+pub fn stop_asking() { @inquiry = none }
+
+// A change that's still spreading skips to its end, so that the stamps bear the clerk out.
+pub fn ask_about(ruling: Int) {
+  (@verdicts, @latest_wave) = (judge(@hearing.board).verdicts, [])
+  explanation = explain(@hearing.board, ruling)
+  @inquiry = Inquiry { words: remarks.on_explaining(@case, explanation), explanation }
 }
 
 // Takes the filing at this position off the record.
 pub fn withdraw(at: Int) {
   before = copy @hearing
   match without(before, at) {
-    :refused(later) => (@held, @news) = (none, remarks.on_refused_withdrawal(at, later))
+    :refused(later) => {
+      words = remarks.on_refused_withdrawal(at, later)
+      if @is_asking { @inquiry = Inquiry { words } } else { (@held, @news) = (none, words) }
+    }
     :heard(left) => {
       @history.change(edit @hearing, it => it = copy left)
       words = remarks.on_withdrawal(@case, before.appeals[at], before.board, left.board)
@@ -150,11 +182,14 @@ action show_change(before: Board, words: Text?, can_win: Bool = false) {
   restart if running
 
   save()
-  (@held, @hint, @news) = (none, none, words)
+  (@held, @hint, @inquiry, @news) = (none, none, none, words)
   (@verdicts, @latest_wave) = (judge(before).verdicts, [])
   after = judge(@hearing.board).verdicts
   for wave in waves_between(before, @hearing.board) {
     await sleep(wave_time)
+
+    // Asking about a card has brought every stamp up to date.
+    if @verdicts == after { break }
     for ruling in wave { @verdicts[ruling] = after[ruling] }
     @latest_wave = wave
   }
@@ -168,6 +203,6 @@ action show_change(before: Board, words: Text?, can_win: Bool = false) {
   }
 }
 
-pub fn open_opinion() { (@held, @is_opinion_open) = (none, true) }
+pub fn open_opinion() { (@held, @inquiry, @is_opinion_open) = (none, none, true) }
 
 pub fn close_opinion() { @is_opinion_open = false }

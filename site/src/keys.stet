@@ -2,13 +2,14 @@
 import widgets/shortcuts { Command }
 import ./game
 
-pub type Shortcut = undo | redo | hint | let_go
+pub type Shortcut = undo | redo | hint | why | let_go
 
 pub const commands: List<Command<Shortcut>> = [
   Command { id: :undo, label: "Undo", keys: "mod+z" },
   Command { id: :redo, label: "Redo", keys: "mod+shift+z" },
   Command { id: :hint, label: "Ask for a hint", keys: "h" },
-  Command { id: :let_go, label: "Put down what you're holding", keys: "escape" },
+  Command { id: :why, label: "Ask why", keys: "w" },
+  Command { id: :let_go, label: "Put down what you're holding, or stop asking", keys: "escape" },
 ]
 
 var listener = shortcuts.Listener()
@@ -18,6 +19,7 @@ pub fn press(event: KeyEvent) {
     :undo => game.step_back()
     :redo => game.step_forward()
     :hint => game.ask_for_hint()
-    :let_go => game.let_go()
+    :why => game.toggle_asking()
+    :let_go => if game.is_asking { game.stop_asking() } else { game.let_go() }
   }
 }

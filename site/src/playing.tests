@@ -145,7 +145,9 @@ fn Model.play(edit self, tab: BrowserTab, move: Move) {
       tab.press_in("Start over", "enter")
       @change_to(@case.open_hearing())
     }
-    :hint => if not @now.is_won() or @now.appeals.size > @case.par() { tab.press_in("Hint", "enter") }
+    :hint => if not @now.is_won() or @now.appeals.size > @case.par() {
+      tab.press_in("Hint", "enter")
+    }
     :open(pick) | :look_at(pick) => {
       (here, there) = (@listing, Listing.written(1 + pick % written_cases.size))
       tab.press_in("Docket", "enter")

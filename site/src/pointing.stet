@@ -7,9 +7,10 @@ var focused: Int? = none
 
 pub live entry = if @hovered is none { @focused } else { @hovered }
 
-// An entry that's removed never hears that it has been left. A new hint gets its turn too.
+// An entry that's removed never hears that it has been left. And whatever the clerk has just
+// picked out comes before an entry that the focus happens to rest on.
 task forget {
-  restart on game.listing, game.hearing, game.hint, drawing.is_side_by_side
+  restart on game.listing, game.hearing, game.hint, game.inquiry, drawing.is_side_by_side
 
   (@hovered, @focused) = (none, none)
 }

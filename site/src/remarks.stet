@@ -2,6 +2,7 @@
 import ./appeals { Appeal, Hearing, Objection }
 import ./board { Board, Challenge }
 import ./cases { Case }
+import ./explaining { Explanation }
 import ./grip { Grip }
 import ./ripple { changed_rulings }
 import ./verdicts { Verdict, judge }
@@ -72,6 +73,30 @@ fn consequences(before: Board, after: Board) -> Text {
   })
 
   if effects.is_empty() { "No verdict changes" } else { effects.join(", ") }
+}
+
+pub const on_asking =
+  "Press any card, and I'll tell you why. Nothing can be filed until you stop asking."
+
+pub fn on_explaining(case: Case, why: Explanation) -> Text {
+  (name, challengers) = (case.name_of(why.ruling), list_challengers(case, why.grounds))
+  match (why.verdict, why.grounds.size) {
+    (:stands, 0) => "{name} stands, with no challenger."
+    (:stands, 1) => "{name} stands, because {challengers} has fallen."
+    (:stands, _) => "{name} stands, because {challengers} have fallen."
+    (:fallen, 1) => "{name} has fallen, because {challengers} stands."
+    (:fallen, _) => "{name} has fallen, because {challengers} stand."
+    (:undecided, count) =>
+      "{name} is undecided, because {challengers} {if count == 1 { "is" } else { "are" }}. "
+        + "The doubt comes from the loop of {list_challengers(case, why.ring)}."
+  }
+}
+
+// The rulings that make these challenges, as in "A, B and C".
+fn list_challengers(case: Case, challenges: [Challenge]) -> Text {
+  var names = challenges.map(c => Text(case.name_of(c.from)))
+  last = names.pop() else return ""
+  if names.is_empty() { last } else { "{names.join(", ")} and {last}" }
 }
 
 pub fn cite(case: Case, challenge: Challenge) -> Text {

@@ -34,6 +34,12 @@
 .filed .tack { background: radial-gradient(circle at 35% 30%, #e5f8ff, var(--filed) 45%, #1f6f9b) }
 .knob:hover .tack, .knob[aria-pressed="true"] .tack { scale: 1.45 }
 
+/* While the player is asking why, the cards answer and the knobs do nothing. */
+:global(.asking) .ruling { cursor: help }
+:global(.asking) .knob { pointer-events: none }
+:global(.asking) .tack, .ruling.faded :global(.paper) { opacity: 0.35 }
+.ruling.asked { box-shadow: 0 0 0 4px var(--brass) }
+
 /* Cards cover most of a phone's screen, so a finger has to be able to scroll from one. */
 :global(.tall) .ruling { touch-action: manipulation }
 

@@ -18,6 +18,7 @@ fn picked_arrows() -> List<Challenge>? {
   }
 
   if game.held is some(:challenge(held)) { return [held] }
+  if game.inquiry is some(inquiry) { return inquiry.explanation?.arrows() }
 
   // The hint's arrow mustn't pass for that of an entry which has none.
   if pointing.entry is not none { return none }
@@ -53,12 +54,24 @@ view RulingButton(ruling: Int) {
   live is_barred =
     @appeal is some(it) and objection_to(it, game.hearing.board, game.case.petition) is not none
 
+  fn press() {
+    if game.is_asking {
+      game.ask_about(ruling)
+    } else if game.held is none {
+      game.pick_up(:ruling(ruling))
+    } else {
+      game.put_down(ruling)
+    }
+  }
+
   <Handle
     grip={:ruling(ruling)}
     class="plain ruling"
     class.open={@appeal is not none and not @is_barred}
     class.barred={@is_barred}
-    class.hinted={game.hint is some(hint) and hint.rulings.has(ruling)}
+    class.hinted={not game.is_asking and game.hint is some(hint) and hint.rulings.has(ruling)}
+    class.asked={game.inquiry?.explanation?.ruling == ruling}
+    class.faded={game.inquiry?.explanation is some(why) and not why.involves(ruling)}
     class.aimed={dragging.target == ruling}
     aria-label={game.case.name_of(ruling)}
     aria-description={remarks.describe(
@@ -67,7 +80,7 @@ view RulingButton(ruling: Int) {
       game.verdicts[ruling],
       game.hearing.board.against(ruling),
     )}
-    on.press={if game.held is none { game.pick_up(:ruling(ruling)) } else { game.put_down(ruling) }}
+    on.press={press()}
   >
     <Card ruling={ruling}/>
   </Handle>
@@ -80,6 +93,7 @@ view Knob(challenge: Challenge) {
     grip={grip}
     class="plain knob"
     class.filed={not game.case.board.has(challenge)}
+    aria-disabled={game.is_asking}
     aria-label="Redirect: {remarks.cite(game.case, challenge)}"
     on.press={if game.held == grip { game.let_go() } else { game.pick_up(grip) }}
   >
