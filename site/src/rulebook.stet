@@ -36,6 +36,8 @@ pub view Rulebook(on.close) {
         "is the fewest filings that can win, and earns three feathers. Undoing is free."
       </li>
     </ul>
+    <h3>"If you're stuck"</h3>
+    <Remedies/>
     <h3>"Knobs"</h3>
     <Knobs/>
     <h3>"Keys"</h3>
@@ -68,6 +70,27 @@ view Clause(challenger: Verdict, verdict: Verdict, children: view()) {
     </svg>
     <span class={verdict.name}>children()</span>
   </li>
+}
+
+view Remedies() {
+  <ul class="remedies">
+    <li>
+      <b>"The record "</b>
+      "lists your filings in order. Point at one, or Tab to it, to pick out its arrow, unless a later filing has moved that."
+    </li>
+    <li>
+      <b>"Withdraw "</b>
+      "any filing for free, and the case is as though you'd made only the others, which may even win it. You can't if a later filing would then be refused. Undo puts it back."
+    </li>
+    <li>
+      <b>"Hint "</b>
+      "is gentle at first, and blunt if you ask again. If par is out of reach, even after a win, the clerk says how many filings to withdraw, and then which. With more than eight, he advises Start over."
+    </li>
+    <li>
+      <b>"Why? "</b>
+      "has the clerk explain the verdict on any card that you press, for free. Nothing can be filed until you press Why? again, or Escape."
+    </li>
+  </ul>
 }
 
 view Knobs() {

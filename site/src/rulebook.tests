@@ -41,3 +41,9 @@ test "the rules say what each kind of knob means, and the chart bears them out" 
   add(tab, "Re Scarves", "Re Brims")
   expect tab.count(css(".knob")) == 3 and tab.count(css(".knob.filed")) == 2
 }
+
+test "the rules explain each kind of help" {
+  tab = open_tab("/")
+  tab.click("Rules")
+  expect tab.texts(css(".remedies b")) == ["The record", "Withdraw", "Hint", "Why?"]
+}
