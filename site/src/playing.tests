@@ -8,7 +8,8 @@ import ./board { Challenge }
 import ./cases { Case }
 import ./circuit { CircuitNumber }
 import ./docket { written_cases }
-import ./helpers { clerk, entries, has_arrow, press_appeal }
+import ./explaining { explain }
+import ./helpers { clerk, entries, has_arrow, picked_out, press_appeal }
 import ./listing { Listing, written_listings }
 import ./reasoning { reason }
 import ./search { open_appeals, shortest_win }
@@ -27,6 +28,7 @@ type Move =
   | redo
   | start_over
   | hint
+  | ask_why(Int)
   | open(Int)
   | look_at(Int)
   | reload
@@ -119,6 +121,29 @@ fn Model.note_any_win(edit self) {
   }
 }
 
+// The words and the chart have to be the proved explanation, and the stamps have to agree at once.
+fn Model.ask_why(self, tab: BrowserTab, ruling: Int) {
+  tab.press_in("Why?", "enter")
+  tab.press_in(@case.name_of(ruling), "enter")
+  (why, words) = (explain(@now.board, ruling), clerk(tab))
+  expect tab.texts(css("main .stamp")) == judge(@now.board).verdicts.map(it => Text(it.stamp))
+  expect words.starts_with(
+    @case.name_of(ruling) + match why.verdict {
+      :stands => " stands,"
+      :fallen => " has fallen,"
+      :undecided => " is undecided,"
+    }
+  )
+
+  for c in why.grounds + why.ring { expect words.contains(@case.name_of(c.from)) }
+  arrows = why.grounds + why.ring + why.way
+  expect tab.texts(css(".ruling:not(.faded) .name"))
+    == @names_where(other => other == ruling or arrows.any(c => c.from == other or c.to == other))
+  expect Set.of(picked_out(tab))
+    == Set.of(arrows.map(c => "{@case.name_of(c.from)} → {@case.name_of(c.to)}"))
+  tab.press("escape")
+}
+
 fn Model.play(edit self, tab: BrowserTab, move: Move) {
   size = @case.board.size
   match move {
@@ -148,6 +173,7 @@ fn Model.play(edit self, tab: BrowserTab, move: Move) {
     :hint => if not @now.is_won() or @now.appeals.size > @case.par() {
       tab.press_in("Hint", "enter")
     }
+    :ask_why(pick) => @ask_why(tab, pick % size)
     :open(pick) | :look_at(pick) => {
       (here, there) = (@listing, Listing.written(1 + pick % written_cases.size))
       tab.press_in("Docket", "enter")
@@ -292,6 +318,8 @@ fn draw_turn(edit rng: Rng) -> (Move, Pause) {
     :redo,
     :start_over,
     :hint,
+    :ask_why(a),
+    :ask_why(a),
     :look_at(a),
     :reload,
   ]
@@ -315,7 +343,7 @@ fn play_game(listing: Listing, seed: Int) {
   // A game opens with a stray appeal that's still spreading when a win follows it.
   model.take_turn(tab, :file(rng.below(1000)), :one_wave)
   model.take_turn(tab, :win, :until_still)
-  for _ in 0..28 {
+  for _ in 0..38 {
     (move, pause) = draw_turn(edit rng)
     model.take_turn(tab, move, pause)
   }
