@@ -1,6 +1,6 @@
 // The way back for a player who can no longer make par: the fewest withdrawals after which they
 // can.
-import ./appeals { Hearing }
+import ./appeals { Appeal, Hearing, is_a_win }
 import ./cases { Case }
 import ./hints { next_step }
 import ./record { without }
@@ -27,6 +27,21 @@ spec fn is_withdrawal(before: Hearing, at: Int, left: Hearing) -> Bool {
 
 // The case is won at par, or can be.
 pub fn can_make_par(case: Case, hearing: Hearing) -> Bool {
+  spec to_spare = Int(case.par()) - hearing.appeals.size
+
+  // With no filings, it takes the case's model answer on trust.
+  claim if hearing.appeals.size > 0 and result {
+    (to_spare >= 0 and hearing.is_won()) or any win: List<Appeal> {
+      win.size <= to_spare and is_a_win(win, hearing.board, hearing.petition)
+    }
+  }
+
+  claim if hearing.appeals.size > 0 and not result {
+    every rival: Hearing {
+      if rival.has_won_from(hearing.board, hearing.petition) { rival.appeals.size > to_spare }
+    }
+  }
+
   hearing.appeals.size <= case.par() and (hearing.is_won() or next_step(case, hearing) is not none)
 }
 
