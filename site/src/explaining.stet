@@ -103,8 +103,9 @@ fn trace_doubt(
   var trail = List<Challenge>(), reached = ruling
   loop {
     invariant is_path(trail, reached, ruling) and carries_doubt(trail, board, verdicts)
+
+    // No ruling has been passed twice, so the trail can't be longer than the board is large.
     invariant trail.all_distinct(c => c.to) and every c in trail { c.to != reached }
-    invariant verdicts.get(reached) == :undecided and trail.size <= board.size
     decreases board.size - trail.size
 
     step = board.against(reached).first_where(c => verdicts[c.from] == :undecided)

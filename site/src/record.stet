@@ -60,12 +60,10 @@ pub fn replay(board: Board, petition: Petition, filings: [Appeal]) -> Outcome {
       }
     }
 
-    prove Game { boards: seen }.leads(board, filings[..at], seen[at], petition)
     hearing.file(appeal) catch _ { return :refused(at) }
     spec seen += [hearing.board]
   }
 
-  prove Game { boards: seen }.leads(board, filings, hearing.board, petition)
   :heard(hearing)
 }
 

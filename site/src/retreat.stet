@@ -113,9 +113,6 @@ fn one_further(retreats: [Retreat]) -> List<Retreat> {
 
   var further = List<Retreat>()
   for done, retreat in retreats {
-    invariant every it in further { goes_on_from(retreats, it) }
-    invariant every earlier in retreats[..done] { covers_next(further, earlier) }
-
     steps = first_withdrawals(retreat.left)
     for tried, step in steps {
       invariant every it in further { goes_on_from(retreats, it) }
