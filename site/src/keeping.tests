@@ -222,6 +222,7 @@ test "Undo reaches the opening board from over a thousand kept filings" {
   tab.store(:local, nightcap_key, json.encode(kept))
   tab.visit("/?case=4")
   expect filings(tab) == "1002"
-  for _ in 0..1002 { tab.press_in("Undo", "enter") }
+  tab.focus("Undo")
+  for _ in 0..1002 { tab.press("enter") }
   expect filings(tab) == "0" and tab.is_disabled("Undo")
 }
