@@ -100,6 +100,18 @@ test "the clerk counts only withdrawals that are allowed in their turn" with tes
   expect picked_out(tab).is_empty()
 }
 
+test "the clerk doesn't mention a win that's more than two filings away" {
+  case = written_cases[9]
+  var hearing = case.open_hearing()
+  for appeal in [Appeal.redirect(5, 3, 4), Appeal.redirect(5, 4, 3), case.model_answer[0]] {
+    hearing.file(appeal)
+  }
+
+  expect shortest_win(hearing, 3)?.size == 3
+  expect hint_for(case, hearing, is_blunt: false).words
+    == "Par needs 2 withdrawals. Ask again, and I'll be blunt."
+}
+
 test "with more than eight filings, the clerk just advises Start over" with test_tabs {
   tab = open_tab("/?case=4")
   add(tab, "Re Fees", "Re Bedtime")
