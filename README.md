@@ -69,7 +69,7 @@ Three rules must always hold.
 - The record lists the filings in force, in order, numbered from 1. It's in the brief, or under the chart below 1,000 px.
 - Pointing at an entry, or focusing it, picks out its arrow, unless a later filing has moved that arrow.
 - Any entry can be withdrawn. The case is then as though the other filings had been made in order from the opening board. If one of them would be refused, nothing changes, and the clerk gives the number that the first such filing has on the record.
-- A withdrawal is one step for Undo and Redo, and what remains is kept as usual.
+- A withdrawal is one step for Undo and Redo, and what remains is kept as usual. The clerk calls an Undo or a Redo "struck" if it shortens the record, and otherwise "restored".
 - A withdrawal that leaves the petition granted is a win with the filings that remain, even if the case was won already. The opinion opens, and the best is saved.
 
 ### Hints
@@ -103,10 +103,13 @@ The proofs are about the rules, and stop where the page draws them. Unless a lin
 - **Verdicts** (verdicts.stet). On every board, the verdicts obey rule 1 exactly, and nothing is settled unless the two tests force it, so no loop holds itself up. The order in which challenges were made doesn't matter. Judging always ends.
 - **Appeals** (appeals.stet). An appeal is accepted exactly when the rules above allow it, and changes just the one challenge. A refused one changes nothing. A sealed ruling always has the challengers that it began with. Each new challenge takes an appeal of its own, and a challenge can be moved but never dropped. A case is won exactly when every requested verdict holds.
 - **Resuming** (resuming.stet). Given any list of filings, a reopened hearing counts all of them or none, and has just the board that the counted ones give under the rules. It counts them all if the rules allow each in turn and they don't leave the case won, and otherwise it's fresh. What's proved of appeals, such as the seals, holds of it too. Writing the filings to the browser and reading them back are only tested.
+- **Withdrawing** (record.stet). After a withdrawal, the hearing counts all the other filings, in order, and has just the board that they give under the rules. A sealed ruling keeps its challengers. A withdrawal is refused only if a later filing would be, and the refusal gives the first. Showing the record, and finding an entry's arrow, are only tested.
 - **The opinion's reasoning** (reasoning.stet). Every challenge that it cites is on the board, and it lists every challenge on the board that the case didn't begin with. It has one finding on each ruling in the petition, and one on each ruling that it relies on. Each finding gives the true verdict. One that a ruling falls cites a challenger that stands, and any other cites all the ruling's challengers. A finding that a ruling stands or falls rests only on earlier findings, so it never argues in a circle. Undecided rulings do cite each other, since that's why they're undecided. Working it out always ends, and never panics. Turning it into sentences is only tested.
 - **The search** (search.stet). From any position, what it finds is a list of legal appeals that wins, and no way of playing wins in fewer. If it finds nothing, no way of playing wins within the limit that it was given. Its quick judge agrees with the real one.
 - **Circuit cases** (circuit.stet). Whatever the number, its case can be won at par and no faster, and par is two for an even number and three for an odd one.
 - **Hints after the first filing** (hints.stet). The appeal that the clerk picks begins a win within par. In a case that isn't won, the clerk finds none only if there's none to find. Putting that into words is only tested.
+- **The way back** (retreat.stet). Its withdrawals are each allowed in their turn, and leave a case that's won at par or can be. No way back is shorter, and none that's as short begins with a later filing. That par can be made with no filings left rests on the case's model answer. That following hint after hint ends in a win at par is only tested.
+- **Explanations** (explaining.stet). One gives the true verdict, rests only on challenges that are on the board, and has exactly the challengers that the rules above call for. For an undecided ruling it has one real loop of undecided rulings, and a way from there to the ruling by undecided rulings alone. Working it out always ends, and never panics. Putting it into words and picking it out on the chart are only tested.
 - **A spreading change** (ripple.stet). Its waves reach exactly the rulings whose verdicts changed, and come to an end. Stamping the cards from those waves is only tested.
 - **"Next case"** (listing.stet). The next number is passed over exactly when it's the case of a day after the date that's given. Reading the player's date, and drawing the case that takes its place, are only tested.
 - **Feathers** (honors.stet). A win earns three within par, two at one over par, and one otherwise.
@@ -117,12 +120,15 @@ Each of these panics if it's false, and the tests open every written case and ma
 
 - A case's challenges and its petition name only its own rulings, and no challenge is written twice.
 - The filings of a resumed hearing are accepted again when Undo's history is built from them.
+- The filings before a withdrawn one are accepted again.
+- There's some way back to par, if only by withdrawing everything, and no hint is worked out for a case that's won at par.
 - The search is given at most 16 rulings. The chart has room for 15.
 
 ## What's only tested
 
 - **Par in the ten written cases.** The tests play each model answer, and run the proved search to see that nothing is shorter. The first hint of a case is the model answer's first appeal.
-- **That the page agrees with the board.** Four claims in game.stet are checked after every event of every page test, including random play: the chart's verdicts are the board's once a change has spread, the game belongs to the case that's shown, the opinion is open only on a win and with nothing in hand, and a challenge that's in hand is on the board. playing.tests plays a generated game of each written case and of six circuit cases, with refusals, undoing, interrupted changes, reloads, looks at other cases and roundabout wins. It compares the arrows, stamps, locks, ticks, tally, saved wins, the docket's marks and each opinion with a model.
+- **That the page agrees with the board.** Six claims in game.stet are checked after every event of every page test, including random play: the chart's verdicts are the board's once a change has spread, the game belongs to the case that's shown, the opinion is open only on a win and with nothing in hand, a challenge that's in hand is on the board, asking why goes with an empty hand and a closed opinion, and an explanation that's shown is of the present board, with every stamp up to date. playing.tests plays a generated game of each written case and of six circuit cases, with refusals, withdrawals, undoing, interrupted changes, reloads, looks at other cases and roundabout wins. It compares the arrows, stamps, locks, ticks, tally, record, saved wins, the docket's marks, each explanation and each opinion with a model.
+- **That the blunt hints end in a win at par.** hints.tests does as their words say, from positions of up to ten filings in every written case and two circuit cases. No test times a hint. Measured by hand in Chromium, the slowest took 0.3 s, in case 10 with eight stray filings.
 - **That filings are kept, and cost no win.** keeping.tests tries damaged filings, full storage, two tabs, wins from an earlier version, and over a thousand filings. Storage that's shut off isn't tested, but Stet reports it as empty and full.
 - **That a number keeps its circuit case.** The puzzles and words of 113 numbers are pinned, and between them they use every entry in the word lists. Four numbers are also compared on the page. Shared addresses and saved wins depend on this, so don't update the pins to suit an edit.
 - **That making up a circuit case comes to an end.** It keeps trying until it has a good one.
@@ -135,18 +141,18 @@ It's all in site/src.
 
 | Part | Files |
 |-|-|
-| The rules | board, verdicts, petition, appeals, resuming, reasoning, honors |
-| The cases | cases, docket, circuit, oddities, listing, search |
+| The rules | board, verdicts, petition, appeals, record, resuming, reasoning, explaining, honors |
+| The cases | cases, docket, circuit, oddities, listing, search, retreat |
 | The longer proofs | proofs/appeals, proofs/search |
 | The words | remarks, hints, pomp |
 | The chart's shapes and timing | geometry, layout, routing, arrow, knobs, ripple |
-| The state | game, grip, dragging, drawing, progress, keeping, keys |
-| The views | app, table, chart, brief, desk, opinion, hat_stand, rulebook, goose, hats, feathers |
+| The state | game, grip, dragging, pointing, drawing, progress, keeping, keys |
+| The views | app, table, chart, brief, entries, desk, opinion, hat_stand, rulebook, goose, hats, feathers |
 
 It uses Stet's look, dialog, shortcuts, icons and undo. It leaves out these parts that might have fitted:
 
 - extra/zoomable and extra/gestures, because dragging files an appeal here, and the chart turns on its side to fit a phone.
 - widgets/toasts, because the clerk's remarks have to stay up for as long as they apply.
 - widgets/tooltips, because the cards already show all that they have to say.
-- extra/data_table, because the docket is ten pictures, with nothing to sort or filter.
+- extra/data_table, because the docket is ten pictures and the record is a list in a fixed order, with nothing to sort or filter.
 - extra/panes, because the chart sizes itself to the room that the brief leaves.
