@@ -34,10 +34,24 @@ The spec left the rest open.
 - The rulings that a petition names are under seal. No challenge can be aimed at one or moved off one, though it can challenge others. Otherwise each request would just take one direct appeal.
 - A ruling's own challenges point back in time, but an appeal may point forward, which is how loops arise. Two cases begin with such an appeal on the board.
 - A ruling can't challenge itself, or challenge the same ruling twice. The three courts are only lanes on the chart, and none outranks another.
-- The opinion's list of appeals has the challenges that are new to the board. One that was moved on again isn't in it, and nor is an original one that was put back.
 - Adding and redirecting each count as one filing. Undoing takes a filing back, and withdrawals, hints and asking why are free.
 - Par is the fewest filings that can win. It earns three feathers, one over par earns two, and any other win earns one.
 - "Next case" opens the next number. If that's the case of a day after today, by the player's own date, it opens a random circuit case instead, as "Any case" does. An address opens any case.
+
+## The opinion's account of the filings
+
+Two rules must always hold.
+
+1. The account has exactly as many lines as the filings that counsel is said to have needed, numbered as the record numbers them.
+2. Each line's figures are true of that filing, in its turn.
+
+And this is how it works.
+
+- The account comes before the findings. It has a line for each filing on the record, which begins "Filing 1", "Filing 2" and so on, and says whether that was an add or a redirect.
+- A line gives how many rulings the filing toppled, revived and cast into doubt, as the clerk counts them, and leaves out any zero. If no verdict changed, it says so.
+- The figures compare the boards just before and just after the filing, when the record's filings are made in order from the opening board. So a withdrawal can change a later filing's figures.
+- A line cites its filing's challenge only if that's on the board now, because SPEC.md lets the opinion cite no other. Otherwise it names just the challenger, and says that the challenge has since been moved. For the same reason, a redirect's line doesn't name the former target. The record has both in full.
+- Exhibit A, and the ← and → keys, follow the findings alone.
 
 ## A half-played case
 
