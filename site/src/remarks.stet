@@ -2,10 +2,10 @@
 import ./appeals { Appeal, Hearing, Objection }
 import ./board { Board, Challenge }
 import ./cases { Case }
+import ./effects { effect_between }
 import ./explaining { Explanation }
 import ./grip { Grip }
-import ./ripple { changed_rulings }
-import ./verdicts { Verdict, judge }
+import ./verdicts { Verdict }
 
 pub fn on_opening(case: Case) -> Text {
   if not case.advice.is_empty() { return case.advice }
@@ -61,16 +61,12 @@ pub fn on_step(before: Hearing, after: Hearing) -> Text {
 }
 
 fn consequences(before: Board, after: Board) -> Text {
-  verdicts = judge(after).verdicts
-  changed = changed_rulings(judge(before).verdicts, verdicts)
+  effect = effect_between(before, after)
   effects = [
-    (Verdict.fallen, "toppled"),
-    (:stands, "revived"),
-    (:undecided, "cast into doubt"),
-  ].filter_map(((verdict, word)) => {
-    count = changed.count(ruling => verdicts[ruling] == verdict)
-    if count > 0 { "{count} {word}" } else { none }
-  })
+    (effect.toppled, "toppled"),
+    (effect.revived, "revived"),
+    (effect.cast_into_doubt, "cast into doubt"),
+  ].filter_map(((count, word)) => if count > 0 { "{count} {word}" } else { none })
 
   if effects.is_empty() { "No verdict changes" } else { effects.join(", ") }
 }

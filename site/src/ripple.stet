@@ -91,7 +91,7 @@ proof fn stays_settled(
   }
 }
 
-pub fn changed_rulings(before: [Verdict], after: [Verdict]) -> List<Int> {
+fn changed_rulings(before: [Verdict], after: [Verdict]) -> List<Int> {
   require before.size == after.size
   claim every ruling: Int {
     result.has(ruling) == (0 <= ruling < after.size and before[ruling] != after[ruling])
