@@ -80,6 +80,9 @@ pub fn entries(tab: BrowserTab) -> List<Text> {
   List.filled_by(words.size, at => "{numbers[at]} {words[at]}")
 }
 
+// The lines of the opinion's account of the filings.
+pub fn account(tab: BrowserTab) -> List<Text> { tab.texts(css(".account p")) }
+
 pub fn feathers(tab: BrowserTab) -> Text { tab.name_of(css(".granted .feathers")) }
 
 pub fn open_from_docket(tab: BrowserTab, title: Str) {

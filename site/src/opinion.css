@@ -23,6 +23,10 @@ h2 { margin: 0; font-size: 2rem; line-height: 1.1 }
 
 .preamble::first-letter { float: left; padding: 0.06em 0.1em 0 0; color: var(--wax); font-size: 3.1em; font-weight: 700; line-height: 0.82 }
 
+.account { margin: 0 0 0.8rem; padding-left: 0.7rem; border-left: 3px double #2b211855 }
+.account p { margin: 0.35rem 0 }
+.account b { color: var(--wax) }
+
 ol { margin: 0 0 0.8rem; padding-left: 1.6rem }
 li { margin: 0; padding: 0.35rem 0.5rem; border-radius: 4px }
 li.chosen { background: #e9c46a40 }

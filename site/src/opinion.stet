@@ -1,5 +1,6 @@
 // The written opinion, which the court hands down once a petition is granted.
 import widgets/dialog
+import ./account { Item, account_of }
 import ./board { Challenge }
 import ./chart { Arrows, Baize, Card, Pin }
 import ./drawing
@@ -33,9 +34,7 @@ pub view Opinion() {
       <article tabindex="0" autofocus on.keydown.left={move_by(-1)} on.keydown.right={move_by(1)}>
         <Heading/>
         <p class="preamble">{pomp.preamble(game.case, @turn)}</p>
-        <p>
-          "We have graciously heard, on appeal, that "<Citations challenges={@argument.allowed}/>"."
-        </p>
+        <Account/>
         <ol>
           for at, finding in @argument.findings key finding.ruling {
             <li
@@ -86,6 +85,23 @@ view Heading() {
       "Chief Justice Plumptre-Wattle delivered the opinion of the Court, at length."
     </p>
   </header>
+}
+
+view Account() {
+  <section class="account" aria-label="The filings">
+    for at, item in account_of(game.hearing) key at {
+      <p><b>"Filing {at + 1}"</b>" "<Deed item={item}/>". {pomp.on_effect(item.effect)}"</p>
+    }
+  </section>
+}
+
+view Deed(item: Item) {
+  match item.mention {
+    :cited(challenge) => {
+      "{pomp.before_citing(item.is_redirect)} "<Citations challenges={[challenge]}/>
+    }
+    :moved(challenger) => "{pomp.on_moved(item.is_redirect, game.case.name_of(challenger))}"
+  }
 }
 
 view Paragraph(finding: Finding, at: Int) {

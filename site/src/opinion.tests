@@ -1,7 +1,7 @@
 import test_tabs { BrowserTab, css, open_tab, role, wait }
 import ./circuit { circuit_case }
 import ./docket { written_cases }
-import ./helpers { add, has_arrow, play_model_answer, redirect }
+import ./helpers { account, add, has_arrow, play_model_answer, redirect }
 
 with test_tabs
 
@@ -43,7 +43,11 @@ test "a roundabout win costs a feather, and its abandoned challenge isn't cited"
   add(tab, "Re Jack Frost", "Re Poultry")
   redirect(tab, "Re Jack Frost", "Re Poultry", "Re Drizzle")
   wait(4s)
-  expect tab.texts(css("article > p cite")) == ["Re Jack Frost challenges Re Drizzle"]
+  expect account(tab) == [
+    "Filing 1 most humbly added a challenge by Re Jack Frost, since moved on and beneath our notice. It toppled 1 and revived 1.",
+    "Filing 2 artfully redirected a challenge, so that Re Jack Frost challenges Re Drizzle. It toppled 1 and revived 1.",
+  ]
+  expect tab.texts(css(".account cite")) == ["Re Jack Frost challenges Re Drizzle"]
   expect tab.has_text(css(".counsel"), "2 filings, where 1 would have done")
   expect tab.name_of(css(".granted .feathers")) == "2 of 3 feathers"
 }
@@ -97,7 +101,7 @@ test "the court's order follows the verdict on the hat" {
 test "the opinion explains an appeal that left a ruling undecided instead of fallen" {
   tab = open_tab("/?circuit=13")
   play_model_answer(tab, circuit_case(13))
-  expect tab.texts(css("article > p cite")).has("Re Borders challenges Re Latin")
+  expect tab.texts(css(".account cite")).has("Re Borders challenges Re Latin")
   expect tab.texts(css("article li cite")).has("Re Borders challenges Re Latin")
   expect tab.texts(css("article li")).any(paragraph => {
     paragraph.contains("Re Latin challenges") and paragraph.contains("None of those challengers")

@@ -9,7 +9,7 @@ import ./cases { Case }
 import ./circuit { CircuitNumber }
 import ./docket { written_cases }
 import ./explaining { explain }
-import ./helpers { clerk, entries, has_arrow, picked_out, press_appeal }
+import ./helpers { account, clerk, entries, has_arrow, picked_out, press_appeal }
 import ./listing { Listing, written_listings }
 import ./reasoning { reason }
 import ./search { open_appeals, shortest_win }
@@ -268,6 +268,46 @@ fn Model.citations(self, challenges: [Challenge]) -> List<Text> {
   challenges.map(c => "{@case.name_of(c.from)} challenges {@case.name_of(c.to)}")
 }
 
+// This works from the record and the verdicts alone, and shares no code with the page's account.
+fn Model.expect_account(self, tab: BrowserTab) {
+  (lines, count) = (account(tab), @now.appeals.size)
+  expect lines.size == count and tab.has_text(css(".counsel"), "Counsel needed {count} filing")
+  var so_far = @case.open_hearing()
+  for at, appeal in @now.appeals {
+    was = judge(so_far.board).verdicts
+    so_far.file(appeal)
+    (line, made) = (lines[at], appeal.challenge)
+    expect line.starts_with("Filing {at + 1} ")
+    expect line.contains(if appeal.instead_of is none { " added " } else { " redirected " })
+    expect line.ends_with(figures(was, judge(so_far.board).verdicts))
+    if @now.board.has(made) {
+      expect tab.texts(css(".account p:nth-child({at + 1}) cite")) == @citations([made])
+    } else {
+      expect line.contains("by {@case.name_of(made.from)}, since moved")
+      expect not line.contains(@case.name_of(made.to))
+    }
+  }
+}
+
+fn figures(was: [Verdict], now: [Verdict]) -> Text {
+  var gained = List<Verdict>()
+  for ruling, verdict in now {
+    if verdict != was[ruling] { gained.push(verdict) }
+  }
+
+  said = [
+    "toppled {gained.count(it => it == :fallen)}",
+    "revived {gained.count(it => it == :stands)}",
+    "cast {gained.count(it => it == :undecided)} into doubt",
+  ].filter(part => not part.contains(" 0"))
+  match said {
+    [a] => "It {a}."
+    [a, b] => "It {a} and {b}."
+    [a, b, c] => "It {a}, {b} and {c}."
+    else => "It changed no verdict, but was nicely typed."
+  }
+}
+
 // The opinion's words have to be the proved reasoning, and cite only arrows on the chart.
 fn Model.read_opinion(edit self, tab: BrowserTab) {
   expect @now.is_won()
@@ -276,9 +316,8 @@ fn Model.read_opinion(edit self, tab: BrowserTab) {
     expect has_arrow(tab, from, to else "")
   }
 
+  @expect_account(tab)
   argument = reason(@now)
-  expect not argument.allowed.is_empty()
-  expect tab.texts(css("article > p cite")) == @citations(argument.allowed)
   expect tab.texts(css("article li i"))
     == argument.findings.map(it => Text(@case.name_of(it.ruling)))
   for at, finding in argument.findings {

@@ -1,8 +1,10 @@
 // The Chief Justice's turns of phrase. None of them names a challenge, so they can't cite one that
 // isn't there. `turn` picks among them, so that neighboring paragraphs differ.
 import ./cases { Case }
+import ./effects { Effect }
 import ./honors { feathers_for }
 import ./reasoning { Finding }
+import ./remarks { list_in_words }
 import ./verdicts { Verdict }
 
 fn pick(phrases: [Str], turn: Int) -> Text { phrases[turn % phrases.size] }
@@ -18,6 +20,25 @@ pub fn preamble(case: Case, turn: Int) -> Text {
     turn,
   )
   "We are asked to pronounce upon a {case.hat.noun}, and by no less a party than {case.petitioner}. {flourish}"
+}
+
+pub table before_citing(is_redirect: Bool) -> Str {
+  false => "most humbly added that"
+  true  => "artfully redirected a challenge, so that"
+}
+
+pub fn on_moved(is_redirect: Bool, challenger: Str) -> Text {
+  deed = if is_redirect { "artfully redirected" } else { "most humbly added" }
+  "{deed} a challenge by {challenger}, since moved on and beneath our notice"
+}
+
+pub fn on_effect(effect: Effect) -> Text {
+  var feats = List<Text>()
+  if effect.toppled > 0 { feats.push("toppled {effect.toppled}") }
+  if effect.revived > 0 { feats.push("revived {effect.revived}") }
+  if effect.cast_into_doubt > 0 { feats.push("cast {effect.cast_into_doubt} into doubt") }
+  if feats.is_empty() { return "It changed no verdict, but was nicely typed." }
+  "It {list_in_words(feats)}."
 }
 
 pub fn opening(turn: Int, is_first: Bool) -> Text {

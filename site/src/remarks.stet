@@ -88,11 +88,15 @@ pub fn on_explaining(case: Case, why: Explanation) -> Text {
   }
 }
 
-// The rulings that make these challenges, as in "A, B and C".
+// The rulings that make these challenges.
 fn list_challengers(case: Case, challenges: [Challenge]) -> Text {
-  var names = challenges.map(c => Text(case.name_of(c.from)))
-  last = names.pop() else return ""
-  if names.is_empty() { last } else { "{names.join(", ")} and {last}" }
+  list_in_words(challenges.map(c => Text(case.name_of(c.from))))
+}
+
+// As in "A, B and C".
+pub fn list_in_words(take parts: List<Text>) -> Text {
+  last = parts.pop() else return ""
+  if parts.is_empty() { last } else { "{parts.join(", ")} and {last}" }
 }
 
 pub fn cite(case: Case, challenge: Challenge) -> Text {
