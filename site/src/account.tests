@@ -1,3 +1,4 @@
+import ./helpers { Few, after_appeals, board_from }
 import ./petition { Petition }
 
 fn account_after(filings: [Appeal]) -> List<Item> {
@@ -29,4 +30,14 @@ test "a challenge that's back on the board is cited, even one that the case bega
     == [:moved(2), cited(2, 1)]
   expect mentions_after([Appeal.add(3, 2), Appeal.redirect(3, 2, 1), Appeal.add(3, 2)])
     == [cited(3, 2), cited(3, 1), cited(3, 2)]
+}
+
+test "after any appeals, the account cites just the filed challenges that are on the board" (
+  pairs: List<(Few, Few)>,
+  picks: List<u16>,
+) {
+  opening = Hearing(board_from(pairs), Petition { requests: [] })
+  hearing = after_appeals(opening, picks[..min(picks.size, 6)])
+  citations = account_of(hearing).filter_map(it => if it.mention is :cited(c) { c } else { none })
+  expect citations == hearing.appeals.map(it => it.challenge).filter(c => hearing.board.has(c))
 }

@@ -13,7 +13,7 @@ import ./pomp
 import ./reasoning { Finding, reason }
 import ./remarks
 
-live argument = reason(game.hearing)
+live findings = reason(game.hearing)
 
 // This varies the wording from one case to the next.
 live turn = game.case.title.size + game.case.board.challenges.size
@@ -24,7 +24,7 @@ pub view Opinion() {
   var chosen: Int? = none
 
   fn move_by(step: Int) {
-    at = (@chosen.map(it => it + step) else 0).clamp(0, @argument.findings.size - 1)
+    at = (@chosen.map(it => it + step) else 0).clamp(0, @findings.size - 1)
     @chosen = at
     Window.scroll_into_view("finding-{at}")
   }
@@ -36,7 +36,7 @@ pub view Opinion() {
         <p class="preamble">{pomp.preamble(game.case, @turn)}</p>
         <Account/>
         <ol>
-          for at, finding in @argument.findings key finding.ruling {
+          for at, finding in @findings key finding.ruling {
             <li
               id="finding-{at}"
               class.chosen={@chosen == at}
@@ -49,7 +49,7 @@ pub view Opinion() {
         </ol>
         <Disposition/>
       </article>
-      <Exhibit finding={@chosen.map(at => @argument.findings[at])}/>
+      <Exhibit finding={@chosen.map(at => @findings[at])}/>
     </div>
     <footer>
       <button on.click={game.close_opinion()}>"Back to the chart"</button>

@@ -317,10 +317,9 @@ fn Model.read_opinion(edit self, tab: BrowserTab) {
   }
 
   @expect_account(tab)
-  argument = reason(@now)
-  expect tab.texts(css("article li i"))
-    == argument.findings.map(it => Text(@case.name_of(it.ruling)))
-  for at, finding in argument.findings {
+  findings = reason(@now)
+  expect tab.texts(css("article li i")) == findings.map(it => Text(@case.name_of(it.ruling)))
+  for at, finding in findings {
     paragraph = "article li:nth-child({at + 1})"
     expect tab.texts(css("{paragraph} cite")) == @citations(finding.grounds)
     expect tab.texts(css("{paragraph} strong")) == [

@@ -1,15 +1,11 @@
 // The reasoning of the court's written opinion. Its prose adds the pomp, and gets every citation
-// from here.
+// from here or from the account of the filings.
 import ./appeals { Hearing }
 import ./board { Board, Challenge }
 import ./verdicts { Judgment, Verdict, is_well_founded, judge, obeys_both_tests }
 
 // A verdict on one ruling, and the challenges that are cited for it.
 pub data Finding { ruling: Int, verdict: Verdict, grounds: List<Challenge> }
-
-// `allowed` has the challenges that the player made. One that was redirected away is gone from the
-// board, so it isn't mentioned anywhere.
-pub data Reasoning { allowed: List<Challenge>, findings: List<Finding> }
 
 // The finding gives the true verdict, and its grounds are a good reason for that.
 spec fn is_sound(finding: Finding, board: Board, verdicts: [Verdict]) -> Bool {
@@ -28,45 +24,40 @@ spec fn explains(findings: [Finding], ruling: Int) -> Bool {
   any finding in findings { finding.ruling == ruling }
 }
 
-pub fn reason(hearing: Hearing) -> Reasoning {
+pub fn reason(hearing: Hearing) -> List<Finding> {
   claim terminates
   claim never panics
 
   // The opinion cites only challenges that really exist on the board.
-  claim every c in result.allowed { hearing.board.has(c) and not hearing.original.has(c) }
-  claim every finding in result.findings {
+  claim every finding in result {
     every c in finding.grounds { hearing.board.has(c) }
   }
 
-  claim every finding in result.findings {
+  claim every finding in result {
     is_sound(finding, hearing.board, judge(hearing.board).verdicts)
   }
 
   // Nor can it get by with saying nothing: it has a finding on each ruling in the petition.
-  claim every request in hearing.petition.requests { explains(result.findings, request.ruling) }
-
-  // It lists every challenge that the player has put on the board.
-  claim every c in hearing.board.challenges { hearing.original.has(c) or result.allowed.has(c) }
-  claim result.allowed.all_distinct(c => c)
+  claim every request in hearing.petition.requests { explains(result, request.ruling) }
 
   // Each ruling that it relies on has a finding of its own, and none has two.
-  claim every finding in result.findings {
-    every c in finding.grounds { explains(result.findings, c.from) }
+  claim every finding in result {
+    every c in finding.grounds { explains(result, c.from) }
   }
 
-  claim result.findings.all_distinct(finding => finding.ruling)
+  claim result.all_distinct(finding => finding.ruling)
 
   // It spares no ruling without dealing with every one of that ruling's challengers.
-  claim every finding in result.findings {
+  claim every finding in result {
     every c in hearing.board.challenges {
       if c.to == finding.ruling and finding.verdict != :fallen { finding.grounds.has(c) }
     }
   }
 
   // It never argues in a circle: a settled verdict rests only on findings that come before it.
-  claim every at, finding in result.findings {
+  claim every at, finding in result {
     if finding.verdict != :undecided {
-      every c in finding.grounds { explains(result.findings[..at], c.from) }
+      every c in finding.grounds { explains(result[..at], c.from) }
     }
   }
 
@@ -93,7 +84,7 @@ pub fn reason(hearing: Hearing) -> Reasoning {
   // Undecided rulings share a step, and read best from the latest back to the earliest.
   findings.sort_by(finding => (judgment.steps[finding.ruling], -finding.ruling))
   prove every finding in findings { is_good(finding, board, judgment) }
-  Reasoning { allowed: hearing.new_challenges(), findings }
+  findings
 }
 
 // All the rulings that the petition's verdicts rest on, however indirectly.

@@ -1,5 +1,4 @@
 import random
-import ./appeals { Appeal }
 import ./helpers { Few, after_appeals, board_from }
 import ./petition { Petition, Request }
 import ./search { open_appeals }
@@ -9,7 +8,7 @@ fn hearing_about(ruling: Int, board: Board) -> Hearing {
 }
 
 fn outline(hearing: Hearing) -> List<(Int, Verdict, List<Int>)> {
-  reason(hearing).findings.map(it => (it.ruling, it.verdict, it.grounds.map(c => c.from)))
+  reason(hearing).map(it => (it.ruling, it.verdict, it.grounds.map(c => c.from)))
 }
 
 test "the reasoning runs from an unchallenged ruling to the petition, and leaves out the rest" {
@@ -22,18 +21,11 @@ test "a fall isn't blamed on a ruling that stands only because of it" {
   expect outline(hearing) == [(2, :stands, []), (1, :fallen, [2]), (0, :stands, [1])]
 }
 
-test "a challenge that was redirected away isn't cited, even if the player made it" {
-  var hearing = hearing_about(0, Board.of(4, [(1, 0)]))
-  hearing.file(Appeal.add(3, 2))
-  hearing.file(Appeal.redirect(3, 2, 1))
-  expect reason(hearing).allowed == [Challenge { from: 3, to: 1 }]
-}
-
 test "the petition is answered, and each reason is given before it's relied on" (
   pairs: List<(Few, Few)>,
   asked: Few,
 ) {
-  findings = reason(hearing_about(asked, board_from(pairs))).findings
+  findings = reason(hearing_about(asked, board_from(pairs)))
   expect findings.count(finding => finding.ruling == asked) == 1
   for at, finding in findings {
     known = if finding.verdict == :undecided { findings[..] } else { findings[..at] }
@@ -48,11 +40,7 @@ test "after any appeals, the reasoning has just the findings that the petition r
 ) {
   petition = Petition { requests: asked.map(ruling => Request { ruling, verdict: :stands }) }
   hearing = after_appeals(Hearing(board_from(pairs), petition), picks[..min(picks.size, 6)])
-  Reasoning { allowed, findings } = reason(hearing)
-  made = hearing.appeals.map(appeal => appeal.challenge)
-  expect Set.of(allowed)
-    == Set.of(made.filter(c => hearing.board.has(c) and not hearing.original.has(c)))
-
+  findings = reason(hearing)
   var relevant = Set.of(asked.map(ruling => Int(ruling)))
   for _ in findings {
     for finding in findings {
@@ -75,7 +63,7 @@ test "no appeal about rulings that the reasoning leaves out could change the out
     var pairs = List<(Few, Few)>()
     for _ in 0..8 { pairs.push((rng.below(6), rng.below(6))) }
     hearing = hearing_about(0, board_from(pairs))
-    mentioned = reason(hearing).findings.map(finding => finding.ruling)
+    mentioned = reason(hearing).map(finding => finding.ruling)
     for appeal in open_appeals(hearing) {
       if mentioned.any(it => it == appeal.challenge.to or appeal.instead_of == it) { continue }
       var after = copy hearing
