@@ -1,4 +1,6 @@
-import ./helpers { Few, after_appeals, board_from }
+import json
+import test_tabs { css, open_blank_tab, open_tab, wait }
+import ./helpers { Few, account, add, after_appeals, board_from, clerk, entries, redirect }
 import ./petition { Petition }
 
 fn account_after(filings: [Appeal]) -> List<Item> {
@@ -40,4 +42,131 @@ test "after any appeals, the account cites just the filed challenges that are on
   hearing = after_appeals(opening, picks[..min(picks.size, 6)])
   citations = account_of(hearing).filter_map(it => if it.mention is :cited(c) { c } else { none })
   expect citations == hearing.appeals.map(it => it.challenge).filter(c => hearing.board.has(c))
+}
+
+const frost_on_drizzle = "most humbly added that Re Jack Frost challenges Re Drizzle."
+const frost_on_poultry = "most humbly added that Re Jack Frost challenges Re Poultry."
+
+test "the account comes before the findings, and the keys pass over it" with test_tabs {
+  tab = open_tab("/?case=1")
+  add(tab, "Re Jack Frost", "Re Drizzle")
+  wait(6s)
+  expect account(tab) == ["Filing 1 {frost_on_drizzle} It toppled 2 and revived 2."]
+  expect tab.count(css(".account + ol > li")) == 5
+  tab.hover(css(".account p"))
+  expect tab.count(css(".exhibit .faded")) == 0
+  tab.press("right")
+  expect tab.texts(css("article .chosen i")) == ["Re Jack Frost"]
+  expect tab.texts(css(".exhibit .pin > div:not(.faded) .name")) == ["Re Jack Frost"]
+}
+
+test "a filing that changed no verdict has a line, until it's undone" with test_tabs {
+  first = "Filing 1 {frost_on_drizzle} It toppled 2 and revived 2."
+  tab = open_tab("/?case=1")
+  add(tab, "Re Jack Frost", "Re Drizzle")
+  wait(6s)
+  tab.click("Back to the chart")
+  add(tab, "Re Jack Frost", "Re Poultry")
+  wait(6s)
+  expect account(tab)
+    == [first, "Filing 2 {frost_on_poultry} It changed no verdict, but was nicely typed."]
+  expect tab.has_text(css(".counsel"), "Counsel needed 2 filings")
+  tab.click("Back to the chart")
+  tab.click("Undo")
+  wait(6s)
+  tab.click("Opinion")
+  expect account(tab) == [first]
+}
+
+test "the same filings in another order have other figures" with test_tabs {
+  tab = open_tab("/?case=1")
+  add(tab, "Re Jack Frost", "Re Poultry")
+  add(tab, "Re Jack Frost", "Re Drizzle")
+  wait(6s)
+  expect account(tab) == [
+    "Filing 1 {frost_on_poultry} It toppled 1 and revived 1.",
+    "Filing 2 {frost_on_drizzle} It toppled 1 and revived 1.",
+  ]
+}
+
+test "filings from before a reload have their lines, and a redirect is told as one" with test_tabs {
+  tab = open_tab("/?case=8")
+  add(tab, "Re Polly", "Re Disguises")
+  redirect(tab, "Re Honk", "Re Polly", "Re Parrots")
+  tab.reload()
+  add(tab, "Re Polly", "Re Quills")
+  wait(6s)
+  expect account(tab) == [
+    "Filing 1 most humbly added that Re Polly challenges Re Disguises. It cast 5 into doubt.",
+    "Filing 2 artfully redirected a challenge, so that Re Honk challenges Re Parrots. It toppled 3 and revived 2.",
+    "Filing 3 most humbly added that Re Polly challenges Re Quills. It toppled 2 and revived 3.",
+  ]
+}
+
+test "a withdrawal changes the numbers and the figures of later filings" with test_tabs {
+  tab = open_tab("/?case=5")
+  add(tab, "Re Tassels", "Re Bouquet")
+  add(tab, "Re Bouquet", "Re Begonias")
+  expect clerk(tab).ends_with("No verdict changes.")
+  add(tab, "Goose v. Hatter", "Re Runoff")
+  expect clerk(tab).ends_with("No verdict changes.")
+  tab.click("Withdraw filing 1")
+  wait(6s)
+  expect account(tab) == [
+    "Filing 1 most humbly added that Re Bouquet challenges Re Begonias. It toppled 3 and revived 3.",
+    "Filing 2 most humbly added that Goose v. Hatter challenges Re Runoff. It toppled 1 and revived 1.",
+  ]
+}
+
+test "a redirect that was moved on again isn't cited, though the record has it" with test_tabs {
+  tab = open_tab("/?case=2")
+  redirect(tab, "Re Anatomy", "Beak v. Board", "Re Brims")
+  redirect(tab, "Re Anatomy", "Re Brims", "Re Neck Tax")
+  wait(6s)
+  expect account(tab) == [
+    "Filing 1 artfully redirected a challenge by Re Anatomy, since moved on and beneath our notice. It toppled 1 and revived 2.",
+    "Filing 2 artfully redirected a challenge, so that Re Anatomy challenges Re Neck Tax. It toppled 1 and revived 1.",
+  ]
+  expect entries(tab)[0] == "1. Re Anatomy challenges Re Brims instead of Beak v. Board"
+}
+
+test "the account can be read in full on a phone 320 px wide" with test_tabs {
+  set_time_limit(120s)
+  tab = open_tab("/?case=4")
+  tab.resize(320, 568)
+  add(tab, "Goose v. Hatter", "Re Haste")
+  add(tab, "Goose v. Hatter", "Re Lodgings")
+  wait(6s)
+  expect account(tab) == [
+    "Filing 1 most humbly added that Goose v. Hatter challenges Re Haste. It toppled 1 and revived 1.",
+    "Filing 2 most humbly added that Goose v. Hatter challenges Re Lodgings. It cast 7 into doubt.",
+  ]
+  for part in ["html", ".opinion", "article", ".account"] {
+    expect not tab.overflows_horizontally(css(part))
+  }
+
+  // The wheel doesn't move by an exact distance, so this aims for the middle of the page.
+  (page, lines) = (tab.bounding_box(css("article")), tab.bounding_box(css(".account")))
+  tab.scroll_by(css("article"), 0.0, lines.y - page.y - (page.height - lines.height) / 2.0)
+  wait(1s)
+  for line in tab.bounding_boxes(css(".account p")) {
+    expect 0.0 <= line.x and line.x + line.width <= 320.0
+    expect page.y <= line.y and line.y + line.height <= page.y + page.height
+  }
+}
+
+test "each of over a thousand filings has its line" with test_tabs {
+  set_time_limit(120s)
+  there_and_back = [Appeal.redirect(6, 5, 4), Appeal.redirect(6, 4, 5)]
+  kept = json.encode(List.filled_by(1000, at => there_and_back[at % 2]))
+  tab = open_blank_tab()
+  tab.store(:local, "overruled-again/filings/nightcap", `{"filings":` + kept + "}")
+  tab.visit("/?case=4")
+  add(tab, "Goose v. Hatter", "Re Haste")
+  add(tab, "Goose v. Hatter", "Re Lodgings")
+  wait(6s)
+  lines = account(tab)
+  expect lines.size == 1002 and tab.has_text(css(".counsel"), "Counsel needed 1,002 filings")
+  expect lines[1001]
+    == "Filing 1002 most humbly added that Goose v. Hatter challenges Re Lodgings. It cast 7 into doubt."
 }
