@@ -118,7 +118,8 @@ The proofs are about the rules, and stop where the page draws them. Unless a lin
 - **Appeals** (appeals.stet). An appeal is accepted exactly when the rules above allow it, and changes just the one challenge. A refused one changes nothing. A sealed ruling always has the challengers that it began with. Each new challenge takes an appeal of its own, and a challenge can be moved but never dropped. A case is won exactly when every requested verdict holds.
 - **Resuming** (resuming.stet). Given any list of filings, a reopened hearing counts all of them or none, and has just the board that the counted ones give under the rules. It counts them all if the rules allow each in turn and they don't leave the case won, and otherwise it's fresh. What's proved of appeals, such as the seals, holds of it too. Writing the filings to the browser and reading them back are only tested.
 - **Withdrawing** (record.stet). After a withdrawal, the hearing counts all the other filings, in order, and has just the board that they give under the rules. A sealed ruling keeps its challengers. A withdrawal is refused only if a later filing would be, and the refusal gives the first. Showing the record, and finding an entry's arrow, are only tested.
-- **The opinion's reasoning** (reasoning.stet). Every challenge that it cites is on the board, and it lists every challenge on the board that the case didn't begin with. It has one finding on each ruling in the petition, and one on each ruling that it relies on. Each finding gives the true verdict. One that a ruling falls cites a challenger that stands, and any other cites all the ruling's challengers. A finding that a ruling stands or falls rests only on earlier findings, so it never argues in a circle. Undecided rulings do cite each other, since that's why they're undecided. Working it out always ends, and never panics. Turning it into sentences is only tested.
+- **The opinion's reasoning** (reasoning.stet). Every challenge that it cites is on the board. It has one finding on each ruling in the petition, and one on each ruling that it relies on. Each finding gives the true verdict. One that a ruling falls cites a challenger that stands, and any other cites all the ruling's challengers. A finding that a ruling stands or falls rests only on earlier findings, so it never argues in a circle. Undecided rulings do cite each other, since that's why they're undecided. Working it out always ends, and never panics. Turning it into sentences is only tested.
+- **The account of the filings** (account.stet, effects.stet). It has one item for each filing on the record, in order, which says rightly whether that was an add or a redirect. An item cites its filing's challenge exactly when that's on the board, so every challenge on the board that the case didn't begin with is cited. Its figures are the numbers of rulings that became fallen, standing and undecided at that filing, when the filings are made in order from the opening board. They're all zero only if no verdict changed. The clerk's figures come from the same count. Numbering the lines and putting them into words are only tested.
 - **The search** (search.stet). From any position, what it finds is a list of legal appeals that wins, and no way of playing wins in fewer. If it finds nothing, no way of playing wins within the limit that it was given. Its quick judge agrees with the real one.
 - **Circuit cases** (circuit.stet). Whatever the number, its case can be won at par and no faster, and par is two for an even number and three for an odd one.
 - **Hints after the first filing** (hints.stet). The appeal that the clerk picks begins a win within par. In a case that isn't won, the clerk finds none only if there's none to find. Putting that into words is only tested.
@@ -135,14 +136,16 @@ Each of these panics if it's false, and the tests open every written case and ma
 - A case's challenges and its petition name only its own rulings, and no challenge is written twice.
 - The filings of a resumed hearing are accepted again when Undo's history is built from them.
 - The filings before a withdrawn one are accepted again.
+- The record's filings are accepted again when the opinion's account is worked out from them.
 - There's some way back to par, if only by withdrawing everything, and no hint is worked out for a case that's won at par.
 - The search is given at most 16 rulings. The chart has room for 15.
 
 ## What's only tested
 
 - **Par in the ten written cases.** The tests play each model answer, and run the proved search to see that nothing is shorter. The first hint of a case is the model answer's first appeal.
-- **That the page agrees with the board.** Six claims in game.stet are checked after every event of every page test, including random play: the chart's verdicts are the board's once a change has spread, the game belongs to the case that's shown, the opinion is open only on a win and with nothing in hand, a challenge that's in hand is on the board, asking why goes with an empty hand and a closed opinion, and an explanation that's shown is of the present board, with every stamp up to date. playing.tests plays a generated game of each written case and of six circuit cases, with refusals, withdrawals, undoing, interrupted changes, reloads, looks at other cases and roundabout wins. It compares the arrows, stamps, locks, ticks, tally, record, saved wins, the docket's marks, each explanation and each opinion with a model.
+- **That the page agrees with the board.** Six claims in game.stet are checked after every event of every page test, including random play: the chart's verdicts are the board's once a change has spread, the game belongs to the case that's shown, the opinion is open only on a win and with nothing in hand, a challenge that's in hand is on the board, asking why goes with an empty hand and a closed opinion, and an explanation that's shown is of the present board, with every stamp up to date. playing.tests plays a generated game of each written case and of six circuit cases, with refusals, withdrawals, undoing, interrupted changes, reloads, looks at other cases and roundabout wins. It compares the arrows, stamps, locks, ticks, tally, record, saved wins, the docket's marks, each explanation, each opinion and its account of the filings with a model.
 - **That the blunt hints end in a win at par.** hints.tests does as their words say, from positions of up to ten filings in every written case and two circuit cases. No test times a hint. Measured by hand in Chromium, the slowest took 0.3 s, in case 10 with eight stray filings.
+- **That the account fits a phone, and matches counsel's count.** account.tests reads it at 320 px wide, and with over a thousand filings.
 - **That filings are kept, and cost no win.** keeping.tests tries damaged filings, full storage, two tabs, wins from an earlier version, and over a thousand filings. Storage that's shut off isn't tested, but Stet reports it as empty and full.
 - **That a number keeps its circuit case.** The puzzles and words of 113 numbers are pinned, and between them they use every entry in the word lists. Four numbers are also compared on the page. Shared addresses and saved wins depend on this, so don't update the pins to suit an edit.
 - **That making up a circuit case comes to an end.** It keeps trying until it has a good one.
@@ -155,7 +158,7 @@ It's all in site/src.
 
 | Part | Files |
 |-|-|
-| The rules | board, verdicts, petition, appeals, record, resuming, reasoning, explaining, honors |
+| The rules | board, verdicts, petition, appeals, record, resuming, reasoning, effects, account, explaining, honors |
 | The cases | cases, docket, circuit, oddities, listing, search, retreat |
 | The longer proofs | proofs/appeals, proofs/search |
 | The words | remarks, hints, pomp |
