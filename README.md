@@ -111,23 +111,25 @@ Three rules must always hold.
 
 ## What's proved
 
-The proofs are about the rules, and stop where the page draws them. Unless a line says that something always ends, it's proved for the calls that return. They take Stet's own libraries on trust.
+The proofs cover the rules, and not the page. These jobs are only tested, for every rule below: turning a press or a drag into a filing, Undo and Redo, saving to the browser and reading it back, putting an answer into words, and drawing it.
+
+The proofs say that an answer is right. They say that one always comes, with no hang or panic, only where a line says so. They take Stet's own libraries on trust.
 
 - **The board** (board.stet). Every challenge joins two different rulings on the board, and none is there twice.
-- **Verdicts** (verdicts.stet). On every board, the verdicts obey rule 1 exactly, and nothing is settled unless the two tests force it, so no loop holds itself up. The order in which challenges were made doesn't matter. Judging always ends.
+- **Verdicts** (verdicts.stet). On every board, a ruling stands exactly when all its challengers have fallen, and falls exactly when one stands. Nothing is settled unless those two tests force it, so no loop holds itself up. The order in which challenges were made doesn't matter. An answer always comes.
 - **Appeals** (appeals.stet). An appeal is accepted exactly when the rules above allow it, and changes just the one challenge. A refused one changes nothing. A sealed ruling always has the challengers that it began with. Each new challenge takes an appeal of its own, and a challenge can be moved but never dropped. A case is won exactly when every requested verdict holds.
-- **Resuming** (resuming.stet). Given any list of filings, a reopened hearing counts all of them or none, and has just the board that the counted ones give under the rules. It counts them all if the rules allow each in turn and they don't leave the case won, and otherwise it's fresh. What's proved of appeals, such as the seals, holds of it too. Writing the filings to the browser and reading them back are only tested.
-- **Withdrawing** (record.stet). After a withdrawal, the hearing counts all the other filings, in order, and has just the board that they give under the rules. A sealed ruling keeps its challengers. A withdrawal is refused only if a later filing would be, and the refusal gives the first. Showing the record, and finding an entry's arrow, are only tested.
-- **The opinion's reasoning** (reasoning.stet). Every challenge that it cites is on the board. It has one finding on each ruling in the petition, and one on each ruling that it relies on. Each finding gives the true verdict. One that a ruling falls cites a challenger that stands, and any other cites all the ruling's challengers. A finding that a ruling stands or falls rests only on earlier findings, so it never argues in a circle. Undecided rulings do cite each other, since that's why they're undecided. Working it out always ends, and never panics. Turning it into sentences is only tested.
-- **The account of the filings** (account.stet, effects.stet). It has one item for each filing on the record, in order, which says rightly whether that was an add or a redirect. An item cites its filing's challenge exactly when that's on the board, so every challenge on the board that the case didn't begin with is cited. Its figures are the numbers of rulings that became fallen, standing and undecided at that filing, when the filings are made in order from the opening board. They're all zero only if no verdict changed. The clerk's figures come from the same count. Numbering the lines and putting them into words are only tested.
-- **The search** (search.stet). From any position, what it finds is a list of legal appeals that wins, and no way of playing wins in fewer. If it finds nothing, no way of playing wins within the limit that it was given. Its quick judge agrees with the real one.
-- **Circuit cases** (circuit.stet). Whatever the number, its case can be won at par and no faster, and par is two for an even number and three for an odd one.
-- **Hints after the first filing** (hints.stet). The appeal that the clerk picks begins a win within par. In a case that isn't won, the clerk finds none only if there's none to find. Putting that into words is only tested.
-- **The way back** (retreat.stet). Its withdrawals are each allowed in their turn, and leave a case that's won at par or can be. No way back is shorter, and none that's as short begins with a later filing. That par can be made with no filings left rests on the case's model answer. That following hint after hint ends in a win at par is only tested.
-- **Explanations** (explaining.stet). One gives the true verdict, rests only on challenges that are on the board, and has exactly the challengers that the rules above call for. For an undecided ruling it has one real loop of undecided rulings, and a way from there to the ruling by undecided rulings alone. Working it out always ends, and never panics. Putting it into words and picking it out on the chart are only tested.
-- **A spreading change** (ripple.stet). Its waves reach exactly the rulings whose verdicts changed, and come to an end. Stamping the cards from those waves is only tested.
-- **"Next case"** (listing.stet). The next number is passed over exactly when it's the case of a day after the date that's given. Reading the player's date, and drawing the case that takes its place, are only tested.
-- **Feathers** (honors.stet). A win earns three within par, two at one over par, and one otherwise.
+- **Resuming** (resuming.stet). A case reopens with all the filings that were read back, if the rules allow each in turn and they don't leave it won. Otherwise it opens fresh. Either way, its board is just what its counted filings give under the rules, so no seal is broken.
+- **Withdrawing** (record.stet). After a withdrawal, all the other filings still count, in order, and the board is just what they give under the rules. A sealed ruling keeps its challengers. A withdrawal is refused only if a later filing would be, and the refusal names the first such filing.
+- **The opinion's findings** (reasoning.stet). They cite only challenges that are on the board. There's one finding on each ruling in the petition, and one on each challenger that a finding cites. Each gives the true verdict. For a fallen ruling it cites a challenger that stands, and for any other it cites all the challengers. A finding that a ruling stands or falls rests only on earlier findings, so only undecided rulings can cite each other in a circle. An answer always comes.
+- **The account of the filings** (account.stet, effects.stet). It has one line for each filing on the record, in order, which says rightly whether that was an add or a redirect. A line cites its filing's challenge exactly when that's on the board. Its figures are how many rulings became fallen, standing and undecided at that filing, when the filings are made in order from the opening board. They're all zero only if no verdict changed. Numbering the lines is only tested.
+- **The search for a shortest win** (search.stet), which par and the hints rely on. From any position, the appeals that it finds are allowed and win, and no way of playing wins in fewer. If it finds nothing, there's no win within the number of filings that it was asked to try.
+- **Par in circuit cases** (circuit.stet). Each can be won at par and no faster, and par is two for an even number and three for an odd one. Par in the ten written cases is only tested.
+- **A hint to file** (hints.stet). Once something has been filed, the appeal that the clerk picks begins a win within par. In a case that isn't won, he finds none only if there's none to find. With nothing filed, he gives the first appeal of the case's model answer, which is only tested.
+- **A hint to withdraw** (retreat.stet). The withdrawals that the clerk counts are each allowed in their turn, and leave a case that's won at par or can be. No fewer would do, and among equals he begins with the latest filing. If they empty the record, it's taken on trust that par can be made from there. That following hint after hint ends in a win at par is only tested.
+- **Why?** (explaining.stet). An explanation gives the true verdict, and rests only on challenges that are on the board. It has every challenger of a standing ruling, just the standing ones of a fallen ruling, and just the undecided ones of an undecided ruling. For that last kind it also has one real loop of undecided rulings, and a way from there to the ruling by undecided rulings alone. An answer always comes.
+- **A spreading change** (ripple.stet). Its waves reach exactly the rulings whose verdicts changed, and come to an end.
+- **"Next case"** (listing.stet). The case that comes next is passed over exactly when it belongs to a day after today. Working out which case comes next, which case a day has, what today's date is, and which case to open instead are only tested.
+- **Feathers** (honors.stet). A win earns three within par, two at one over par, and one otherwise. Keeping each case's best win is only tested.
 
 ## What's checked as it runs
 
