@@ -1,4 +1,4 @@
-import test_tabs { BrowserTab, css, wait }
+import test_tabs { BoundingBox, BrowserTab, css, open_blank_tab, wait }
 import ./appeals { Appeal, Hearing }
 import ./board { Board, Challenge }
 import ./cases { Case }
@@ -88,6 +88,25 @@ pub fn feathers(tab: BrowserTab) -> Text { tab.name_of(css(".granted .feathers")
 pub fn open_from_docket(tab: BrowserTab, title: Str) {
   tab.click("Docket")
   tab.click(css(".peg", showing: title))
+}
+
+pub fn open_phone(address: Str, width: Int, height: Int) -> BrowserTab {
+  tab = open_blank_tab()
+  tab.add_touch_screen()
+  tab.resize(width, height)
+  tab.visit(address)
+  tab
+}
+
+pub fn middle_of(box: BoundingBox) -> Point {
+  Point { x: box.x + box.width / 2.0, y: box.y + box.height / 2.0 }
+}
+
+// Taps whatever is now at this place in the window, which has to be somewhere in `area`.
+pub fn tap_at(tab: BrowserTab, area: Str, place: Point) {
+  box = tab.bounding_box(area)
+  tab.finger_down(area, place.x - box.x, place.y - box.y)
+  tab.finger_up()
 }
 
 // This uses only the keyboard.
