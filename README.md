@@ -38,6 +38,10 @@ The spec left the rest open.
 - Par is the fewest filings that can win. It earns three feathers, one over par earns two, and any other win earns one.
 - "Next case" opens the next number. If that's the case of a day after today, by the player's own date, it opens a random circuit case instead, as "Any case" does. An address opens any case.
 
+## Presses
+
+- A press or a drag that begins on a visible part of a knob always takes that knob's challenge, and no other. A knob can also be hit from a little way off, unless another is close by.
+
 ## The opinion's account of the filings
 
 Two rules must always hold.

@@ -2,6 +2,7 @@
   --unit: calc(100cqw / var(--width));
   container-type: inline-size;
   position: relative;
+  isolation: isolate;
   width: 100%;
   aspect-ratio: var(--width) / var(--height);
   margin: auto;
@@ -9,13 +10,16 @@
   -webkit-user-select: none;
 }
 
+/* A pin has no size, so it takes no presses. A transform here would trap a knob's layers inside it. */
 .pin {
   position: absolute;
   left: calc(var(--x) * var(--unit));
   top: calc(var(--y) * var(--unit));
-  translate: -50% -50%;
   display: grid;
-  width: max-content;
+  grid-template: max-content / max-content;
+  place-content: center;
+  width: 0;
+  height: 0;
 }
 
 .arrows { position: absolute; inset: 0; width: 100%; height: 100%; overflow: visible; pointer-events: none }

@@ -22,7 +22,13 @@
   border-radius: 50%;
 }
 
+/* On a phone the buttons overlap. Above them all lies the room that routing.stet keeps for each
+   knob, so that a press on a tack's very edge can't go to a neighbor. Above that lie the tacks. */
+.knob::before { content: ""; grid-area: 1 / 1; z-index: 1; width: calc(36 * var(--unit)); aspect-ratio: 1; border-radius: 50% }
+
 .tack {
+  grid-area: 1 / 1;
+  z-index: 2;
   width: max(12px, calc(16 * var(--unit)));
   aspect-ratio: 1;
   border-radius: 50%;
@@ -47,6 +53,7 @@
 
 .in-hand {
   position: absolute;
+  z-index: 3;
   inset: 0;
   width: 100%;
   height: 100%;
