@@ -2,7 +2,7 @@ import clock { FakeClock }
 import test_tabs { BrowserTab, css, open_blank_tab, open_tab, role, wait }
 import time
 import ./circuit { CircuitNumber, circuit_case }
-import ./helpers { add, play_model_answer, stamps }
+import ./helpers { add, entries, open_phone, play_model_answer, stamps }
 
 with test_tabs
 
@@ -165,4 +165,30 @@ test "an opinion that's read past midnight leads to the new day's case"
   wait(1m)
   tab.click("Next case")
   expect circuit_number(tab) == 20270109
+}
+
+fn scroll_of(tab: BrowserTab) -> F64 { -tab.bounding_box(css("body")).y }
+
+test "on a phone, the next case opens at its top, and going back to the chart doesn't scroll" {
+  set_time_limit(120s)
+  ((width, height), is_resumed) = (each((390, 700), (320, 568)), each(false, true))
+  tab = open_phone("/?case=2", width, height)
+  if is_resumed { add(tab, "Re Neck Tax", "Re Brims") }
+  tab.visit("/?case=1")
+  add(tab, "Re Jack Frost", "Re Drizzle")
+  scroll = scroll_of(tab)
+  expect scroll > 200.0
+  wait(4s)
+  tab.tap("Back to the chart")
+  wait(1s)
+  expect scroll_of(tab) == scroll
+  tab.tap("Opinion")
+  wait(1s)
+  tab.tap("Next case")
+  wait(1s)
+  expect scroll_of(tab) == 0.0
+  title = tab.bounding_box(css("h2", text: "The Bonnet and the Scarf"))
+  expect title.y > 0.0 and title.y + title.height < tab.bounding_box(css(".desk")).y
+  expect entries(tab).join("")
+    == (if is_resumed { "1. Re Neck Tax challenges Re Brims" } else { "" })
 }
