@@ -192,3 +192,43 @@ test "on a phone, the next case opens at its top, and going back to the chart do
   expect entries(tab).join("")
     == (if is_resumed { "1. Re Neck Tax challenges Re Brims" } else { "" })
 }
+
+fn expect_to_open_at_top(tab: BrowserTab, link: Str, is_by_keyboard: Bool) {
+  before = tab.address()
+  expect scroll_of(tab) > 0.0
+  if is_by_keyboard { tab.press_in(link, "enter") } else { tab.tap(link) }
+  wait(1s)
+  expect tab.address() != before and scroll_of(tab) == 0.0
+}
+
+test "every link to another case opens it at its top, wherever the page was scrolled" {
+  set_time_limit(120s)
+  ((width, height), is_by_keyboard) = (each((360, 640), (844, 390), (1100, 500)), each(false, true))
+  tab = open_phone("/?case=9", width, height)
+  for case in [written_cases[8], written_cases[9], circuit_case(1)] {
+    tab.scroll_by(css("html"), 0.0, 5000.0)
+    play_model_answer(tab, case)
+    expect_to_open_at_top(tab, "Next case", is_by_keyboard)
+  }
+
+  for link in [css(".peg", showing: "Nightcap"), "Today's case", "Any case"] {
+    // Any farther, and the docket's button would be out of sight.
+    tab.scroll_by(css("html"), 0.0, 5.0)
+    wait(1s)
+    tab.tap("Docket")
+    wait(1s)
+    expect_to_open_at_top(tab, link, is_by_keyboard)
+  }
+}
+
+test "the browser's Back returns to where the earlier case was scrolled" {
+  tab = open_phone("/?case=1", 390, 700)
+  add(tab, "Re Jack Frost", "Re Drizzle")
+  scroll = scroll_of(tab)
+  wait(4s)
+  tab.tap("Next case")
+  wait(1s)
+  tab.back()
+  wait(1s)
+  expect scroll > 200.0 and scroll_of(tab) == scroll
+}
