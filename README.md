@@ -41,6 +41,7 @@ The spec left the rest open.
 ## Presses
 
 - A press or a drag that begins on a visible part of a knob always takes that knob's challenge, and no other. A knob can also be hit from a little way off, unless another is close by.
+- "Next case" and the docket open a case at its top, whether it's fresh or resumed. "Back to the chart" leaves the page where it was.
 
 ## The opinion's account of the filings
 

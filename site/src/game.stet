@@ -72,7 +72,14 @@ task follow_address {
   restart on router.url
 
   wanted = listing_in_address()
-  if wanted != @listing { open(wanted) }
+  if wanted == @listing { return }
+  open(wanted)
+
+  // A link scrolls to the top, but if it closes a dialog, the next draw puts the old scroll back.
+  if router.arrival == :pushed {
+    await next_draw()
+    Window.scroll("html", 0, 0)
+  }
 }
 
 fn open(wanted: Listing) {
