@@ -156,3 +156,35 @@ test "the later of the pointer and the focus counts, and neither outlasts its en
   tab.press("ctrl+shift+z")
   expect entries(tab).size == 2 and tab.count(css(".arrow.faded")) == 0
 }
+
+test "a double click on Withdraw withdraws one filing, which can win the case" {
+  set_time_limit(120s)
+  (width, height) = each((1440, 900), (1920, 1080))
+  tab = open_tab("/?case=5")
+  tab.resize(width, height)
+  add(tab, "Re Tassels", "Re Bouquet")
+  add(tab, "Re Bouquet", "Re Begonias")
+  add(tab, "Goose v. Hatter", "Re Runoff")
+  tab.double_click("Withdraw filing 1")
+  wait(6s)
+  expect entries(tab)
+    == ["1. Re Bouquet challenges Re Begonias", "2. Goose v. Hatter challenges Re Runoff"]
+  expect feathers(tab) == "3 of 3 feathers"
+}
+
+test "two clicks a second apart withdraw two filings, and a double click on Undo takes two steps" {
+  tab = open_tab("/?case=2")
+  tab.resize(1440, 900)
+  for challenger in ["Re Neck Tax", "Re Scarves"] { add(tab, challenger, "Re Brims") }
+  tab.hover("Withdraw filing 1")
+  for left in ["1. Re Scarves challenges Re Brims", ""] {
+    tab.pointer_down()
+    tab.pointer_up()
+    expect entries(tab).join("") == left
+    wait(1s)
+  }
+
+  for challenger in ["Re Neck Tax", "Re Scarves"] { add(tab, challenger, "Re Brims") }
+  tab.double_click("Undo")
+  expect entries(tab).is_empty()
+}
