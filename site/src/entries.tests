@@ -1,6 +1,7 @@
-import test_tabs { css, open_tab, wait }
+import test_tabs { BrowserTab, css, open_tab, wait }
 import ./helpers {
-  add, clerk, entries, feathers, filings, has_arrow, picked_out, redirect, stamps, stamps_now,
+  add, clerk, entries, feathers, filings, has_arrow, middle_of, picked_out, redirect, stamps,
+  stamps_now, tap_at,
 }
 
 with test_tabs
@@ -187,4 +188,64 @@ test "two clicks a second apart withdraw two filings, and a double click on Undo
   for challenger in ["Re Neck Tax", "Re Scarves"] { add(tab, challenger, "Re Brims") }
   tab.double_click("Undo")
   expect entries(tab).is_empty()
+}
+
+// Case 8 with four filings, any of which can be withdrawn.
+fn open_four_filings(width: Int, height: Int) -> BrowserTab {
+  tab = open_tab("/?case=8")
+  tab.resize(width, height)
+  for challenger in ["Re Finders", "Re Quills", "Re Parrots", "Re Disguises"] {
+    add(tab, challenger, "Re Polly")
+  }
+
+  expect filings(tab) == "4"
+  wait(6s)
+  tab
+}
+
+type DoublePress = quick_click | slow_click | quick_tap | slow_tap
+
+fn press_twice(tab: BrowserTab, button: Str, how: DoublePress) {
+  // A step scrolls to its target, so get that over with before measuring.
+  paper = css(".brief:has(.record), .table > .record")
+  tab.point_at(paper, 5.0, 5.0)
+  tab.hover(button)
+  if how == :quick_click { return tab.double_click(button) }
+  place = middle_of(tab.bounding_box(button))
+  for _ in 0..2 {
+    if how == :slow_click {
+      tab.pointer_down()
+      tab.pointer_up()
+    } else {
+      tap_at(tab, paper, place)
+    }
+
+    wait(if how == :quick_tap { 100ms } else { 400ms })
+  }
+}
+
+test "a double click or tap withdraws just the filing that it began on, in any row and window" {
+  set_time_limit(120s)
+  (width, height) = each((390, 700), (900, 700), (1366, 768), (1920, 1080))
+  tab = open_four_filings(width, height)
+  all = tab.texts(css(".record .words"))
+  for how in DoublePress.all {
+    for at in 0..all.size {
+      press_twice(tab, "Withdraw filing {at + 1}", how)
+      expect tab.texts(css(".record .words")) == all.filter(words => words != all[at])
+      tab.press("ctrl+z")
+      wait(6s)
+    }
+  }
+}
+
+test "a double click that closes a dialog doesn't withdraw the filing behind it" {
+  tab = open_four_filings(1920, 1080)
+  place = middle_of(tab.bounding_box("Withdraw filing 2"))
+  tab.click(each("Rules", "Docket"))
+  wait(1s)
+  dialog = tab.bounding_box(css("dialog"))
+  tab.point_at(css("dialog"), place.x - dialog.x, place.y - dialog.y)
+  tab.double_click(css("dialog"))
+  expect tab.count(css("dialog")) == 0 and filings(tab) == "4"
 }
