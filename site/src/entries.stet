@@ -1,5 +1,6 @@
 // The record: an entry for each filing in force, with a button to withdraw it.
 import ./appeals { Appeal }
+import ./double_press
 import ./game
 import ./pointing
 import ./remarks
@@ -48,7 +49,11 @@ view Entry(at: Int, appeal: Appeal) {
   >
     <b class="number">"{at + 1}."</b>
     <span class="words">{words}</span>
-    <button aria-label="Withdraw filing {at + 1}" aria-description={words} on.click={withdraw()}>
+    <button
+      aria-label="Withdraw filing {at + 1}"
+      aria-description={words}
+      on.click={if double_press.is_first(event) { withdraw() }}
+    >
       "Withdraw"
     </button>
   </li>
