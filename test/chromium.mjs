@@ -1,0 +1,119 @@
+// Opens the built site in Chromium, for what Stet's page tests can't set up.
+import { spawn } from "node:child_process"
+import { once } from "node:events"
+import { existsSync } from "node:fs"
+import { mkdtemp, readFile, rm } from "node:fs/promises"
+import { createServer } from "node:http"
+import { tmpdir } from "node:os"
+import { delimiter, extname, join } from "node:path"
+import { setTimeout as sleep } from "node:timers/promises"
+
+const types = { ".html": "text/html", ".js": "text/javascript", ".css": "text/css", ".svg": "image/svg+xml" }
+
+async function serveSite() {
+  const server = createServer(async (request, response) => {
+    const path = new URL(request.url, "http://localhost").pathname.replace(/\/$/, "/index.html")
+    const body = await readFile(join(process.env.SITE, path)).catch(() => null)
+    response.writeHead(body ? 200 : 404, { "content-type": types[extname(path)] ?? "text/plain" }).end(body)
+  })
+  await once(server.listen(0, "127.0.0.1"), "listening")
+  return server
+}
+
+function findChromium() {
+  const names = ["chromium", "chromium-browser", "google-chrome"]
+  const onPath = process.env.PATH.split(delimiter).flatMap(folder => names.map(name => join(folder, name)))
+  const found = process.env.CHROME_PATH ?? onPath.find(existsSync)
+  if (!found) throw new Error("Chromium isn't on PATH, and CHROME_PATH isn't set")
+  return found
+}
+
+// Gives a function that sends one command of the DevTools protocol, and waits for its result.
+function connect(browser) {
+  const waiting = new Map()
+  let lastId = 0, unread = ""
+  browser.stdio[4].setEncoding("utf8").on("data", text => {
+    const messages = (unread + text).split("\0")
+    unread = messages.pop()
+    for (const message of messages.map(it => JSON.parse(it))) waiting.get(message.id)?.(message)
+  })
+
+  return (method, params, sessionId) => new Promise((resolve, reject) => {
+    waiting.set(++lastId, ({ error, result }) => error ? reject(new Error(error.message)) : resolve(result))
+    browser.stdio[3].write(JSON.stringify({ id: lastId, method, params, sessionId }) + "\0")
+  })
+}
+
+class Tab {
+  constructor(origin, send) { Object.assign(this, { origin, send }) }
+
+  // Calls a function in the page.
+  async run(code, ...values) {
+    const expression = `(${code})(...${JSON.stringify(values)})`
+    const answer = await this.send("Runtime.evaluate", { expression, awaitPromise: true, returnByValue: true })
+    if (answer.exceptionDetails) throw new Error(answer.result.description)
+    return answer.result.value
+  }
+
+  // Opens a case with nothing saved.
+  async open(address) {
+    await this.send("Page.navigate", { url: "about:blank" })
+    await this.send("Storage.clearDataForOrigin", { origin: this.origin, storageTypes: "local_storage" })
+    await this.send("Page.navigate", { url: this.origin + address })
+    while (!await this.run(() => document.querySelector(".desk") !== null)) await sleep(50)
+    await this.settle()
+  }
+
+  async resize(width, height) {
+    await this.send("Emulation.setDeviceMetricsOverride", { width, height, deviceScaleFactor: 1, mobile: false })
+    await this.settle()
+  }
+
+  // Waits until the page has been drawn, and its transitions are over.
+  settle() {
+    return this.run(async () => {
+      for (let frame = 0; frame < 2; frame++) await new Promise(requestAnimationFrame)
+      await Promise.allSettled(document.getAnimations().map(animation => animation.finished))
+    })
+  }
+
+  // Where the button with this label is, once it has been scrolled into sight.
+  box(label) {
+    return this.run(label => {
+      const button = [...document.querySelectorAll("button")].find(it => (it.ariaLabel ?? it.textContent) === label)
+      button.scrollIntoView({ block: "nearest" })
+      return button.getBoundingClientRect().toJSON()
+    }, label)
+  }
+
+  async click(label) {
+    const { x, y, width, height } = await this.box(label)
+    for (const type of ["mousePressed", "mouseReleased"]) {
+      const click = { type, x: x + width / 2, y: y + height / 2, button: "left", clickCount: 1 }
+      await this.send("Input.dispatchMouseEvent", click)
+    }
+
+    await this.settle()
+  }
+}
+
+export async function withTab(steps) {
+  const [server, profile] = [await serveSite(), await mkdtemp(join(tmpdir(), "overruled-"))]
+  const flags = ["--headless", "--remote-debugging-pipe", `--user-data-dir=${profile}`]
+
+  // This is Stet's own setting, for machines where Chromium can't have its sandbox.
+  if (process.env.STET_NO_BROWSER_SANDBOX === "1") flags.push("--no-sandbox")
+  const browser = spawn(findChromium(), flags, { stdio: ["ignore", "ignore", "ignore", "pipe", "pipe"] })
+  const [send, exit] = [connect(browser), once(browser, "exit")]
+  try {
+    const { targetId } = await send("Target.createTarget", { url: "about:blank" })
+    const { sessionId } = await send("Target.attachToTarget", { targetId, flatten: true })
+    const origin = `http://127.0.0.1:${server.address().port}`
+    await steps(new Tab(origin, (method, params) => send(method, params, sessionId)))
+  } finally {
+    send("Browser.close")
+    await exit
+    server.close()
+    await rm(profile, { recursive: true, force: true, maxRetries: 10 })
+  }
+}
