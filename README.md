@@ -43,6 +43,7 @@ The spec left the rest open.
 - A press or a drag that begins on a visible part of a knob always takes that knob's challenge, and no other. A knob can also be hit from a little way off, unless another is close by.
 - "Next case" and the docket open a case at its top, whether it's fresh or resumed. "Back to the chart" leaves the page where it was.
 - A double click or a double tap withdraws one filing at most, and never one that the player didn't choose. A press counts as the second half if the browser says so, or if it comes within 0.6 s and 24 px of the last. On Undo and Redo, both halves count.
+- Undo and Redo stay in one place, whichever other buttons the desk has and however much the clerk says. So pressing Undo again in the same place never redoes.
 
 ## The opinion's account of the filings
 

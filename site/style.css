@@ -72,6 +72,9 @@ main { display: grid; grid-template: auto 1fr / minmax(0, 1fr); padding: 0 }
 @media (width < 1000px) {
   main { grid-template-rows: auto 1fr auto auto }
   .table { display: contents }
+
+  /* A scrollbar that came and went with the record's length would move the desk's buttons. */
+  :root { overflow-y: scroll }
 }
 
 /* With room enough, everything fits the window, and the chart is as large as its cloth allows. */

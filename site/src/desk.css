@@ -19,15 +19,21 @@
 
 .met-count { display: none; grid-area: count; margin: 0; color: var(--brass); font-size: 0.95rem; font-weight: 700; line-height: 1.1; font-variant-numeric: lining-nums }
 
-.tools { grid-area: tools; display: flex; flex-wrap: wrap; gap: 0.4rem }
+/* Undo and Redo have to stay under the finger. So they keep to the desk's bottom right corner, and
+   share no room with the buttons that come and go. */
+.tools { grid-area: tools; align-self: end; display: grid; grid-template-columns: auto auto; align-items: end; gap: 0.4rem }
+.help, .steps { display: flex; gap: inherit }
+.help { flex-wrap: wrap }
 
 @media (width < 1700px) {
-  .desk { grid-template-areas: "speaker tools" "remark remark" }
+  .desk { grid-template-areas: "remark remark" "speaker tools" }
+  .speaker { align-self: center }
+  .remark { align-content: center }
   .tools button { min-height: 1.9rem; padding-block: 0 }
 }
 
 @media (width < 1000px) {
-  .desk { grid-template: "speaker count tools" "remark remark remark" / minmax(0, 1fr) auto auto }
+  .desk { grid-template: "remark remark remark" "speaker count tools" / minmax(0, 1fr) auto auto }
   .met-count { display: block }
 }
 
@@ -39,7 +45,8 @@
 
 @media (width < 700px) {
   .desk { grid-template: "speaker count" "remark remark" "tools tools" / minmax(0, 1fr) auto; padding: 0.3rem 0.75rem 0.5rem }
-  .remark { min-height: 3lh; align-content: center; font-size: 0.95rem }
+  .remark { min-height: 3lh; font-size: 0.95rem }
+  .tools { grid-template-columns: 1fr 1fr }
   .tools button { flex: 1 1 auto; min-height: 2.4rem; padding-inline: 0.3rem }
 }
 

@@ -11,32 +11,36 @@ pub view Desk() {
     <MetCount/>
     <p class="remark" role="status">{game.remark}</p>
     <div class="tools">
-      if game.is_granted {
-        <button class="brass" on.click={game.open_opinion()}>
-          <Icon name={icons.scroll_text}/>"Opinion"
+      <div class="help">
+        if game.is_granted {
+          <button class="brass" on.click={game.open_opinion()}>
+            <Icon name={icons.scroll_text}/>"Opinion"
+          </button>
+        }
+        if game.offers_hint or not game.is_granted {
+          <button disabled={not game.offers_hint} on.click={game.ask_for_hint()}>
+            <Icon name={icons.lightbulb}/>"Hint"
+          </button>
+        }
+        <button
+          class.brass={game.is_asking}
+          aria-pressed={game.is_asking}
+          on.click={game.toggle_asking()}
+        >
+          <Icon name={icons.message_circle_question_mark}/>"Why?"
         </button>
-      }
-      if game.offers_hint or not game.is_granted {
-        <button disabled={not game.offers_hint} on.click={game.ask_for_hint()}>
-          <Icon name={icons.lightbulb}/>"Hint"
+      </div>
+      <div class="steps">
+        <button disabled={not game.history.can_undo()} on.click={game.step_back()}>
+          <Icon name={icons.undo_2}/>"Undo"
         </button>
-      }
-      <button
-        class.brass={game.is_asking}
-        aria-pressed={game.is_asking}
-        on.click={game.toggle_asking()}
-      >
-        <Icon name={icons.message_circle_question_mark}/>"Why?"
-      </button>
-      <button disabled={not game.history.can_undo()} on.click={game.step_back()}>
-        <Icon name={icons.undo_2}/>"Undo"
-      </button>
-      <button disabled={not game.history.can_redo()} on.click={game.step_forward()}>
-        <Icon name={icons.redo_2}/>"Redo"
-      </button>
-      <button disabled={game.hearing.appeals.is_empty()} on.click={game.start_over()}>
-        <Icon name={icons.rotate_ccw}/>"Start over"
-      </button>
+        <button disabled={not game.history.can_redo()} on.click={game.step_forward()}>
+          <Icon name={icons.redo_2}/>"Redo"
+        </button>
+        <button disabled={game.hearing.appeals.is_empty()} on.click={game.start_over()}>
+          <Icon name={icons.rotate_ccw}/>"Start over"
+        </button>
+      </div>
     </div>
   </div>
 }
