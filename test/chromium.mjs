@@ -95,6 +95,18 @@ class Tab {
 
     await this.settle()
   }
+
+  // The red, green and blue of each pixel that's on the screen in this box.
+  async pixels({ x, y, width, height }) {
+    const { data } = await this.send("Page.captureScreenshot")
+    return this.run(async (png, ...box) => {
+      const picture = await createImageBitmap(new Blob([Uint8Array.from(atob(png), it => it.charCodeAt(0))]))
+      const canvas = new OffscreenCanvas(picture.width, picture.height).getContext("2d")
+      canvas.drawImage(picture, 0, 0)
+      const bytes = canvas.getImageData(...box).data
+      return Array.from({ length: bytes.length / 4 }, (_, at) => [...bytes.slice(4 * at, 4 * at + 3)])
+    }, data, x, y, width, height)
+  }
 }
 
 export async function withTab(steps) {
