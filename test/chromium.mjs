@@ -40,6 +40,7 @@ function connect(browser) {
 
   return (method, params, sessionId) => new Promise((resolve, reject) => {
     waiting.set(++lastId, ({ error, result }) => error ? reject(new Error(error.message)) : resolve(result))
+    setTimeout(() => reject(new Error(`${method} got no answer`)), 60_000).unref()
     browser.stdio[3].write(JSON.stringify({ id: lastId, method, params, sessionId }) + "\0")
   })
 }
@@ -57,8 +58,7 @@ class Tab {
 
   // Opens a case with nothing saved.
   async open(address) {
-    await this.send("Page.navigate", { url: "about:blank" })
-    await this.send("Storage.clearDataForOrigin", { origin: this.origin, storageTypes: "local_storage" })
+    await this.run(() => { if (location.protocol === "http:") localStorage.clear() })
     await this.send("Page.navigate", { url: this.origin + address })
     while (!await this.run(() => document.querySelector(".desk") !== null)) await sleep(50)
     await this.settle()
@@ -86,14 +86,19 @@ class Tab {
     }, label)
   }
 
-  async click(label) {
+  async mouse(label, ...events) {
     const { x, y, width, height } = await this.box(label)
-    for (const type of ["mousePressed", "mouseReleased"]) {
-      const click = { type, x: x + width / 2, y: y + height / 2, button: "left", clickCount: 1 }
-      await this.send("Input.dispatchMouseEvent", click)
+    for (const event of events) {
+      await this.send("Input.dispatchMouseEvent", { ...event, x: x + width / 2, y: y + height / 2 })
     }
 
     await this.settle()
+  }
+
+  hover(label) { return this.mouse(label, { type: "mouseMoved" }) }
+
+  click(label) {
+    return this.mouse(label, ...["mousePressed", "mouseReleased"].map(type => ({ type, button: "left", clickCount: 1 })))
   }
 
   // The red, green and blue of each pixel that's on the screen in this box.

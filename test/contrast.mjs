@@ -33,16 +33,36 @@ async function expectToShow(tab, knob) {
   await setVisibility("")
 }
 
+// The pointer stays on the knob, so that its swelling under the mouse doesn't count.
+async function expectToLookHeld(tab, knob) {
+  await tab.hover(knob)
+  const box = await tab.box(knob)
+  const loose = await tab.pixels(box)
+  await tab.click(knob)
+  expectToDiffer(loose, await tab.pixels(box), `"${knob}" doesn't look held`)
+  await expectToShow(tab, knob)
+  await tab.click(knob)
+}
+
+const knobsOf = tab => tab.run(() => [...document.querySelectorAll(".knob")].map(knob => knob.ariaLabel))
+
 await withTab(async tab => {
   for (const theme of ["light", "dark"]) {
     const features = [{ name: "forced-colors", value: "active" }, { name: "prefers-color-scheme", value: theme }]
     await tab.send("Emulation.setEmulatedMedia", { features })
-    await tab.resize(1280, 800)
-    await tab.open("/?case=2")
-    await expectToShow(tab, "Redirect: Beak v. Board challenges Re Brims")
-    await expectToShow(tab, "Redirect: Re Anatomy challenges Beak v. Board")
-    await tab.click("Re Neck Tax")
-    await tab.click("Re Brims")
-    await expectToShow(tab, "Redirect: Re Neck Tax challenges Re Brims")
+    for (const width of [320, 1280]) {
+      await tab.resize(width, 800)
+      await tab.open("/?case=2")
+      await expectToShow(tab, "Redirect: Beak v. Board challenges Re Brims")
+      await expectToShow(tab, "Redirect: Re Anatomy challenges Beak v. Board")
+      await tab.click("Re Neck Tax")
+      await tab.click("Re Brims")
+      await expectToShow(tab, "Redirect: Re Neck Tax challenges Re Brims")
+      for (const knob of await knobsOf(tab)) await expectToLookHeld(tab, knob)
+
+      // This has the most crowded chart.
+      await tab.open("/?case=10")
+      for (const knob of await knobsOf(tab)) await expectToShow(tab, knob)
+    }
   }
 })
