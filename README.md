@@ -16,6 +16,7 @@ It's a web page of HTML and SVG, written in Stet. Stet's pages are experimental,
 - **To add a challenge,** press one ruling and then another, or drag between them. On a phone, dragging a card scrolls, so press.
 - **To redirect a challenge,** press the knob on its arrow and then the new target, or drag the knob there.
 - A brass knob is on a challenge that the case began with, and a blue one on a challenge that you filed. A challenge to a sealed ruling has none. A knob slides along its own arrow to keep clear of the others.
+- In high contrast, a knob has a rim in the theme's color, and one that's held is a solid diamond.
 - A sealed card always has a lock, and a tick too while its request is met. The brief lists every request. Below 1,000 px the desk also counts those that are met, and stays in sight.
 - Tab and Enter work too. Escape puts down what you're holding, H asks for a hint, W asks why, and Ctrl+Z undoes.
 - A drag files nothing unless it ends on a part of a card that's in sight. It's called off if the board changes or the opinion opens.

@@ -40,6 +40,13 @@
 .filed .tack { background: radial-gradient(circle at 35% 30%, #e5f8ff, var(--filed) 45%, #1f6f9b) }
 .knob:hover .tack, .knob[aria-pressed="true"] .tack { scale: 1.45 }
 
+/* A contrast theme would drop a tack's gradient, which is all there is of it. So a tack keeps its
+   brass or blue, and gets a rim in the theme's own color. One that's held is a solid diamond. */
+@media (forced-colors: active) {
+  .tack { forced-color-adjust: none; box-sizing: border-box; border: 2px solid CanvasText; box-shadow: none }
+  .knob[aria-pressed="true"] .tack { border-radius: 0; background: CanvasText; rotate: 45deg }
+}
+
 /* While the player is asking why, the cards answer and the knobs do nothing. */
 :global(.asking) .ruling { cursor: help }
 :global(.asking) .knob { pointer-events: none }
