@@ -7,7 +7,7 @@ There are ten written cases, with a hat to win for each, and then the circuit: c
 It's a web page of HTML and SVG, written in Stet. Stet's pages are experimental, and this one has been tried only in Chromium. It needs Node 22.15 or later to run or test.
 
     stet run --watch    # serves it at http://127.0.0.1:8080
-    stet test           # runs the tests, some of them in Chromium
+    stet test --scripts # runs the tests, some of them in Chromium
     stet prove          # proves the claims
     stet release        # writes the site to site/dist
 
@@ -41,10 +41,18 @@ The spec left the rest open.
 
 ## Presses
 
-- A press or a drag that begins on a visible part of a knob always takes that knob's challenge, and no other. A knob can also be hit from a little way off, unless another is close by.
+Three rules must always hold.
+
+1. A press or a drag that begins on a visible part of a knob takes that knob's challenge, and no other.
+2. A double click or a double tap never withdraws a filing that the player didn't choose.
+3. Pressing Undo again in the same place never redoes.
+
+And this is how it works.
+
+- A knob can also be hit from a little way off, unless another is close by. While the player is asking why, knobs do nothing.
+- Withdraw ignores the second half of a double press. That's one that the browser counts as such, or that comes within 0.6 s and 24 px of the last press on Withdraw. On Undo and Redo, both halves count.
+- Undo and Redo stay in one place, whichever other buttons the desk has and however much the clerk says.
 - "Next case" and the docket open a case at its top, whether it's fresh or resumed. "Back to the chart" leaves the page where it was.
-- A double click or a double tap withdraws one filing at most, and never one that the player didn't choose. A press counts as the second half if the browser says so, or if it comes within 0.6 s and 24 px of the last. On Undo and Redo, both halves count.
-- Undo and Redo stay in one place, whichever other buttons the desk has and however much the clerk says. So pressing Undo again in the same place never redoes.
 
 ## The opinion's account of the filings
 
@@ -117,6 +125,17 @@ Three rules must always hold.
 - Filings have no limit. With some 60 on one chart the page is slow to respond, two knobs can overlap, and reopening the case takes some seconds.
 - A knob stays on another arrow if its own has no free place that's clear. In 110 cases, that was true of no knob on an opening board, and of about one in 200 once they were won.
 
+REVIEWS.md has the steps for these.
+
+- In the opinion, ← and → do nothing after a click on Exhibit A, or once Tab has reached the buttons, until the text is clicked.
+- When a save fails, the notice's "Dismiss" can hardly be read. On a phone, the notice covers the opinion's buttons.
+- If the docket is left open overnight, "Today's case" is yesterday's until the docket is opened again.
+- With no case in the address, a reload opens the first case that hasn't been won, even if the player was trying for par in an earlier one.
+- One damaged win in storage costs all the others, at the next win.
+- Start over can lie under "Next case", as it does on a phone, so a slow second press drops the next case's kept filings. Undo brings them back, but not after a reload.
+- A reload while a winning filing is spreading saves the win, but its opinion can't be read without winning again.
+- With larger fonts set in the browser, stamps and seals can be cut off, and a phone's page can scroll sideways.
+
 ## What's proved
 
 The proofs cover the rules, and not the page. These jobs are only tested, for every rule below: turning a press or a drag into a filing, Undo and Redo, saving to the browser and reading it back, putting an answer into words, and drawing it.
@@ -160,11 +179,13 @@ Each of these panics if it's false, and the tests open every written case and ma
 - **That a number keeps its circuit case.** The puzzles and words of 113 numbers are pinned, and between them they use every entry in the word lists. Four numbers are also compared on the page. Shared addresses and saved wins depend on this, so don't update the pins to suit an edit.
 - **That making up a circuit case comes to an end.** It keeps trying until it has a good one.
 - **That arrows join the right cards and pass under none, and that knobs keep clear of each other, and of other arrows where there's room.** That's tried in both layouts, on the written cases and some 60 circuit cases, with up to a dozen appeals. A knob takes a free place if the router finds one, which isn't certain on a far more crowded chart.
+- **That a press does what the player meant.** knobs.tests taps and drags each knob that has a close neighbor, on crowded charts of every written case and two circuit cases. entries.tests presses Withdraw twice in every row. desk.tests and test/scrollbar.mjs hold Undo and Redo to one place in each of the desk's layouts, and hat_stand.tests follows each kind of link from a scrolled page. Touch is emulated.
+- **That knobs show in high contrast.** test/contrast.mjs reads the screen's pixels in cases 2 and 10, in Chromium's emulation of a light and a dark theme. No real Windows theme has been tried.
 - That the opinion has no finding that the petition doesn't rest on, that no appeal about the rulings that it leaves out could change the outcome, the order of a change's waves, the clerk's words, and all else that the page shows and does.
 
 ## The code
 
-It's all in site/src.
+It's all in site/src. The scripts in test/ drive Chromium themselves, for the scrollbars and forced colors that Stet's page tests don't have.
 
 | Part | Files |
 |-|-|
@@ -173,7 +194,7 @@ It's all in site/src.
 | The longer proofs | proofs/appeals, proofs/search |
 | The words | remarks, hints, pomp |
 | The chart's shapes and timing | geometry, layout, routing, arrow, knobs, ripple |
-| The state | game, grip, dragging, pointing, drawing, progress, keeping, keys |
+| The state | game, grip, dragging, pointing, double_press, drawing, progress, keeping, keys |
 | The views | app, table, chart, brief, entries, desk, opinion, hat_stand, rulebook, goose, hats, feathers |
 
 It uses Stet's look, dialog, shortcuts, icons and undo. It leaves out these parts that might have fitted:
