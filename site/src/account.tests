@@ -89,6 +89,18 @@ test "the same filings in another order have other figures" with test_tabs {
   ]
 }
 
+test "a filing that topples, revives and casts into doubt has all three figures" with test_tabs {
+  tab = open_tab("/?case=4")
+  redirect(tab, "Re Pillows", "Re Bedtime", "Re Lodgings")
+  expect clerk(tab)
+    == "Filed: Re Pillows challenges Re Lodgings. 1 toppled, 1 revived, 3 cast into doubt."
+  add(tab, "Goose v. Hatter", "Re Bedtime")
+  add(tab, "Goose v. Hatter", "Re Haste")
+  wait(6s)
+  expect account(tab)[0]
+    == "Filing 1 artfully redirected a challenge, so that Re Pillows challenges Re Lodgings. It toppled 1, revived 1 and cast 3 into doubt."
+}
+
 test "filings from before a reload have their lines, and a redirect is told as one" with test_tabs {
   tab = open_tab("/?case=8")
   add(tab, "Re Polly", "Re Disguises")

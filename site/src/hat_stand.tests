@@ -67,6 +67,24 @@ test "an address that names no case opens the first" {
   expect place(open_tab("/?{query}")) == "Case 1 of 10"
 }
 
+test "an address that names both kinds of case opens the circuit's" {
+  expect place(open_tab("/?case=3&circuit=2")) == "Circuit case 2"
+}
+
+test "once every hat is won, an address that names no case opens the first again" {
+  set_time_limit(120s)
+  tab = open_blank_tab()
+  for at, case in written_cases {
+    tab.visit("/?case={at + 1}")
+    play_model_answer(tab, case)
+  }
+
+  tab.visit("/")
+  expect place(tab) == "Case 1 of 10"
+  tab.click("Docket")
+  expect tab.texts(css(".totals")) == ["10 of 10 hats, and 30 of 30 feathers"]
+}
+
 test "the last written case leads on to the circuit, whose wins aren't counted as hats" {
   tab = open_tab("/?case=10")
   play_model_answer(tab, written_cases[9])
@@ -77,6 +95,13 @@ test "the last written case leads on to the circuit, whose wins aren't counted a
   expect place(tab) == "Circuit case 2" and tab.address() == "/?circuit=2"
   tab.click("Docket")
   expect tab.texts(css(".totals")) == ["1 of 10 hats, and 3 of 30 feathers"]
+}
+
+test "the last circuit case leads on to the first" {
+  tab = open_tab("/?circuit=99999999")
+  play_model_answer(tab, circuit_case(99_999_999))
+  tab.click("Next case")
+  expect place(tab) == "Circuit case 1"
 }
 
 test "today's case goes by the date" {

@@ -83,6 +83,14 @@ test "starting over drops the kept filings, and undoing that keeps them again" {
     and verdict_on(tab, "Re Watering") == "Fallen"
 }
 
+test "once a resumed hearing is started over, the clerk speaks as he does of a fresh one" {
+  tab = open_tab("/?case=6")
+  add(tab, "Re Soundings", "Re Cargo")
+  tab.reload()
+  tab.click("Start over")
+  expect clerk(tab) == "The court is in session. It can be done in 2 filings."
+}
+
 test "a circuit case is kept under its own number" {
   case = circuit_case(4)
   tab = open_tab("/?circuit=4")

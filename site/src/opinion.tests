@@ -1,7 +1,7 @@
 import test_tabs { BrowserTab, css, open_tab, role, wait }
 import ./circuit { circuit_case }
 import ./docket { written_cases }
-import ./helpers { account, add, has_arrow, play_model_answer, redirect }
+import ./helpers { account, add, feathers, has_arrow, play_model_answer, redirect }
 
 with test_tabs
 
@@ -50,6 +50,18 @@ test "a roundabout win costs a feather, and its abandoned challenge isn't cited"
   expect tab.texts(css(".account cite")) == ["Re Jack Frost challenges Re Drizzle"]
   expect tab.has_text(css(".counsel"), "2 filings, where 1 would have done")
   expect tab.name_of(css(".granted .feathers")) == "2 of 3 feathers"
+}
+
+test "a win that's two over par earns one feather, and a complaint" {
+  tab = open_tab("/?case=1")
+  add(tab, "Re Jack Frost", "Re Poultry")
+  add(tab, "Goose v. Hatter", "Re Poultry")
+  add(tab, "Re Jack Frost", "Re Drizzle")
+  wait(6s)
+  expect feathers(tab) == "1 of 3 feathers"
+  expect tab.texts(css(".counsel")) == [
+    "Counsel needed 3 filings, where 1 would have done. A small forest has written to complain.",
+  ]
 }
 
 test "pointing at a paragraph picks out its rulings in the exhibit" {

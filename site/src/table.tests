@@ -5,7 +5,8 @@ import ./circuit { circuit_case }
 import ./docket { written_cases }
 import ./geometry { Point }
 import ./helpers {
-  add, clerk, corners_of, gap_to, has_arrow, play_model_answer, press_appeal, redirect, stamps,
+  add, clerk, corners_of, filings, gap_to, has_arrow, play_model_answer, press_appeal, redirect,
+  stamps,
 }
 import ./layout { Layout }
 import ./search { open_appeals }
@@ -69,6 +70,16 @@ test "what's picked up can be put back" {
   expect tab.count(css("[aria-pressed=true]")) == 0 and tab.is_disabled("Undo")
 }
 
+test "a second press on a knob puts its challenge back" {
+  tab = open_tab("/?case=6")
+  tab.click("Redirect: Re Wading challenges Re Cargo")
+  expect clerk(tab) == "Which ruling shall Re Wading challenge instead of Re Cargo?"
+  wait(1s)
+  tab.click("Redirect: Re Wading challenges Re Cargo")
+  expect filings(tab) == "0"
+    and clerk(tab) == "The court is in session. It can be done in 2 filings."
+}
+
 test "an appeal can be undone and redone, and so can starting over" {
   tab = open_tab("/")
   add(tab, "Re Jack Frost", "Re Poultry")
@@ -95,6 +106,14 @@ test "a card tells a screen reader its verdict and its challengers" {
   tab = open_tab("/")
   expect tab.attribute("Goose v. Hatter", "aria-description")
     == "1903: A goose may own a hat. Fallen. Challengers: Re Poultry. Under seal, and must stand."
+}
+
+test "a card tells a screen reader of several challengers, or of none" {
+  tab = open_tab("/?case=8")
+  expect tab.attribute("Re Receipts", "aria-description")
+    == "1942: It isn't plunder if you leave a receipt. Fallen. Challengers: Re Honk, Re Quills. Under seal, and must stand."
+  expect tab.attribute("Re Quills", "aria-description")
+    == "1971: No goose may sign with its own feather. Stands. Challengers: none."
 }
 
 test "a new arrow is drawn between its two cards, with its head at the one that's challenged" {
