@@ -31,10 +31,10 @@ pub view Desk() {
         </button>
       </div>
       <div class="steps">
-        <button disabled={not game.history.can_undo()} on.click={game.step_back()}>
+        <button disabled={not game.can_undo} on.click={game.step_back()}>
           <Icon name={icons.undo_2}/>"Undo"
         </button>
-        <button disabled={not game.history.can_redo()} on.click={game.step_forward()}>
+        <button disabled={not game.can_redo} on.click={game.step_forward()}>
           <Icon name={icons.redo_2}/>"Redo"
         </button>
         <button disabled={game.hearing.appeals.is_empty()} on.click={game.start_over()}>

@@ -1,17 +1,15 @@
 // The case that's being played, and what the player is doing with it.
-import router
-import extra/undo
-import ./appeals { Appeal, Hearing }
+import ./address
+import ./appeals { Appeal }
 import ./board { Board }
 import ./explaining { Explanation, explain }
 import ./grip { Grip }
 import ./hints { Hint, has_hint, hint_for }
-import ./keeping
 import ./listing { Listing }
-import ./progress
 import ./record { without }
 import ./remarks
 import ./ripple { waves_between }
+import ./sitting { Sitting }
 import ./verdicts { judge }
 
 const wave_time = 420ms
@@ -19,20 +17,21 @@ const wave_time = 420ms
 // What the clerk is saying while the player is asking why, and what the chart shows with it.
 pub data Inquiry { words: Text, explanation: Explanation? = none }
 
-// An address that names no case leads here. It stays put after a win, so that Back returns to it.
-var home = progress.first_unwon() else Listing.written(1)
+var sitting = Sitting.open(address.listing)
 
-pub var listing = listing_in_address()
-pub var case = @listing.to_case()
-pub var hearing = keeping.reopen(@listing, @case)
-pub var history = history_of(@hearing)
+pub live listing = @sitting.listing
+pub live case = @sitting.case
+pub live hearing = @sitting.hearing
+pub live can_undo = @sitting.can_undo()
+pub live can_redo = @sitting.can_redo()
+
 pub var held: Grip? = none
 pub var hint: Hint? = none
 pub var inquiry: Inquiry? = none
 pub var is_opinion_open = false
 
-// What the clerk had to say about the last thing that happened.
-var news = remarks.on_resuming(@hearing.appeals.size)
+// What the clerk had to say about the last thing that happened, if anything has.
+var news: Text? = none
 
 // The verdicts on the chart, which lag behind the board while a change spreads, and the rulings
 // that the change has just reached.
@@ -61,46 +60,20 @@ pub live remark = if @held is some(grip) {
 } else if @inquiry is some(inquiry) {
   inquiry.words
 } else {
-  @news else remarks.on_opening(@case)
-}
-
-fn listing_in_address() -> Listing {
-  Listing.parse(router.query("case"), router.query("circuit")) else @home
+  @news else remarks.on_opening(@case, @hearing.appeals.size)
 }
 
 task follow_address {
-  restart on router.url
+  restart on address.listing
 
-  wanted = listing_in_address()
-  if wanted == @listing { return }
-  open(wanted)
-
-  // A link scrolls to the top, but if it closes a dialog, the next draw puts the old scroll back.
-  if router.arrival == :pushed {
-    await next_draw()
-    Window.scroll("html", 0, 0)
-  }
+  if address.listing != @listing { open(address.listing) }
 }
 
 fn open(wanted: Listing) {
   show_change.stop()
-  (@listing, @case) = (wanted, wanted.to_case())
-  @hearing = keeping.reopen(@listing, @case)
-  @history = history_of(@hearing)
-  @news = remarks.on_resuming(@hearing.appeals.size)
+  (@sitting, @news) = (Sitting.open(wanted), none)
   (@verdicts, @latest_wave) = (judge(@hearing.board).verdicts, [])
   (@held, @hint, @inquiry, @is_opinion_open) = (none, none, none, false)
-}
-
-// A step for each filing, however many there are, so that Undo leads back to the opening board.
-fn history_of(resumed: Hearing) -> undo.History<Hearing> {
-  var steps = undo.History<Hearing>.new(max_steps: Size.max_items())
-  var so_far = Hearing(resumed.original, resumed.petition)
-  for appeal in resumed.appeals {
-    steps.change(edit so_far, it => it.file(appeal)) catch _ { panic("it was accepted before") }
-  }
-
-  steps
 }
 
 pub fn pick_up(grip: Grip) {
@@ -117,7 +90,7 @@ pub fn put_down(target: Int) {
 
 fn file(appeal: Appeal) {
   before = copy @hearing.board
-  @history.change(edit @hearing, it => it.file(appeal)) catch objection {
+  @sitting.file(appeal) catch objection {
     @news = remarks.on_objection(@case, objection)
     return
   }
@@ -154,7 +127,7 @@ pub fn withdraw(at: Int) {
       if @is_asking { @inquiry = Inquiry { words } } else { (@held, @news) = (none, words) }
     }
     :heard(left) => {
-      @history.change(edit @hearing, it => it = copy left)
+      @sitting.change_to(left)
       words = remarks.on_withdrawal(@case, before.appeals[at], before.board, left.board)
       show_change(before.board, words, can_win: true)
     }
@@ -163,24 +136,18 @@ pub fn withdraw(at: Int) {
 
 pub fn step_back() {
   before = copy @hearing
-  if @history.undo(edit @hearing) { show_change(before.board, remarks.on_step(before, @hearing)) }
+  if @sitting.undo() { show_change(before.board, remarks.on_step(before, @hearing)) }
 }
 
 pub fn step_forward() {
   before = copy @hearing
-  if @history.redo(edit @hearing) { show_change(before.board, remarks.on_step(before, @hearing)) }
+  if @sitting.redo() { show_change(before.board, remarks.on_step(before, @hearing)) }
 }
 
 pub fn start_over() {
   (before, fresh) = (copy @hearing.board, @case.open_hearing())
-  @history.change(edit @hearing, it => it = copy fresh)
+  @sitting.change_to(fresh)
   show_change(before, none)
-}
-
-// Dropping a won case's filings comes first, since that may make room for the win.
-fn save() {
-  keeping.keep(@listing, @hearing)
-  if @hearing.is_won() { progress.record_win(@listing, @hearing.appeals.size) }
 }
 
 // Follows every change to the board, and saves it at once. If an earlier change is still spreading,
@@ -188,7 +155,7 @@ fn save() {
 action show_change(before: Board, words: Text?, can_win: Bool = false) {
   restart if running
 
-  save()
+  @sitting.save()
   (@held, @hint, @inquiry, @news) = (none, none, none, words)
   (@verdicts, @latest_wave) = (judge(before).verdicts, [])
   after = judge(@hearing.board).verdicts

@@ -7,15 +7,14 @@ import ./explaining { Explanation }
 import ./grip { Grip }
 import ./verdicts { Verdict }
 
-pub fn on_opening(case: Case) -> Text {
+// A hearing that opens with filings on its record is one that was left half played.
+pub fn on_opening(case: Case, filings: Size) -> Text {
+  if filings > 0 {
+    return "The hearing is resumed, with {filings.with_noun("filing", "filings")} on the record. Nobody has moved."
+  }
+
   if not case.advice.is_empty() { return case.advice }
   "The court is in session. It can be done in {case.par().with_noun("filing", "filings")}."
-}
-
-// A hearing that opens with no filings is a fresh one.
-pub fn on_resuming(filings: Size) -> Text? {
-  if filings == 0 { return none }
-  "The hearing is resumed, with {filings.with_noun("filing", "filings")} on the record. Nobody has moved."
 }
 
 pub fn on_holding(case: Case, grip: Grip) -> Text {
