@@ -1,6 +1,7 @@
 // Overruled Again: a puzzle about appeals, and about whether a goose may own a hat.
 import icons { Icon }
 import site
+import ./activity
 import ./brief { Brief }
 import ./desk { Desk }
 import ./drawing
@@ -30,7 +31,7 @@ view Page() {
     <main key={game.listing.key()}>
       <Brief/>
       <section class="table">
-        <div class="cloth" class.asking={game.is_asking}><PlayableChart/></div>
+        <div class="cloth" class.asking={activity.is_asking}><PlayableChart/></div>
         // Above the chart, the record would push it down with each filing.
         if not drawing.is_side_by_side { <Record/> }
         <Desk/>
@@ -39,7 +40,7 @@ view Page() {
     match @open_book {
       some(:docket) => <HatStand on.close={@open_book = none}/>
       some(:rules) => <Rulebook on.close={@open_book = none}/>
-      none => if game.is_opinion_open { <Opinion/> }
+      none => if activity.is_opinion_open { <Opinion/> }
     }
   </div>
 }

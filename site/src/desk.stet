@@ -1,19 +1,20 @@
 // The clerk's desk, below the chart: what the clerk has to say, and the buttons for second
 // thoughts.
 import icons { Icon }
+import ./activity
 import ./game
 
 pub view Desk() {
   <div class="desk">
     <p class="kicker speaker">
-      if game.is_asking { <b>"Asking why"</b> } else { "The Clerk" }
+      if activity.is_asking { <b>"Asking why"</b> } else { "The Clerk" }
     </p>
     <MetCount/>
     <p class="remark" role="status">{game.remark}</p>
     <div class="tools">
       <div class="help">
         if game.is_granted {
-          <button class="brass" on.click={game.open_opinion()}>
+          <button class="brass" on.click={activity.open_opinion()}>
             <Icon name={icons.scroll_text}/>"Opinion"
           </button>
         }
@@ -23,8 +24,8 @@ pub view Desk() {
           </button>
         }
         <button
-          class.brass={game.is_asking}
-          aria-pressed={game.is_asking}
+          class.brass={activity.is_asking}
+          aria-pressed={activity.is_asking}
           on.click={game.toggle_asking()}
         >
           <Icon name={icons.message_circle_question_mark}/>"Why?"

@@ -1,5 +1,6 @@
 // Follows the pointer over the chart, and turns a drag into an appeal.
 import page
+import ./activity
 import ./drawing
 import ./game
 import ./geometry { Point }
@@ -28,7 +29,7 @@ pub live target = if @pointer is some(at) {
 // A press is aimed at the chart that the player saw. It's off once that changes, once the opinion
 // opens over it, or once the player starts or stops asking why.
 task forget_press {
-  restart on game.listing, game.hearing, game.is_opinion_open, game.is_asking
+  restart on game.listing, game.hearing, activity.is_opinion_open, activity.is_asking
 
   cancel()
 }
@@ -46,10 +47,10 @@ pub fn move(event: PointerEvent) {
   @pointer = Point { x: event.x, y: event.y }.times(drawing.layout.width() / max(event.width, 1.0))
   current = copy @press else return
   if not is_in_sight(event) { @pointer = none }
-  if game.is_asking { return }
+  if activity.is_asking { return }
   if not current.is_drag and current.start.distance_to(on_screen(event)) > slack {
     @press = Press { ..current, is_drag: true }
-    game.pick_up(current.grip)
+    activity.pick_up(current.grip)
   }
 }
 
@@ -64,7 +65,7 @@ pub fn finish(event: PointerEvent) {
 // Ends the press, as when the browser takes it over to scroll.
 pub fn cancel() {
   if @press is some(current) {
-    if current.is_drag { game.let_go() }
+    if current.is_drag { activity.let_go() }
     @is_click_due = false
   }
 

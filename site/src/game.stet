@@ -1,9 +1,9 @@
 // The case that's being played, and what the player is doing with it.
+import ./activity { Inquiry }
 import ./address
 import ./appeals { Appeal }
 import ./board { Board }
-import ./explaining { Explanation, explain }
-import ./grip { Grip }
+import ./explaining { explain }
 import ./hints { Hint, has_hint, hint_for }
 import ./listing { Listing }
 import ./record { without }
@@ -14,9 +14,6 @@ import ./verdicts { judge }
 
 const wave_time = 420ms
 
-// What the clerk is saying while the player is asking why, and what the chart shows with it.
-pub data Inquiry { words: Text, explanation: Explanation? = none }
-
 var sitting = Sitting.open(address.listing)
 
 pub live listing = @sitting.listing
@@ -25,10 +22,8 @@ pub live hearing = @sitting.hearing
 pub live can_undo = @sitting.can_undo()
 pub live can_redo = @sitting.can_redo()
 
-pub var held: Grip? = none
+// The latest hint on this position.
 pub var hint: Hint? = none
-pub var inquiry: Inquiry? = none
-pub var is_opinion_open = false
 
 // What the clerk had to say about the last thing that happened, if anything has.
 var news: Text? = none
@@ -42,22 +37,20 @@ pub var latest_wave = List<Int>()
 pub live is_granted = not show_change.running and @hearing.is_won()
 
 pub live offers_hint = has_hint(@case, @hearing)
-pub live is_asking = @inquiry is not none
 
 // These are checked after every event of every test on the page, including random play.
 tested claim show_change.running or @verdicts == judge(@hearing.board).verdicts
 tested claim @hearing.original == @case.board and @hearing.petition == @case.petition
-tested claim if @is_opinion_open { @hearing.is_won() and @held is none }
-tested claim if @held is some(:challenge(challenge)) { @hearing.board.has(challenge) }
-tested claim if @inquiry is not none { @held is none and not @is_opinion_open }
+tested claim if activity.is_opinion_open { @hearing.is_won() }
+tested claim if activity.held is some(:challenge(challenge)) { @hearing.board.has(challenge) }
 
-tested claim if @inquiry?.explanation is some(shown) {
+tested claim if activity.inquiry?.explanation is some(shown) {
   shown == explain(@hearing.board, shown.ruling) and @verdicts == judge(@hearing.board).verdicts
 }
 
-pub live remark = if @held is some(grip) {
+pub live remark = if activity.held is some(grip) {
   remarks.on_holding(@case, grip)
-} else if @inquiry is some(inquiry) {
+} else if activity.inquiry is some(inquiry) {
   inquiry.words
 } else {
   @news else remarks.on_opening(@case, @hearing.appeals.size)
@@ -71,20 +64,21 @@ task follow_address {
 
 fn open(wanted: Listing) {
   show_change.stop()
-  (@sitting, @news) = (Sitting.open(wanted), none)
+  @sitting = Sitting.open(wanted)
   (@verdicts, @latest_wave) = (judge(@hearing.board).verdicts, [])
-  (@held, @hint, @inquiry, @is_opinion_open) = (none, none, none, false)
+  leave_position(none)
 }
 
-pub fn pick_up(grip: Grip) {
-  if not @is_asking { @held = grip }
+// Whatever the player was doing, and any hint, was about a position that has now gone.
+fn leave_position(words: Text?) {
+  activity.end()
+  (@hint, @news) = (none, words)
 }
-
-pub fn let_go() { @held = none }
 
 // Puts whatever is held down on a ruling.
 pub fn put_down(target: Int) {
-  grip = replace(edit @held, none) else return
+  grip = activity.held else return
+  activity.let_go()
   if grip.appeal_against(target) is some(appeal) { file(appeal) }
 }
 
@@ -101,21 +95,23 @@ fn file(appeal: Appeal) {
 pub fn ask_for_hint() {
   if not @offers_hint { return }
   given = hint_for(@case, @hearing, is_blunt: @hint is not none)
-  (@held, @hint, @inquiry, @news) = (none, given, none, given.words)
+  activity.end()
+  (@hint, @news) = (given, given.words)
 }
 
 pub fn toggle_asking() {
-  if @is_asking { return stop_asking() }
-  (@held, @inquiry) = (none, Inquiry { words: remarks.on_asking })
+  if activity.is_asking {
+    activity.stop_asking()
+  } else {
+    activity.ask(Inquiry { words: remarks.on_asking })
+  }
 }
-
-pub fn stop_asking() { @inquiry = none }
 
 // A change that's still spreading skips to its end, so that the stamps bear the clerk out.
 pub fn ask_about(ruling: Int) {
   (@verdicts, @latest_wave) = (judge(@hearing.board).verdicts, [])
   explanation = explain(@hearing.board, ruling)
-  @inquiry = Inquiry { words: remarks.on_explaining(@case, explanation), explanation }
+  activity.ask(Inquiry { words: remarks.on_explaining(@case, explanation), explanation })
 }
 
 // Takes the filing at this position off the record.
@@ -124,7 +120,9 @@ pub fn withdraw(at: Int) {
   match without(before, at) {
     :refused(later) => {
       words = remarks.on_refused_withdrawal(at, later)
-      if @is_asking { @inquiry = Inquiry { words } } else { (@held, @news) = (none, words) }
+      if activity.is_asking { return activity.ask(Inquiry { words }) }
+      activity.let_go()
+      @news = words
     }
     :heard(left) => {
       @sitting.change_to(left)
@@ -156,7 +154,7 @@ action show_change(before: Board, words: Text?, can_win: Bool = false) {
   restart if running
 
   @sitting.save()
-  (@held, @hint, @inquiry, @news) = (none, none, none, words)
+  leave_position(words)
   (@verdicts, @latest_wave) = (judge(before).verdicts, [])
   after = judge(@hearing.board).verdicts
   for wave in waves_between(before, @hearing.board) {
@@ -173,10 +171,6 @@ action show_change(before: Board, words: Text?, can_win: Bool = false) {
   if can_win and @hearing.is_won() {
     // The goose gets a moment to enjoy it.
     await sleep(500ms)
-    open_opinion()
+    activity.open_opinion()
   }
 }
-
-pub fn open_opinion() { (@held, @inquiry, @is_opinion_open) = (none, none, true) }
-
-pub fn close_opinion() { @is_opinion_open = false }

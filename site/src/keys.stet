@@ -1,5 +1,6 @@
 // The keyboard shortcuts.
 import widgets/shortcuts { Command }
+import ./activity
 import ./game
 
 pub type Shortcut = undo | redo | hint | why | let_go
@@ -20,6 +21,6 @@ pub fn press(event: KeyEvent) {
     :redo => game.step_forward()
     :hint => game.ask_for_hint()
     :why => game.toggle_asking()
-    :let_go => if game.is_asking { game.stop_asking() } else { game.let_go() }
+    :let_go => if activity.is_asking { activity.stop_asking() } else { activity.let_go() }
   }
 }

@@ -1,6 +1,7 @@
 // The written opinion, which the court hands down once a petition is granted.
 import widgets/dialog
 import ./account { Item, account_of }
+import ./activity
 import ./board { Challenge }
 import ./chart { Arrows, Baize, Card, Pin }
 import ./drawing
@@ -29,7 +30,11 @@ pub view Opinion() {
     Window.scroll_into_view("finding-{at}")
   }
 
-  <dialog.Dialog class="opinion" aria-label="Opinion of the Court" on.close={game.close_opinion()}>
+  <dialog.Dialog
+    class="opinion"
+    aria-label="Opinion of the Court"
+    on.close={activity.close_opinion()}
+  >
     <div class="sheets">
       <article tabindex="0" autofocus on.keydown.left={move_by(-1)} on.keydown.right={move_by(1)}>
         <Heading/>
@@ -52,7 +57,7 @@ pub view Opinion() {
       <Exhibit finding={@chosen.map(at => @findings[at])}/>
     </div>
     <footer>
-      <button on.click={game.close_opinion()}>"Back to the chart"</button>
+      <button on.click={activity.close_opinion()}>"Back to the chart"</button>
       <NextCase/>
     </footer>
   </dialog.Dialog>

@@ -1,4 +1,5 @@
 // The chart that the player works on, where each card and each arrow's knob is a button.
+import ./activity
 import ./appeals { objection_to }
 import ./arrow { Arrow }
 import ./board { Challenge }
@@ -17,8 +18,8 @@ fn picked_arrows() -> List<Challenge>? {
     return [made]
   }
 
-  if game.held is some(:challenge(held)) { return [held] }
-  if game.inquiry is some(inquiry) { return inquiry.explanation?.arrows() }
+  if activity.held is some(:challenge(held)) { return [held] }
+  if activity.inquiry is some(inquiry) { return inquiry.explanation?.arrows() }
 
   // The hint's arrow mustn't pass for that of an entry which has none.
   if pointing.entry is not none { return none }
@@ -36,7 +37,7 @@ pub view PlayableChart() {
     on.pointercancel={dragging.cancel()}
     on.pointerleave={dragging.leave()}
   >
-    <div class="bare-cloth" role="presentation" on.click={game.let_go()}></div>
+    <div class="bare-cloth" role="presentation" on.click={activity.let_go()}></div>
     <Arrows lit={@lit}/>
     for ruling, card in drawing.cards key ruling {
       <Pin at={card.center}><RulingButton ruling={ruling}/></Pin>
@@ -50,15 +51,15 @@ pub view PlayableChart() {
 }
 
 view RulingButton(ruling: Int) {
-  live appeal = game.held?.appeal_against(ruling)
+  live appeal = activity.held?.appeal_against(ruling)
   live is_barred =
     @appeal is some(it) and objection_to(it, game.hearing.board, game.case.petition) is not none
 
   fn press() {
-    if game.is_asking {
+    if activity.is_asking {
       game.ask_about(ruling)
-    } else if game.held is none {
-      game.pick_up(:ruling(ruling))
+    } else if activity.held is none {
+      activity.pick_up(:ruling(ruling))
     } else {
       game.put_down(ruling)
     }
@@ -69,9 +70,9 @@ view RulingButton(ruling: Int) {
     class="plain ruling"
     class.open={@appeal is not none and not @is_barred}
     class.barred={@is_barred}
-    class.hinted={not game.is_asking and game.hint is some(hint) and hint.rulings.has(ruling)}
-    class.asked={game.inquiry?.explanation?.ruling == ruling}
-    class.faded={game.inquiry?.explanation is some(why) and not why.involves(ruling)}
+    class.hinted={not activity.is_asking and game.hint is some(hint) and hint.rulings.has(ruling)}
+    class.asked={activity.inquiry?.explanation?.ruling == ruling}
+    class.faded={activity.inquiry?.explanation is some(why) and not why.involves(ruling)}
     class.aimed={dragging.target == ruling}
     aria-label={game.case.name_of(ruling)}
     aria-description={remarks.describe(
@@ -93,9 +94,9 @@ view Knob(challenge: Challenge) {
     grip={grip}
     class="plain knob"
     class.filed={not game.case.board.has(challenge)}
-    aria-disabled={game.is_asking}
+    aria-disabled={activity.is_asking}
     aria-label="Redirect: {remarks.cite(game.case, challenge)}"
-    on.press={if game.held == grip { game.let_go() } else { game.pick_up(grip) }}
+    on.press={if activity.held == grip { activity.let_go() } else { activity.pick_up(grip) }}
   >
     <span class="tack"></span>
   </Handle>
@@ -105,7 +106,7 @@ view Knob(challenge: Challenge) {
 // until that's lifted, even outside the chart.
 view Handle(grip: Grip, on.press, children: view(), ...button) {
   <button
-    aria-pressed={game.held == grip}
+    aria-pressed={activity.held == grip}
     on.pointerdown={dragging.begin(grip, event)}
     on.pointermove={}
     on.click={if dragging.is_true_click(event) { on.press() }}
@@ -117,7 +118,7 @@ view Handle(grip: Grip, on.press, children: view(), ...button) {
 
 // The challenge that's being aimed, from the edge of its card to the pointer.
 view ArrowInHand() {
-  card = drawing.cards[game.held?.challenger() else return]
+  card = drawing.cards[activity.held?.challenger() else return]
   tip = dragging.pointer else return
 
   if card.grown(12.0).contains(tip) { return }
