@@ -6,6 +6,7 @@ import ./drawing
 import ./game
 import ./geometry { Point }
 import ./routing { Routed }
+import ./spreading
 
 // The cloth that the chart lies on. Its styles measure everything in the chart's own units.
 pub view Baize(children: view(), ...div) {
@@ -86,7 +87,7 @@ view ChallengeArrow(routed: Routed, is_faded: Bool) {
   >
     <path class="shaft" d={arrow.shaft_path()}/>
     <path class="head" d={arrow.head_path()}/>
-    if game.latest_wave.has(challenge.from) {
+    if spreading.latest_wave.has(challenge.from) {
       <path class="spark" d={arrow.shaft_path()} pathLength="1"/>
     }
   </g>
@@ -96,7 +97,7 @@ pub view Card(ruling: Int) {
   details = game.case.rulings[ruling]
   verdict = game.verdicts[ruling]
 
-  <span class="paper {verdict.name}" class.struck={game.latest_wave.has(ruling)}>
+  <span class="paper {verdict.name}" class.struck={spreading.latest_wave.has(ruling)}>
     <span class="name">{details.name}</span>
     <span class="holding">{details.holding}</span>
     <span class="foot">

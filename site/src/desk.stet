@@ -2,6 +2,7 @@
 // thoughts.
 import icons { Icon }
 import ./activity
+import ./asking
 import ./game
 
 pub view Desk() {
@@ -26,7 +27,7 @@ pub view Desk() {
         <button
           class.brass={activity.is_asking}
           aria-pressed={activity.is_asking}
-          on.click={game.toggle_asking()}
+          on.click={asking.toggle()}
         >
           <Icon name={icons.message_circle_question_mark}/>"Why?"
         </button>

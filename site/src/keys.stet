@@ -1,6 +1,7 @@
 // The keyboard shortcuts.
 import widgets/shortcuts { Command }
 import ./activity
+import ./asking
 import ./game
 
 pub type Shortcut = undo | redo | hint | why | let_go
@@ -20,7 +21,7 @@ pub fn press(event: KeyEvent) {
     :undo => game.step_back()
     :redo => game.step_forward()
     :hint => game.ask_for_hint()
-    :why => game.toggle_asking()
+    :why => asking.toggle()
     :let_go => if activity.is_asking { activity.stop_asking() } else { activity.let_go() }
   }
 }

@@ -2,6 +2,7 @@
 import ./activity
 import ./appeals { objection_to }
 import ./arrow { Arrow }
+import ./asking
 import ./board { Challenge }
 import ./chart { Arrows, Baize, Card, Pin }
 import ./dragging
@@ -57,7 +58,7 @@ view RulingButton(ruling: Int) {
 
   fn press() {
     if activity.is_asking {
-      game.ask_about(ruling)
+      asking.about(ruling)
     } else if activity.held is none {
       activity.pick_up(:ruling(ruling))
     } else {
