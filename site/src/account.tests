@@ -1,26 +1,27 @@
-import json
-import test_tabs { css, open_blank_tab, open_tab, wait }
-import ./helpers { Few, account, add, after_appeals, board_from, clerk, entries, redirect }
+import test_tabs { css, open_tab, wait }
+import ./helpers {
+  Few, account, add, after_filing, after_picks, board_from, clerk, entries, open_long_record,
+  redirect,
+}
 import ./petition { Petition }
 
-fn account_after(filings: [Appeal]) -> List<Item> {
-  var hearing = Hearing(Board.of(4, [(1, 0), (2, 1)]), Petition { requests: [] })
-  for appeal in filings { hearing.file(appeal) }
-  account_of(hearing)
+fn chain() -> Hearing {
+  Hearing(Board.of(4, [(1, 0), (2, 1)]), Petition { requests: [] })
 }
 
 fn mentions_after(filings: [Appeal]) -> List<Mention> {
-  account_after(filings).map(item => item.mention)
+  account_of(after_filing(chain(), filings)).map(item => item.mention)
 }
 
 fn cited(from: Int, to: Int) -> Mention { :cited(Challenge { from, to }) }
 
 test "each filing is measured from the board that the one before it left" {
-  items = account_after([Appeal.add(1, 2), Appeal.add(3, 2), Appeal.redirect(2, 1, 0)])
+  appeals = [Appeal.add(1, 2), Appeal.add(3, 2), Appeal.redirect(2, 1, 0)]
+  items = account_of(after_filing(chain(), appeals))
   expect items.map(item => item.is_redirect) == [false, false, true]
   expect items.map(it => (it.effect.toppled, it.effect.revived, it.effect.cast_into_doubt))
     == [(0, 0, 3), (2, 1, 0), (0, 0, 0)]
-  expect account_after([]).is_empty()
+  expect account_of(chain()).is_empty()
 }
 
 test "a challenge that was redirected away isn't cited, even if the player made it" {
@@ -39,7 +40,7 @@ test "after any appeals, the account cites just the filed challenges that are on
   picks: List<u16>,
 ) {
   opening = Hearing(board_from(pairs), Petition { requests: [] })
-  hearing = after_appeals(opening, picks[..min(picks.size, 6)])
+  hearing = after_picks(opening, picks[..min(picks.size, 6)])
   citations = account_of(hearing).filter_map(it => if it.mention is :cited(c) { c } else { none })
   expect citations == hearing.appeals.map(it => it.challenge).filter(c => hearing.board.has(c))
 }
@@ -169,11 +170,7 @@ test "the account can be read in full on a phone 320 px wide" with test_tabs {
 
 test "each of over a thousand filings has its line" with test_tabs {
   set_time_limit(120s)
-  there_and_back = [Appeal.redirect(6, 5, 4), Appeal.redirect(6, 4, 5)]
-  kept = json.encode(List.filled_by(1000, at => there_and_back[at % 2]))
-  tab = open_blank_tab()
-  tab.store(:local, "overruled-again/filings/nightcap", `{"filings":` + kept + "}")
-  tab.visit("/?case=4")
+  tab = open_long_record(1000)
   add(tab, "Goose v. Hatter", "Re Haste")
   add(tab, "Goose v. Hatter", "Re Lodgings")
   wait(6s)

@@ -1,7 +1,8 @@
-import json
-import test_tabs { BrowserTab, css, open_blank_tab, open_tab, wait }
-import ./appeals { Appeal }
-import ./helpers { add, clerk, filings, open_from_docket, picked_out, redirect, stamps_now }
+import test_tabs { BrowserTab, css, open_tab, wait }
+import ./helpers {
+  add, clerk, filings, kept_key, open_for_long_explanation, open_from_docket, picked_out, redirect,
+  stamps_now, win_over_par,
+}
 
 with test_tabs
 
@@ -55,11 +56,11 @@ test "skipping a change doesn't save it again, over another tab's later one" {
   (first, second) = (open_tab("/?case=4"), open_tab("/?case=4"))
   add(first, "Re Fees", "Re Haste")
   add(second, "Re Lodgings", "Re Bedtime")
-  kept = second.stored(:local, "overruled-again/filings/nightcap")
+  kept = second.stored(:local, kept_key(:written(4)))
   first.press("w")
   first.click("Re Fees")
   wait(6s)
-  expect first.stored(:local, "overruled-again/filings/nightcap") == kept
+  expect first.stored(:local, kept_key(:written(4))) == kept
 }
 
 test "a win's opinion opens and ends the asking, even if its change was skipped" {
@@ -125,13 +126,7 @@ fn expect_desk_in_sight(tab: BrowserTab, width: Int, height: Int) {
 test "a very long explanation can be read, and doesn't hide the card that Tab reaches next" {
   set_time_limit(120s)
   (width, height) = each((320, 568), (568, 320), (1000, 640))
-
-  // These leave every ruling undecided, and have them all challenge Re Millennium.
-  appeals = [3, 4].map(to => Appeal.add(11, to)) + List.filled_by(11, from => Appeal.add(from, 11))
-  tab = open_blank_tab()
-  tab.resize(width, height)
-  tab.store(:local, "overruled-again/filings/crown", `{"filings":` + json.encode(appeals) + "}")
-  tab.visit("/?case=10")
+  tab = open_for_long_explanation(width, height)
   tab.press("w")
   expect ask(tab, "Re Millennium").size > 280
   tab.focus("Goose v. Hatter")
@@ -146,10 +141,7 @@ test "a very long explanation can be read, and doesn't hide the card that Tab re
 test "the desk has room for all six buttons of a case that's won over par" {
   set_time_limit(120s)
   tab = open_tab("/?case=1")
-  add(tab, "Re Jack Frost", "Re Poultry")
-  add(tab, "Re Jack Frost", "Re Drizzle")
-  wait(6s)
-  tab.click("Back to the chart")
+  win_over_par(tab)
   tab.press("w")
   expect tab.count(css(".desk button")) == 6
   for width in [320, 400, 700, 1000, 1100, 1700] {

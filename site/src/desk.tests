@@ -1,20 +1,12 @@
-import json
-import test_tabs { BoundingBox, BrowserTab, css, open_blank_tab, open_tab, wait }
+import test_tabs { BoundingBox, BrowserTab, css, open_tab, wait }
 import ./appeals { Appeal }
 import ./docket { written_cases }
 import ./helpers {
-  add, clerk, entries, middle_of, open_phone, play_model_answer, press_appeal, tap_at,
+  clerk, entries, middle_of, open_for_long_explanation, open_phone, play_model_answer, press_appeal,
+  tap_at, win_over_par,
 }
 
 with test_tabs
-
-fn win_over_par(tab: BrowserTab) {
-  add(tab, "Re Jack Frost", "Re Poultry")
-  add(tab, "Re Jack Frost", "Re Drizzle")
-  wait(4s)
-  tab.click("Back to the chart")
-  wait(1s)
-}
 
 test "on a phone, two taps in one place undo a win over par, and two more restore it" {
   set_time_limit(120s)
@@ -80,13 +72,7 @@ test "Undo and Redo stay where they are, as a win is made, taken back and restor
 
 test "Undo and Redo stay where they are when a very long explanation comes and goes" {
   set_time_limit(120s)
-
-  // These leave every ruling undecided, and have them all challenge Re Millennium.
-  appeals = [3, 4].map(to => Appeal.add(11, to)) + List.filled_by(11, from => Appeal.add(from, 11))
-  tab = open_blank_tab()
-  tab.resize(each(widths), 700)
-  tab.store(:local, "overruled-again/filings/crown", `{"filings":` + json.encode(appeals) + "}")
-  tab.visit("/?case=10")
+  tab = open_for_long_explanation(each(widths), 700)
   places = undo_and_redo(tab)
   for button in ["Undo", "Redo"] {
     tab.press("w")

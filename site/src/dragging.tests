@@ -1,5 +1,5 @@
 import test_tabs { BrowserTab, open_blank_tab, css, open_tab, wait }
-import ./helpers { add, clerk, has_arrow }
+import ./helpers { add, clerk, has_arrow, middle_of }
 
 with test_tabs
 
@@ -90,8 +90,8 @@ test "a second finger calls off the first one's drag" {
 
 // Where the middle of something is, measured from the corner of what lies over it.
 fn offset_in(tab: BrowserTab, cover: Str, target: Str) -> (F64, F64) {
-  (outer, inner) = (tab.bounding_box(cover), tab.bounding_box(target))
-  (inner.x + inner.width / 2.0 - outer.x, inner.y + inner.height / 2.0 - outer.y)
+  (outer, middle) = (tab.bounding_box(cover), middle_of(tab.bounding_box(target)))
+  (middle.x - outer.x, middle.y - outer.y)
 }
 
 test "a press that began before the opinion opened can't file an appeal behind it" {
@@ -176,7 +176,7 @@ test "a drag aims at a card just when the pointer is on a part that can be seen"
   knob = knobs.first_where(it => 0.0 < it.y < desk.y - it.height) else panic("no knob is in sight")
   var seen = 0, unseen = 0
   for card in tab.bounding_boxes(css(".ruling")) {
-    (x, y) = (card.x + card.width / 2.0, card.y + card.height / 2.0)
+    Point { x, y } = middle_of(card)
 
     // A test's pointer can't leave the window.
     if not (0.0 <= y < F64(height)) { continue }

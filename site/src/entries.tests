@@ -1,7 +1,7 @@
 import test_tabs { BrowserTab, css, open_tab, wait }
 import ./helpers {
   add, clerk, entries, feathers, filings, has_arrow, middle_of, picked_out, redirect, stamps,
-  stamps_now, tap_at,
+  stamps_now, tap_at, win_over_par,
 }
 
 with test_tabs
@@ -77,10 +77,7 @@ test "a withdrawal spreads, and can win the case" {
 
 test "a withdrawal from a won case is a better win, but only if the petition is still granted" {
   tab = open_tab("/?case=1")
-  add(tab, "Re Jack Frost", "Re Poultry")
-  add(tab, "Re Jack Frost", "Re Drizzle")
-  wait(6s)
-  tab.click("Back to the chart")
+  win_over_par(tab)
   tab.click("Withdraw filing 2")
   wait(6s)
   expect not tab.is_visible("Petition granted")

@@ -2,18 +2,11 @@ import clock { FakeClock }
 import test_tabs { BrowserTab, css, open_blank_tab, open_tab, role, wait }
 import time
 import ./circuit { CircuitNumber, circuit_case }
-import ./helpers { add, entries, open_phone, play_model_answer, stamps }
+import ./helpers { add, entries, open_phone, play_model_answer, stamps, win_over_par }
 
 with test_tabs
 
 fn place(tab: BrowserTab) -> Text { tab.texts(css(".where")).join("") }
-
-fn win_first_case_in_two(tab: BrowserTab) {
-  add(tab, "Re Jack Frost", "Re Poultry")
-  add(tab, "Re Jack Frost", "Re Drizzle")
-  wait(4s)
-  tab.click("Back to the chart")
-}
 
 test "a win leads on to the next case, which starts clean" {
   tab = open_tab("/")
@@ -30,14 +23,14 @@ test "a win leads on to the next case, which starts clean" {
 
 test "the docket keeps the best win, and never a worse one" {
   tab = open_tab("/?case=1")
-  win_first_case_in_two(tab)
+  win_over_par(tab)
   tab.click("Docket")
   expect tab.texts(css(".totals")) == ["1 of 10 hats, and 2 of 30 feathers"]
   expect tab.texts(css(".won small")) == ["Par 1, your best 2"]
   tab.reload()
   play_model_answer(tab, written_cases[0])
   tab.reload()
-  win_first_case_in_two(tab)
+  win_over_par(tab)
   tab.click("Docket")
   expect tab.texts(css(".totals")) == ["1 of 10 hats, and 3 of 30 feathers"]
   expect tab.texts(css(".won small")) == ["Par 1, your best 1"]

@@ -1,8 +1,10 @@
+import json
 import test_tabs { BoundingBox, BrowserTab, css, open_blank_tab, wait }
 import ./appeals { Appeal, Hearing }
 import ./board { Board, Challenge }
 import ./cases { Case }
 import ./geometry { Line, Point }
+import ./listing { Listing }
 import ./search { open_appeals, shortest_win }
 
 // There are few enough of these that generated challenges often meet and form loops.
@@ -21,10 +23,9 @@ pub fn board_from(pairs: [(Few, Few)]) -> Board {
 
 // What every case has to be, whether it was written or generated.
 pub fn expect_fair(case: Case) {
-  var hearing = case.open_hearing()
-  expect case.par() >= 1 and shortest_win(hearing, case.par() - 1) is none
-  for appeal in case.model_answer { hearing.file(appeal) }
-  expect hearing.is_won()
+  opening = case.open_hearing()
+  expect case.par() >= 1 and shortest_win(opening, case.par() - 1) is none
+  expect after_filing(opening, case.model_answer).is_won()
 
   // The petition asks about each of its rulings once.
   expect Set.of(case.petition.requests.map(it => it.ruling)).size == case.petition.requests.size
@@ -122,8 +123,49 @@ pub fn play_model_answer(tab: BrowserTab, case: Case) {
   wait(6s)
 }
 
+// Wins case 1 in two filings, and goes back to the chart.
+pub fn win_over_par(tab: BrowserTab) {
+  add(tab, "Re Jack Frost", "Re Poultry")
+  add(tab, "Re Jack Frost", "Re Drizzle")
+  wait(4s)
+  tab.click("Back to the chart")
+  wait(1s)
+}
+
+// This and the JSON below aren't taken from keeping.stet, so that a change to either is noticed.
+pub fn kept_key(listing: Listing) -> Text { "overruled-again/filings/{listing.key()}" }
+
+// Opens a case as though an earlier visit had left these filings on its record.
+pub fn resume_with(tab: BrowserTab, listing: Listing, appeals: [Appeal]) {
+  tab.store(:local, kept_key(listing), `{"filings":` + json.encode(appeals) + "}")
+  tab.visit("/{listing.address()}")
+}
+
+// Opens case 4 with an even number of filings, which move one challenge there and back again.
+pub fn open_long_record(count: Size) -> BrowserTab {
+  there_and_back = [Appeal.redirect(6, 5, 4), Appeal.redirect(6, 4, 5)]
+  tab = open_blank_tab()
+  resume_with(tab, :written(4), List.filled_by(count, at => there_and_back[at % 2]))
+  tab
+}
+
+// Opens case 10 with every ruling undecided, and all the others challenging Re Millennium.
+pub fn open_for_long_explanation(width: Int, height: Int) -> BrowserTab {
+  appeals = [3, 4].map(to => Appeal.add(11, to)) + List.filled_by(11, from => Appeal.add(from, 11))
+  tab = open_blank_tab()
+  tab.resize(width, height)
+  resume_with(tab, :written(10), appeals)
+  tab
+}
+
+// Fails with the clerk's Objection if one of them is refused.
+pub fn after_filing(take hearing: Hearing, appeals: [Appeal]) -> Hearing {
+  for appeal in appeals { hearing.file(appeal) }
+  hearing
+}
+
 // Files an appeal for each of the picks, which choose among those that the clerk would accept.
-pub fn after_appeals(take hearing: Hearing, picks: [u16]) -> Hearing {
+pub fn after_picks(take hearing: Hearing, picks: [u16]) -> Hearing {
   for pick in picks {
     choices = open_appeals(hearing)
     if choices.is_empty() { break }

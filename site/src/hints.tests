@@ -2,7 +2,7 @@ import random
 import test_tabs { css, open_blank_tab, open_tab, wait }
 import ./circuit { circuit_case }
 import ./docket { written_cases }
-import ./helpers { add, after_appeals, clerk, feathers, filings, picked_out, redirect }
+import ./helpers { add, after_filing, after_picks, clerk, feathers, filings, picked_out, redirect }
 import ./record { without }
 import ./search { open_appeals }
 
@@ -102,11 +102,8 @@ test "the clerk counts only withdrawals that are allowed in their turn" with tes
 
 test "the clerk doesn't mention a win that's more than two filings away" {
   case = written_cases[9]
-  var hearing = case.open_hearing()
-  for appeal in [Appeal.redirect(5, 3, 4), Appeal.redirect(5, 4, 3), case.model_answer[0]] {
-    hearing.file(appeal)
-  }
-
+  appeals = [Appeal.redirect(5, 3, 4), Appeal.redirect(5, 4, 3), case.model_answer[0]]
+  hearing = after_filing(case.open_hearing(), appeals)
   expect shortest_win(hearing, 3)?.size == 3
   expect hint_for(case, hearing, is_blunt: false).words
     == "Par needs 2 withdrawals. Ask again, and I'll be blunt."
@@ -157,7 +154,7 @@ test "whatever the first appeal, the clerk's words lead to a win at par or say t
   var led_to_a_win = 0, too_late = 0
   for case in written_cases[3..9] + [circuit_case(2), circuit_case(7)] {
     for at, first in open_appeals(case.open_hearing()) {
-      var hearing = after_appeals(case.open_hearing(), [u16(at)])
+      var hearing = after_picks(case.open_hearing(), [u16(at)])
       if hint_for(case, hearing, is_blunt: false).words.starts_with("Par needs 1 withdrawal.") {
         expect not case.model_answer.has(first)
         too_late += 1

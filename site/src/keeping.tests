@@ -2,8 +2,8 @@ import test_tabs { BrowserTab, css, open_blank_tab, open_tab, role, wait }
 import ./circuit { circuit_case }
 import ./docket { written_cases }
 import ./helpers {
-  add, clerk, filings, has_arrow, open_from_docket, play_model_answer, press_appeal, redirect,
-  stamps, stamps_now,
+  add, clerk, filings, has_arrow, open_from_docket, open_long_record, play_model_answer,
+  press_appeal, redirect, stamps, stamps_now,
 }
 
 with test_tabs
@@ -224,11 +224,7 @@ test "of two tabs on one case, the later change is kept, whatever the other does
 
 test "Undo reaches the opening board from over a thousand kept filings" {
   set_time_limit(120s)
-  there_and_back = [Appeal.redirect(6, 5, 4), Appeal.redirect(6, 4, 5)]
-  kept = Kept { filings: List.filled_by(1002, at => there_and_back[at % 2]) }
-  tab = open_blank_tab()
-  tab.store(:local, nightcap_key, json.encode(kept))
-  tab.visit("/?case=4")
+  tab = open_long_record(1002)
   expect filings(tab) == "1002"
   tab.focus("Undo")
   for _ in 0..1002 { tab.press("enter") }

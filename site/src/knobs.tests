@@ -1,7 +1,6 @@
-import json
 import random
 import test_tabs { BrowserTab, css, wait }
-import ./helpers { after_appeals, clerk, entries, middle_of, open_phone, tap_at }
+import ./helpers { after_picks, clerk, entries, middle_of, open_phone, resume_with, tap_at }
 import ./listing { Listing, written_listings }
 
 with test_tabs
@@ -40,15 +39,13 @@ fn open_crowded(tab: BrowserTab, listing: Listing, seed: Int) -> List<Text> {
   case = listing.to_case()
   var rng = random.new(u64(seed)), hearing = case.open_hearing()
   for _ in 0..8 {
-    next = after_appeals(hearing, [u16(rng.below(60_000))])
+    next = after_picks(hearing, [u16(rng.below(60_000))])
 
     // A case that's left won would open fresh.
     if not next.is_won() { hearing = next }
   }
 
-  kept = `{"filings":` + json.encode(hearing.appeals) + "}"
-  tab.store(:local, "overruled-again/filings/{listing.key()}", kept)
-  tab.visit("/{listing.address()}")
+  resume_with(tab, listing, hearing.appeals)
   expect entries(tab).size == hearing.appeals.size
   hearing.board.challenges
     .filter(it => not case.petition.seals(it.to))

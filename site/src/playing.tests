@@ -9,7 +9,7 @@ import ./cases { Case }
 import ./circuit { CircuitNumber }
 import ./docket { written_cases }
 import ./explaining { explain }
-import ./helpers { account, clerk, entries, has_arrow, picked_out, press_appeal }
+import ./helpers { account, add, clerk, entries, has_arrow, picked_out, press_appeal }
 import ./listing { Listing, written_listings }
 import ./reasoning { reason }
 import ./search { open_appeals, shortest_win }

@@ -1,5 +1,5 @@
 import random
-import ./helpers { Few, after_appeals, board_from }
+import ./helpers { Few, after_picks, board_from }
 import ./petition { Petition, Request }
 import ./search { open_appeals }
 
@@ -39,7 +39,7 @@ test "after any appeals, the reasoning has just the findings that the petition r
   picks: List<u16>,
 ) {
   petition = Petition { requests: asked.map(ruling => Request { ruling, verdict: :stands }) }
-  hearing = after_appeals(Hearing(board_from(pairs), petition), picks[..min(picks.size, 6)])
+  hearing = after_picks(Hearing(board_from(pairs), petition), picks[..min(picks.size, 6)])
   findings = reason(hearing)
   var relevant = Set.of(asked.map(ruling => Int(ruling)))
   for _ in findings {

@@ -1,9 +1,9 @@
 import ./docket { written_cases }
-import ./helpers { after_appeals }
+import ./helpers { after_picks }
 
 test "a game that isn't won is resumed just as it was left" (picks: List<u16>) {
   case = written_cases[each(0, 3, 7, 9)]
-  left = after_appeals(case.open_hearing(), picks)
+  left = after_picks(case.open_hearing(), picks)
   expect resume(case.board, case.petition, left.appeals)
     == if left.is_won() { case.open_hearing() } else { left }
 }

@@ -1,23 +1,20 @@
 import ./appeals { Appeal }
 import ./docket { written_cases }
-import ./helpers { after_appeals }
+import ./helpers { after_filing, after_picks }
 import ./search { shortest_win }
-
-fn after(case: Case, filings: [Appeal]) -> Hearing {
-  var hearing = case.open_hearing()
-  for appeal in filings { hearing.file(appeal) }
-  hearing
-}
 
 test "the way back keeps a good filing that came after a bad one" {
   case = written_cases[4]
-  retreat = way_back(case, after(case, [Appeal.add(2, 3), case.model_answer[0]]))
+  hearing = after_filing(case.open_hearing(), [Appeal.add(2, 3), case.model_answer[0]])
+  retreat = way_back(case, hearing)
   expect (retreat.first, retreat.withdrawals) == (0, 1)
 }
 
 test "of two bad filings, the way back begins with the later" {
   case = written_cases[4]
-  retreat = way_back(case, after(case, [Appeal.add(2, 3), Appeal.add(3, 7), case.model_answer[0]]))
+  hearing =
+    after_filing(case.open_hearing(), [Appeal.add(2, 3), Appeal.add(3, 7), case.model_answer[0]])
+  retreat = way_back(case, hearing)
   expect (retreat.first, retreat.withdrawals) == (1, 2)
 }
 
@@ -25,13 +22,14 @@ test "of two bad filings, the way back begins with the later" {
 test "a good filing has to go too, if the bad ones can't be withdrawn from under it" {
   case = written_cases[1]
   there_and_back = [Appeal.redirect(5, 3, 2), Appeal.redirect(5, 2, 3)]
-  retreat = way_back(case, after(case, there_and_back + case.model_answer))
+  hearing = after_filing(case.open_hearing(), there_and_back + case.model_answer)
+  retreat = way_back(case, hearing)
   expect (retreat.first, retreat.withdrawals) == (2, 3)
 }
 
 // Takes no short cuts: it tries the withdrawals in every order, and files what's left each time.
 fn gets_back_slowly(case: Case, filings: [Appeal], withdrawals: Int) -> Bool {
-  hearing = after(case, filings) catch _ { return false }
+  hearing = after_filing(case.open_hearing(), filings) catch _ { return false }
   if withdrawals > 0 { return latest_start(case, filings, withdrawals) is not none }
   filings.size <= case.par() and shortest_win(hearing, case.par() - filings.size) is not none
 }
@@ -47,11 +45,11 @@ fn latest_start(case: Case, filings: [Appeal], withdrawals: Int) -> Int? {
 test "the way back agrees with trying every order" (pick: u8, early: List<u16>, late: List<u16>) {
   set_time_limit(120s)
   case = written_cases[pick % 7]
-  var hearing = after_appeals(case.open_hearing(), early[..early.size % 4])
+  var hearing = after_picks(case.open_hearing(), early[..early.size % 4])
 
   // A stray filing may have got in the way of this good one.
   hearing.file(case.model_answer[0]) catch _ {}
-  hearing = after_appeals(hearing, late[..late.size % 3])
+  hearing = after_picks(hearing, late[..late.size % 3])
   expect can_make_par(case, hearing) == gets_back_slowly(case, hearing.appeals, 0)
   if can_make_par(case, hearing) { return }
   retreat = way_back(case, hearing)

@@ -3,7 +3,7 @@ import ./appeals { Hearing }
 import ./cases { Case }
 import ./circuit { circuit_case }
 import ./docket { written_cases }
-import ./helpers { after_appeals, corners_of, gap_to }
+import ./helpers { after_filing, after_picks, corners_of, gap_to }
 import ./knobs { place_knobs }
 import ./search { open_appeals }
 
@@ -146,7 +146,7 @@ test "in every written case, knobs are clear of other arrows at each step of the
 fn after_each_new_challenge(case: Case) -> List<Hearing> {
   var hearings = List<Hearing>()
   for at, appeal in open_appeals(case.open_hearing()) {
-    if appeal.instead_of is none { hearings.push(after_appeals(case.open_hearing(), [u16(at)])) }
+    if appeal.instead_of is none { hearings.push(after_picks(case.open_hearing(), [u16(at)])) }
   }
 
   hearings
@@ -165,8 +165,7 @@ test "circuit cases have clear charts when they open, and once they're won" {
   set_time_limit(120s)
   for number in 1..=60 {
     case = circuit_case(number)
-    var won = case.open_hearing()
-    for appeal in case.model_answer { won.file(appeal) }
+    won = after_filing(case.open_hearing(), case.model_answer)
     for layout in Layout.all { expect_clear_chart(layout, case, [case.open_hearing(), won]) }
   }
 }
@@ -177,7 +176,7 @@ test "the chart stays clear through a dozen stray appeals" {
   for case in written_cases + List.filled_by(60, at => circuit_case(at + 1)) {
     var picks = List<u16>()
     for _ in 0..12 { picks.push(u16(rng.below(60_000))) }
-    hearings = [4, 8, 12].map(count => after_appeals(case.open_hearing(), picks[..count]))
+    hearings = [4, 8, 12].map(count => after_picks(case.open_hearing(), picks[..count]))
     for layout in Layout.all { expect_clear_chart(layout, case, hearings) }
   }
 }

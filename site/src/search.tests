@@ -1,7 +1,7 @@
 import ./board { Board }
 import ./circuit { circuit_case }
 import ./docket { written_cases }
-import ./helpers { Few, after_appeals, board_from }
+import ./helpers { Few, after_filing, after_picks, board_from }
 import ./petition { Request }
 import ./verdicts { Verdict }
 
@@ -64,9 +64,8 @@ test "the search agrees with trying everything" (pairs: List<(Few, Few)>, wanted
 test "the search agrees with trying everything in the middle of the largest cases" {
   set_time_limit(120s)
   case = if each(true, false) { written_cases[9] } else { circuit_case(7) }
-  var on_course = case.open_hearing()
-  for appeal in case.model_answer[2..] { on_course.file(appeal) }
-  var hearing = after_appeals(on_course, each(List<u16>(), [40], [1234]))
+  on_course = after_filing(case.open_hearing(), case.model_answer[2..])
+  var hearing = after_picks(on_course, each(List<u16>(), [40], [1234]))
   win = shortest_win(hearing, 2) else {
     expect not can_win_slowly(hearing, 2)
     return

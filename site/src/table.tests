@@ -1,12 +1,11 @@
-import json
 import test_tabs { BoundingBox, BrowserTab, css, open_blank_tab, open_tab, wait }
 import ./appeals { Appeal }
 import ./circuit { circuit_case }
 import ./docket { written_cases }
 import ./geometry { Point }
 import ./helpers {
-  add, clerk, corners_of, filings, gap_to, has_arrow, play_model_answer, press_appeal, redirect,
-  stamps,
+  add, clerk, corners_of, filings, gap_to, has_arrow, middle_of, play_model_answer, press_appeal,
+  redirect, resume_with, stamps,
 }
 import ./layout { Layout }
 import ./search { open_appeals }
@@ -148,7 +147,7 @@ test "on a phone, a new knob doesn't cover the middle of an old one" {
   expect has_arrow(tab, case.name_of(4), case.name_of(3))
   knobs = tab.bounding_boxes(css(".knob"))
   for knob in knobs {
-    (x, y) = (knob.x + knob.width / 2.0, knob.y + knob.height / 2.0)
+    Point { x, y } = middle_of(knob)
     expect knobs.count(other => other.overlaps(BoundingBox { x, y, width: 0.1, height: 0.1 })) == 1
   }
 }
@@ -176,7 +175,7 @@ test "in case 10, the arrow to Re Millennium doesn't touch the knob that it pass
   play_model_answer(tab, written_cases[9])
   tab.click("Back to the chart")
   knob = tab.bounding_box("Redirect: Re Everything challenges Re Re Error")
-  middle = Point { x: knob.x + knob.width / 2.0, y: knob.y + knob.height / 2.0 }
+  middle = middle_of(knob)
   expect gap_to(shaft_on_screen(tab, "Re Everything → Re Re Error"), middle) < 1.0
 
   // The arrow is 4 pixels wide, and has to miss the whole button.
@@ -189,8 +188,7 @@ test "on a phone, a knob that slides to the chart's edge doesn't make the page s
   adds = open_appeals(case.open_hearing()).filter(appeal => appeal.instead_of is none)
   tab = open_blank_tab()
   tab.resize(390, 760)
-  tab.store(:local, "overruled-again/filings/crown", `{"filings":` + json.encode(adds) + "}")
-  tab.visit("/?case=10")
+  resume_with(tab, :written(10), adds)
   expect tab.bounding_boxes(css(".knob")).any(knob => knob.x + knob.width > 391.0)
   expect tab.bounding_boxes(css(".tack"))
     .all(tack => tack.x >= 0.0 and tack.x + tack.width <= 390.0)
