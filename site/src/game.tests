@@ -1,4 +1,4 @@
-import test_tabs { css, open_tab, wait }
+import test_tabs { css, open_tab, role, wait }
 import ./helpers { add, clerk, open_from_docket, redirect, stamps, stamps_now }
 
 with test_tabs
@@ -95,4 +95,14 @@ test "what the clerk says while the player is asking why goes with the asking" {
   expect clerk(tab).contains("can't be withdrawn")
   tab.press("escape")
   expect clerk(tab) == filed
+}
+
+test "leaving a case in the middle of things leaves nothing behind" {
+  tab = open_tab("/?case=10")
+  add(tab, "Re Turnip", "Re Millennium")
+  tab.click("Re Millennium")
+  tab.click("Docket")
+  tab.click(css(".peg", showing: "Bowler"))
+  expect stamps(tab) == "Fallen Stands Fallen Stands Stands"
+  expect tab.count(css("[aria-pressed=true]")) == 0 and not tab.is_visible(role(:dialog))
 }

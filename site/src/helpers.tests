@@ -71,6 +71,8 @@ pub fn redirect(tab: BrowserTab, from: Str, instead_of: Str, to: Str) {
   tab.click(to)
 }
 
+pub fn case_shown(tab: BrowserTab) -> Text { tab.texts(css(".where")).join("") }
+
 pub fn clerk(tab: BrowserTab) -> Text { tab.texts(css(".remark")).join("") }
 
 pub fn filings(tab: BrowserTab) -> Text { tab.texts(css(".tally dd"))[0] }
