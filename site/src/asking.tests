@@ -1,7 +1,7 @@
 import test_tabs { BrowserTab, css, open_tab, wait }
 import ./helpers {
-  add, clerk, filings, kept_key, open_for_long_explanation, open_from_docket, picked_out, redirect,
-  stamps_now, win_over_par,
+  add, clerk, expect_desk_in_sight, filings, kept_key, open_for_long_explanation, open_from_docket,
+  picked_out, redirect, stamps_now,
 }
 
 with test_tabs
@@ -112,17 +112,6 @@ test "an undecided ruling is traced to its loop, on the smallest phone" {
   expect_desk_in_sight(tab, 320, 568)
 }
 
-fn expect_desk_in_sight(tab: BrowserTab, width: Int, height: Int) {
-  boxes = tab.bounding_boxes(css(".speaker b, .met-count, .remark, .desk button"))
-  for box in boxes {
-    expect boxes.count(other => other.overlaps(box)) == 1
-    expect box.x >= 0.0 and box.x + box.width <= F64(width)
-    expect box.y >= 0.0 and box.y + box.height <= F64(height)
-  }
-
-  expect not tab.overflows_horizontally(css("html, .remark, .desk button"))
-}
-
 test "a very long explanation can be read, and doesn't hide the card that Tab reaches next" {
   set_time_limit(120s)
   (width, height) = each((320, 568), (568, 320), (1000, 640))
@@ -135,18 +124,6 @@ test "a very long explanation can be read, and doesn't hide the card that Tab re
     wait(1s)
     expect not tab.bounding_box(css(".chart :focus")).overlaps(tab.bounding_box(css(".desk")))
     expect_desk_in_sight(tab, width, height)
-  }
-}
-
-test "the desk has room for all six buttons of a case that's won over par" {
-  set_time_limit(120s)
-  tab = open_tab("/?case=1")
-  win_over_par(tab)
-  tab.press("w")
-  expect tab.count(css(".desk button")) == 6
-  for width in [320, 400, 700, 1000, 1100, 1700] {
-    tab.resize(width, 640)
-    expect_desk_in_sight(tab, width, 640)
   }
 }
 

@@ -2,8 +2,8 @@ import test_tabs { BoundingBox, BrowserTab, css, open_tab, wait }
 import ./appeals { Appeal }
 import ./docket { written_cases }
 import ./helpers {
-  clerk, entries, middle_of, open_for_long_explanation, open_phone, play_model_answer, press_appeal,
-  tap_at, win_over_par,
+  clerk, entries, expect_desk_in_sight, middle_of, open_for_long_explanation, open_phone,
+  play_model_answer, press_appeal, tap_at, win_over_par,
 }
 
 with test_tabs
@@ -81,5 +81,17 @@ test "Undo and Redo stay where they are when a very long explanation comes and g
     expect_in_place(tab, places)
     tab.press_in(button, "enter")
     expect_in_place(tab, places)
+  }
+}
+
+test "the desk has room for all six buttons of a case that's won over par" {
+  set_time_limit(120s)
+  tab = open_tab("/?case=1")
+  win_over_par(tab)
+  tab.press("w")
+  expect tab.count(css(".desk button")) == 6
+  for width in [320, 400, 700, 1000, 1100, 1700] {
+    tab.resize(width, 640)
+    expect_desk_in_sight(tab, width, 640)
   }
 }

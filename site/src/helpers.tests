@@ -1,9 +1,10 @@
 import json
 import test_tabs { BoundingBox, BrowserTab, css, open_blank_tab, wait }
 import ./appeals { Appeal, Hearing }
+import ./arrow { Arrow }
 import ./board { Board, Challenge }
 import ./cases { Case }
-import ./geometry { Line, Point }
+import ./geometry { Area, Line, Point }
 import ./listing { Listing }
 import ./search { open_appeals, shortest_win }
 
@@ -112,6 +113,18 @@ pub fn tap_at(tab: BrowserTab, area: Str, place: Point) {
   tab.finger_up()
 }
 
+// Nothing on the desk overlaps anything else there, or leaves the window.
+pub fn expect_desk_in_sight(tab: BrowserTab, width: Int, height: Int) {
+  boxes = tab.bounding_boxes(css(".speaker b, .met-count, .remark, .desk button"))
+  for box in boxes {
+    expect boxes.count(other => other.overlaps(box)) == 1
+    expect box.x >= 0.0 and box.x + box.width <= F64(width)
+    expect box.y >= 0.0 and box.y + box.height <= F64(height)
+  }
+
+  expect not tab.overflows_horizontally(css("html, .remark, .desk button"))
+}
+
 // This uses only the keyboard.
 pub fn press_appeal(tab: BrowserTab, case: Case, appeal: Appeal) {
   from = case.name_of(appeal.challenge.from)
@@ -175,6 +188,16 @@ pub fn after_picks(take hearing: Hearing, picks: [u16]) -> Hearing {
   }
 
   hearing
+}
+
+// The arrow joins its own two cards, and passes under none.
+pub fn expect_clear_way(arrow: Arrow, challenge: Challenge, cards: [Area]) {
+  expect cards[challenge.from].grown(8.0).contains(arrow.points[0])
+  expect cards[challenge.to].grown(8.0).contains(arrow.tip())
+  for at in 1..arrow.points.size {
+    piece = Line { from: arrow.points[at - 1], to: arrow.points[at] }
+    expect not cards.any(card => card.is_hit_by(piece))
+  }
 }
 
 // Reads an SVG path of straight lines.

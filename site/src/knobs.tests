@@ -1,103 +1,147 @@
 import random
-import test_tabs { BrowserTab, css, wait }
-import ./helpers { after_picks, clerk, entries, middle_of, open_phone, resume_with, tap_at }
-import ./listing { Listing, written_listings }
+import ./appeals { Hearing }
+import ./arrow { Arrow }
+import ./cases { Case }
+import ./circuit { circuit_case }
+import ./docket { written_cases }
+import ./helpers { after_filing, after_picks, corners_of, expect_clear_way, gap_to }
+import ./layout { Layout }
+import ./routing { Router }
+import ./search { open_appeals }
 
-with test_tabs
-
-// Case 7, with a blue knob close beside a brass one.
-fn open_two_close_knobs(width: Int) -> BrowserTab {
-  tab = open_phone("/?case=7", width, 700)
-  for ruling in ["Re Cake", "Re Eggs"] { tab.tap(ruling) }
-  wait(6s)
-  tab
-}
-
-test "on a phone, a tap on a brass knob takes its challenge, though a blue one is close by" {
-  set_time_limit(120s)
-  tab = open_two_close_knobs(each(320, 360, 390))
-  knob = tab.bounding_box("Redirect: Re Hatching challenges Re Birthdays")
-  slip = each(Point { x: 0.0, y: 0.0 }, Point { x: -2.0, y: 2.0 })
-  tap_at(tab, css(".chart"), middle_of(knob).plus(slip))
-  expect clerk(tab) == "Which ruling shall Re Hatching challenge instead of Re Birthdays?"
-  tab.tap("Re Legs")
-  expect entries(tab) == [
-    "1. Re Cake challenges Re Eggs",
-    "2. Re Hatching challenges Re Legs instead of Re Birthdays",
-  ]
-}
-
-test "on a phone, a tap on that blue knob takes its own challenge" {
-  set_time_limit(120s)
-  tab = open_two_close_knobs(each(320, 360, 390))
-  tap_at(tab, css(".chart"), middle_of(tab.bounding_box(css(".knob.filed"))))
-  expect clerk(tab) == "Which ruling shall Re Cake challenge instead of Re Eggs?"
-}
-
-// Opens a case with some stray filings on its record, and gives the label of each knob.
-fn open_crowded(tab: BrowserTab, listing: Listing, seed: Int) -> List<Text> {
-  case = listing.to_case()
-  var rng = random.new(u64(seed)), hearing = case.open_hearing()
-  for _ in 0..8 {
-    next = after_picks(hearing, [u16(rng.below(60_000))])
-
-    // A case that's left won would open fresh.
-    if not next.is_won() { hearing = next }
-  }
-
-  resume_with(tab, listing, hearing.appeals)
-  expect entries(tab).size == hearing.appeals.size
-  hearing.board.challenges
-    .filter(it => not case.petition.seals(it.to))
-    .map(it => "Redirect: {case.name_of(it.from)} challenges {case.name_of(it.to)}")
-}
-
-// Taps this far from the middle of a knob, and then drags from there with the mouse.
-fn expect_taken_from(tab: BrowserTab, knob: Str, offset: Point) {
-  (chart, held) = (css(".chart"), css(".chart [aria-pressed=true]"))
-  box = tab.bounding_box(chart)
-  place = middle_of(tab.bounding_box(knob)).plus(offset).minus(Point { x: box.x, y: box.y })
-  tab.finger_down(chart, place.x, place.y)
-  tab.finger_up()
-  expect tab.count(held) == 1 and tab.name_of(held) == knob
-  tab.press("escape")
-  tab.point_at(chart, place.x, place.y)
-  tab.pointer_down()
-  tab.point_at(chart, place.x, place.y + 30.0)
-  expect tab.count(held) == 1 and tab.name_of(held) == knob
-  tab.press("escape")
-  tab.pointer_up()
-}
-
-test "a knob is taken from its middle, and from the very edge that faces each neighbor" {
-  set_time_limit(120s)
-  width = each(320, 360, 412, 700)
-  tab = open_phone("/", width, 700)
-  var neighbors = 0
-  for at, listing in written_listings() + [Listing.circuit(54), :circuit(20270109)] {
-    labels = open_crowded(tab, listing, width + at)
-    radius = tab.bounding_boxes(css(".tack"))[0].width / 2.0
-    middles = labels.map(label => middle_of(tab.bounding_box(label)))
-    for own, middle in middles {
-      // From any farther off, a neighbor's button can't reach it.
-      close = middles.filter(other => 0.0 < other.distance_to(middle) < 20.0 + radius)
-      if close.is_empty() { continue }
-      neighbors += close.size
-      expect_taken_from(tab, labels[own], Point { x: 0.0, y: 0.0 })
-      for other in close {
-        edge = other.minus(middle).times(radius / other.distance_to(middle))
-        expect_taken_from(tab, labels[own], edge)
+test "no two knobs overlap, even once a case is won" {
+  for layout in Layout.all {
+    for case in written_cases {
+      var router = Router(layout, layout.cards(case.rulings))
+      made = case.model_answer.map(appeal => appeal.challenge)
+      var knobs = List<Point>()
+      for challenge in case.board.challenges + made {
+        knob = router.route(challenge).knob()
+        expect knobs.all(other => other.distance_to(knob) > 30.0)
+        knobs.push(knob)
       }
     }
   }
-
-  expect neighbors > 0
 }
 
-test "a knob with nothing near it is taken from 12 px away, on any side" {
+// Routes a board as the page does, with the case's own challenges first, and checks every arrow.
+fn expect_clear_chart(layout: Layout, case: Case, hearings: [Hearing]) {
+  cards = layout.cards(case.rulings)
+  var opening = Router(layout, cards)
+  original = opening.route_all(case.board.challenges)
+  for hearing in hearings {
+    var router = copy opening, usual_places = List<Point>()
+    kept = original.filter(routed => hearing.board.has(routed.challenge))
+    arrows = kept + router.route_all(hearing.new_challenges())
+    for routed in arrows {
+      expect_clear_way(routed.arrow, routed.challenge, cards)
+      usual_places.push(routed.arrow.knob())
+    }
+
+    knobs = place_knobs(arrows, case.petition, cards)
+    expect arrows.all(it => knobs.has(it.challenge) != case.petition.seals(it.challenge.to))
+    expect_within_reach(usual_places, layout, cards)
+    expect_within_reach(knobs.values(), layout, cards)
+    expect_clear_knobs(knobs, arrows, cards)
+  }
+}
+
+fn expect_within_reach(knobs: [Point], layout: Layout, cards: [Area]) {
+  for at, knob in knobs {
+    expect not cards.any(card => card.contains(knob))
+    expect 0.0 < knob.x < layout.width() and 0.0 < knob.y < layout.height()
+    expect knobs[..at].all(other => other.distance_to(knob) > 30.0)
+  }
+}
+
+// A knob is on its own arrow. If another arrow comes within its button, then no free place on its
+// own is any clearer, give or take the steps in which places are tried.
+fn expect_clear_knobs(knobs: Map<Challenge, Point>, arrows: [Routed], cards: [Area]) {
+  drawn = arrows.flat_map(it => {
+    [it.arrow.shaft_path(), it.arrow.head_path()].map(path => (it.challenge, corners_of(path)))
+  })
+
+  for routed in arrows {
+    knob = knobs.get(routed.challenge) else continue
+    expect gap_to(routed.arrow.points, knob) < 0.1
+    gap = gap_to_others(drawn, routed.challenge, knob)
+    if gap > 20.25 { continue }
+    for place in places_behind_head(routed.arrow) {
+      is_free = knobs.all((other, at) => other == routed.challenge or at.distance_to(place) > 38.0)
+        and not cards.any(card => card.grown(13.0).contains(place))
+      if is_free {
+        expect gap_to_others(drawn, routed.challenge, place) < gap + 2.0
+      }
+    }
+  }
+}
+
+fn gap_to_others(drawn: [(Challenge, List<Point>)], own: Challenge, point: Point) -> F64 {
+  var gap = F64.infinity()
+  for (challenge, corners) in drawn {
+    if challenge != own { gap = min(gap, gap_to(corners, point)) }
+  }
+
+  gap
+}
+
+fn places_behind_head(arrow: Arrow) -> List<Point> {
+  var places = List<Point>()
+  for at in 1..arrow.points.size {
+    for step in 0..=50 {
+      places.push(arrow.points[at - 1].toward(arrow.points[at], F64(step) / 50.0))
+    }
+  }
+
+  places.filter(place => place.distance_to(arrow.tip()) >= 25.0)
+}
+
+test "in every written case, knobs are clear of other arrows at each step of the model answer" {
+  for case in written_cases {
+    var hearing = case.open_hearing(), hearings: List<Hearing> = [case.open_hearing()]
+    for appeal in case.model_answer {
+      hearing.file(appeal)
+      hearings.push(hearing)
+    }
+
+    for layout in Layout.all { expect_clear_chart(layout, case, hearings) }
+  }
+}
+
+fn after_each_new_challenge(case: Case) -> List<Hearing> {
+  var hearings = List<Hearing>()
+  for at, appeal in open_appeals(case.open_hearing()) {
+    if appeal.instead_of is none { hearings.push(after_picks(case.open_hearing(), [u16(at)])) }
+  }
+
+  hearings
+}
+
+// On a phone, one appeal in each of the last three used to put a knob on top of another.
+test "on the circuit, any first appeal has a clear way and a knob of its own" {
   set_time_limit(120s)
-  tab = open_phone("/?case=1", each(320, 390, 768, 1440), 900)
-  for (x, y) in [(12.0, 0.0), (-12.0, 0.0), (0.0, 12.0), (0.0, -12.0)] {
-    expect_taken_from(tab, "Redirect: Crumb v. Crown challenges Re Poultry", Point { x, y })
+  case = circuit_case(each(1, 2, 3, 4, 20270108, 54, 55, 1683))
+  for layout in Layout.all {
+    expect_clear_chart(layout, case, after_each_new_challenge(case))
+  }
+}
+
+test "circuit cases have clear charts when they open, and once they're won" {
+  set_time_limit(120s)
+  for number in 1..=60 {
+    case = circuit_case(number)
+    won = after_filing(case.open_hearing(), case.model_answer)
+    for layout in Layout.all { expect_clear_chart(layout, case, [case.open_hearing(), won]) }
+  }
+}
+
+test "the chart stays clear through a dozen stray appeals" {
+  set_time_limit(120s)
+  var rng = random.new(1)
+  for case in written_cases + List.filled_by(60, at => circuit_case(at + 1)) {
+    var picks = List<u16>()
+    for _ in 0..12 { picks.push(u16(rng.below(60_000))) }
+    hearings = [4, 8, 12].map(count => after_picks(case.open_hearing(), picks[..count]))
+    for layout in Layout.all { expect_clear_chart(layout, case, hearings) }
   }
 }
