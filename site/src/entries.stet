@@ -9,7 +9,7 @@ pub view Record() {
   task reveal_hinted {
     restart on game.hint
 
-    if game.hint?.filing is some(at) { Window.scroll_into_view("filing-{at}") }
+    if game.hint?.filing() is some(at) { Window.scroll_into_view("filing-{at}") }
   }
 
   <section id="record" class="record" tabindex="-1" aria-label="The record">
@@ -40,7 +40,7 @@ view Entry(at: Int, appeal: Appeal) {
   <li
     id="filing-{at}"
     tabindex="-1"
-    class.hinted={game.hint?.filing == at}
+    class.hinted={game.hint?.filing() == at}
     class.chosen={pointing.entry == at}
     on.pointermove={pointing.hover(at)}
     on.pointerleave={pointing.leave()}

@@ -110,7 +110,7 @@ pub fn ask_for_hint() {
   if not @offers_hint { return }
   given = hint_for(@case, @hearing, is_blunt: @hint is not none)
   activity.end()
-  (@hint, @news) = (given, given.words)
+  (@hint, @news) = (given, remarks.on_hint(@case, @hearing, given))
 }
 
 // A refusal changes nothing, so it ends neither a hint nor the asking.

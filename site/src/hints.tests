@@ -4,7 +4,12 @@ import ./circuit { circuit_case }
 import ./docket { written_cases }
 import ./helpers { add, after_filing, after_picks, clerk, feathers, filings, picked_out, redirect }
 import ./record { without }
+import ./remarks
 import ./search { open_appeals }
+
+fn words_of_hint(case: Case, hearing: Hearing, is_blunt: Bool) -> Text {
+  remarks.on_hint(case, hearing, hint_for(case, hearing, is_blunt))
+}
 
 test "following the hints wins every case at par" {
   for case in written_cases {
@@ -105,7 +110,7 @@ test "the clerk doesn't mention a win that's more than two filings away" {
   appeals = [Appeal.redirect(5, 3, 4), Appeal.redirect(5, 4, 3), case.model_answer[0]]
   hearing = after_filing(case.open_hearing(), appeals)
   expect shortest_win(hearing, 3)?.size == 3
-  expect hint_for(case, hearing, is_blunt: false).words
+  expect words_of_hint(case, hearing, is_blunt: false)
     == "Par needs 2 withdrawals. Ask again, and I'll be blunt."
 }
 
@@ -141,11 +146,11 @@ test "on a phone, the entry that a hint names is brought into sight" with test_t
 }
 
 // Reads the appeal back from the words of a blunt hint, as a player would.
-fn appeal_in(hint: Hint, case: Case, hearing: Hearing) -> Appeal? {
+fn appeal_in(hint: Str, case: Case, hearing: Hearing) -> Appeal? {
   open_appeals(hearing).first_where(appeal => {
     (from, to) = (case.name_of(appeal.challenge.from), case.name_of(appeal.challenge.to))
     instead = appeal.instead_of.map(former => " instead of {case.name_of(former)}") else ""
-    hint.words == "Have {from} challenge {to}{instead}. We never spoke."
+    hint == "Have {from} challenge {to}{instead}. We never spoke."
   })
 }
 
@@ -155,17 +160,17 @@ test "whatever the first appeal, the clerk's words lead to a win at par or say t
   for case in written_cases[3..9] + [circuit_case(2), circuit_case(7)] {
     for at, first in open_appeals(case.open_hearing()) {
       var hearing = after_picks(case.open_hearing(), [u16(at)])
-      if hint_for(case, hearing, is_blunt: false).words.starts_with("Par needs 1 withdrawal.") {
+      if words_of_hint(case, hearing, is_blunt: false).starts_with("Par needs 1 withdrawal.") {
         expect not case.model_answer.has(first)
         too_late += 1
         continue
       }
 
       for _ in 1..case.par() {
-        appeal = appeal_in(hint_for(case, hearing, is_blunt: true), case, hearing)
+        appeal = appeal_in(words_of_hint(case, hearing, is_blunt: true), case, hearing)
           else panic("the hint names no appeal that's in order")
-        gentle = hint_for(case, hearing, is_blunt: false)
-        expect gentle.words.starts_with("{case.name_of(appeal.challenge.to)} could do with")
+        gentle = words_of_hint(case, hearing, is_blunt: false)
+        expect gentle.starts_with("{case.name_of(appeal.challenge.to)} could do with")
         hearing.file(appeal)
       }
 
@@ -179,10 +184,10 @@ test "whatever the first appeal, the clerk's words lead to a win at par or say t
 
 // Does as a blunt hint says, going only by its words.
 fn obey(case: Case, edit hearing: Hearing) {
-  hint = hint_for(case, hearing, is_blunt: true)
-  if hint.words.contains("Start over") {
+  hint = words_of_hint(case, hearing, is_blunt: true)
+  if hint.contains("Start over") {
     hearing = case.open_hearing()
-  } else if hint.words.strip_prefix("Withdraw filing ") is some(rest) {
+  } else if hint.strip_prefix("Withdraw filing ") is some(rest) {
     number = rest.cut(':').0.to_int() else panic("the hint gives no number")
     :heard(left) = without(hearing, number - 1) else panic("the withdrawal was refused")
     hearing = left

@@ -5,6 +5,7 @@ import ./cases { Case }
 import ./effects { effect_between }
 import ./explaining { Explanation }
 import ./grip { Grip }
+import ./hints { Hint }
 import ./verdicts { Verdict }
 
 // A hearing that opens with filings on its record is one that was left half played.
@@ -21,7 +22,7 @@ pub fn on_holding(case: Case, grip: Grip) -> Text {
   match grip {
     :ruling(ruling) => "Which ruling shall {case.name_of(ruling)} challenge?"
     :challenge(held) =>
-      "Which ruling shall {case.name_of(held.from)} challenge instead of {case.name_of(held.to)}?"
+      "Which ruling shall {case.name_of(held.from)} challenge{instead_of(case, held.to)}?"
   }
 }
 
@@ -70,6 +71,29 @@ fn consequences(before: Board, after: Board) -> Text {
   if effects.is_empty() { "No verdict changes" } else { effects.join(", ") }
 }
 
+pub fn on_hint(case: Case, hearing: Hearing, hint: Hint) -> Text {
+  match hint {
+    :challenge(ruling) =>
+      "{case.name_of(ruling)} could do with a new challenger. Ask again, and I'll be blunt."
+    :file(appeal) => {
+      (from, to) = (case.name_of(appeal.challenge.from), case.name_of(appeal.challenge.to))
+      "Have {from} challenge {to}{instead_of(case, appeal.instead_of)}. We never spoke."
+    }
+    :go_back(withdrawals, filings_to_win) => {
+      back = "Par needs {withdrawals.with_noun("withdrawal", "withdrawals")}."
+      onward = if filings_to_win is some(count) {
+        " As things stand, {count.with_noun("more filing", "more filings")} would win."
+      } else {
+        ""
+      }
+
+      "{back}{onward} Ask again, and I'll be blunt."
+    }
+    :withdraw(at) => "Withdraw filing {at + 1}: {entry(case, hearing.appeals[at])}. We never spoke."
+    :start_over => "This record is past untangling. I should press Start over, if I were you."
+  }
+}
+
 pub const on_asking =
   "Press any card, and I'll tell you why. Nothing can be filed until you stop asking."
 
@@ -104,8 +128,12 @@ pub fn cite(case: Case, challenge: Challenge) -> Text {
 
 // A filing as the record has it.
 pub fn entry(case: Case, appeal: Appeal) -> Text {
-  instead = appeal.instead_of.map(former => " instead of {case.name_of(former)}") else ""
-  cite(case, appeal.challenge) + instead
+  cite(case, appeal.challenge) + instead_of(case, appeal.instead_of)
+}
+
+// What a redirect adds to a sentence about its challenge. It's empty if there's no former target.
+fn instead_of(case: Case, former: Int?) -> Text {
+  former.map(ruling => " instead of {case.name_of(ruling)}") else ""
 }
 
 // All that a ruling's card and its arrows show, for someone who can't see them.

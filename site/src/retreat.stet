@@ -1,8 +1,8 @@
 // The way back for a player who can no longer make par: the fewest withdrawals after which they
 // can.
-import ./appeals { Appeal, Hearing, is_a_win }
+import ./appeals { Hearing }
 import ./cases { Case }
-import ./hints { next_step }
+import ./par { can_make_par }
 import ./record { without }
 
 // Some withdrawals, one after another. `first` is the position of the filing that goes first.
@@ -23,26 +23,6 @@ spec fn is_withdrawal(before: Hearing, at: Int, left: Hearing) -> Bool {
     and without(before, at) returns _
     and without(before, at) is :heard(it)
     and identical(it, left)
-}
-
-// The case is won at par, or can be.
-pub fn can_make_par(case: Case, hearing: Hearing) -> Bool {
-  spec to_spare = Int(case.par()) - hearing.appeals.size
-
-  // With no filings, it takes the case's model answer on trust.
-  claim if hearing.appeals.size > 0 and result {
-    (to_spare >= 0 and hearing.is_won()) or any win: List<Appeal> {
-      win.size <= to_spare and is_a_win(win, hearing.board, hearing.petition)
-    }
-  }
-
-  claim if hearing.appeals.size > 0 and not result {
-    every rival: Hearing {
-      if rival.has_won_from(hearing.board, hearing.petition) { rival.appeals.size > to_spare }
-    }
-  }
-
-  hearing.appeals.size <= case.par() and (hearing.is_won() or next_step(case, hearing) is not none)
 }
 
 spec fn is_way_back(retreat: Retreat, case: Case, from: Hearing) -> Bool {

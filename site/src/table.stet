@@ -24,7 +24,7 @@ fn picked_arrows() -> List<Challenge>? {
 
   // The hint's arrow mustn't pass for that of an entry which has none.
   if pointing.entry is not none { return none }
-  [try arrow_of(game.hearing.appeals, try game.hint?.filing)]
+  [try arrow_of(game.hearing.appeals, try game.hint?.filing())]
 }
 
 pub view PlayableChart() {
@@ -71,7 +71,7 @@ view RulingButton(ruling: Int) {
     class="plain ruling"
     class.open={@appeal is not none and not @is_barred}
     class.barred={@is_barred}
-    class.hinted={not activity.is_asking and game.hint is some(hint) and hint.rulings.has(ruling)}
+    class.hinted={not activity.is_asking and game.hint is some(hint) and hint.names(ruling)}
     class.asked={activity.inquiry?.explanation?.ruling == ruling}
     class.faded={activity.inquiry?.explanation is some(why) and not why.involves(ruling)}
     class.aimed={dragging.target == ruling}
