@@ -3,7 +3,7 @@ import ./appeals { Appeal }
 import ./double_press
 import ./game
 import ./pointing
-import ./remarks
+import ./wording
 
 pub view Record() {
   task reveal_hinted {
@@ -34,7 +34,7 @@ view Entry(at: Int, appeal: Appeal) {
     if game.hearing.appeals.size < count { Window.focus("record") }
   }
 
-  words = remarks.entry(game.case, appeal)
+  words = wording.entry(game.case, appeal)
 
   // It can take the focus itself, so that a finger can choose it without withdrawing it.
   <li

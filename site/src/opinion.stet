@@ -12,7 +12,7 @@ import ./honors { feathers_for }
 import ./listing { Listing, local_today }
 import ./pomp
 import ./reasoning { Finding, reason }
-import ./remarks
+import ./wording
 
 live findings = reason(game.hearing)
 
@@ -128,7 +128,7 @@ view Citations(challenges: [Challenge]) {
     if at > 0 {
       if at == challenges.size - 1 { ", and that " } else { ", that " }
     }
-    <cite>{remarks.cite(game.case, challenge)}</cite>
+    <cite>{wording.cite(game.case, challenge)}</cite>
   }
 }
 

@@ -4,8 +4,8 @@ import ./cases { Case }
 import ./effects { Effect }
 import ./honors { feathers_for }
 import ./reasoning { Finding }
-import ./remarks { list_in_words }
 import ./verdicts { Verdict }
+import ./wording { list_in_words }
 
 fn pick(phrases: [Str], turn: Int) -> Text { phrases[turn % phrases.size] }
 
@@ -22,14 +22,17 @@ pub fn preamble(case: Case, turn: Int) -> Text {
   "We are asked to pronounce upon a {case.hat.noun}, and by no less a party than {case.petitioner}. {flourish}"
 }
 
-pub table before_citing(is_redirect: Bool) -> Str {
-  false => "most humbly added that"
-  true  => "artfully redirected a challenge, so that"
+table deed(is_redirect: Bool) -> Str {
+  false => "most humbly added"
+  true  => "artfully redirected"
+}
+
+pub fn before_citing(is_redirect: Bool) -> Text {
+  "{deed(is_redirect)} {if is_redirect { "a challenge, so that" } else { "that" }}"
 }
 
 pub fn on_moved(is_redirect: Bool, challenger: Str) -> Text {
-  deed = if is_redirect { "artfully redirected" } else { "most humbly added" }
-  "{deed} a challenge by {challenger}, since moved on and beneath our notice"
+  "{deed(is_redirect)} a challenge by {challenger}, since moved on and beneath our notice"
 }
 
 pub fn on_effect(effect: Effect) -> Text {

@@ -11,7 +11,7 @@ import ./game
 import ./grip { Grip }
 import ./pointing
 import ./record { arrow_of }
-import ./remarks
+import ./wording
 
 // The arrows that are picked out, or none if they're all alike.
 fn picked_arrows() -> List<Challenge>? {
@@ -76,7 +76,7 @@ view RulingButton(ruling: Int) {
     class.faded={activity.inquiry?.explanation is some(why) and not why.involves(ruling)}
     class.aimed={dragging.target == ruling}
     aria-label={game.case.name_of(ruling)}
-    aria-description={remarks.describe(
+    aria-description={wording.describe(
       game.case,
       ruling,
       game.verdicts[ruling],
@@ -96,7 +96,7 @@ view Knob(challenge: Challenge) {
     class="plain knob"
     class.filed={not game.case.board.has(challenge)}
     aria-disabled={activity.is_asking}
-    aria-label="Redirect: {remarks.cite(game.case, challenge)}"
+    aria-label="Redirect: {wording.cite(game.case, challenge)}"
     on.press={if activity.held == grip { activity.let_go() } else { activity.pick_up(grip) }}
   >
     <span class="tack"></span>
