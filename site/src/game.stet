@@ -4,7 +4,7 @@ import ./address
 import ./appeals { Appeal }
 import ./board { Board }
 import ./hints { Hint, has_hint, hint_for }
-import ./record { without }
+import ./record
 import ./remarks
 import ./sitting { Sitting }
 import ./spreading
@@ -75,7 +75,7 @@ fn file(appeal: Appeal) {
 // Takes the filing at this position off the record.
 pub fn withdraw(at: Int) {
   before = copy @hearing
-  match without(before, at) {
+  match record.withdraw(before, at) {
     :refused(later) => say_refusal(remarks.on_refused_withdrawal(at, later))
     :heard(left) => {
       @sitting.change_to(left)

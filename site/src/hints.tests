@@ -3,7 +3,7 @@ import test_tabs { css, open_blank_tab, open_tab, wait }
 import ./circuit { circuit_case }
 import ./docket { written_cases }
 import ./helpers { add, after_filing, after_picks, clerk, feathers, filings, picked_out, redirect }
-import ./record { without }
+import ./record { withdraw }
 import ./remarks
 import ./search { open_appeals }
 
@@ -189,7 +189,7 @@ fn obey(case: Case, edit hearing: Hearing) {
     hearing = case.open_hearing()
   } else if hint.strip_prefix("Withdraw filing ") is some(rest) {
     number = rest.cut(':').0.to_int() else panic("the hint gives no number")
-    :heard(left) = without(hearing, number - 1) else panic("the withdrawal was refused")
+    :heard(left) = withdraw(hearing, number - 1) else panic("the withdrawal was refused")
     hearing = left
   } else {
     hearing.file(appeal_in(hint, case, hearing) else panic("the hint names no open appeal"))

@@ -69,7 +69,7 @@ pub fn replay(board: Board, petition: Petition, filings: [Appeal]) -> Outcome {
 
 // The hearing as though the filing at this position had never been made. A refusal gives a position
 // in the record as it stands, with that filing still in it.
-pub fn without(hearing: Hearing, at: Int) -> Outcome {
+pub fn withdraw(hearing: Hearing, at: Int) -> Outcome {
   require 0 <= at < hearing.appeals.size
   spec others = hearing.appeals[..at] + hearing.appeals[at + 1..]
 

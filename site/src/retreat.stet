@@ -3,7 +3,7 @@
 import ./appeals { Hearing }
 import ./cases { Case }
 import ./par { can_make_par }
-import ./record { without }
+import ./record { withdraw }
 
 // Some withdrawals, one after another. `first` is the position of the filing that goes first.
 pub data Retreat { first: Int, withdrawals: Int, left: Hearing }
@@ -20,8 +20,8 @@ spec fn leads_back(from: Hearing, first: Int, withdrawals: Int, left: Hearing) -
 
 spec fn is_withdrawal(before: Hearing, at: Int, left: Hearing) -> Bool {
   0 <= at < before.appeals.size
-    and without(before, at) returns _
-    and without(before, at) is :heard(it)
+    and withdraw(before, at) returns _
+    and withdraw(before, at) is :heard(it)
     and identical(it, left)
 }
 
@@ -78,7 +78,7 @@ fn first_withdrawals(hearing: Hearing) -> List<Retreat> {
 
   var retreats = List<Retreat>()
   for first in reverse 0..hearing.appeals.size {
-    if without(hearing, first) is :heard(left) {
+    if withdraw(hearing, first) is :heard(left) {
       retreats.push(Retreat { first, withdrawals: 1, left })
     }
   }
