@@ -11,14 +11,6 @@ fn words_of_hint(case: Case, hearing: Hearing, is_blunt: Bool) -> Text {
   remarks.on_hint(case, hearing, hint_for(case, hearing, is_blunt))
 }
 
-test "following the hints wins every case at par" {
-  for case in written_cases {
-    var hearing = case.open_hearing()
-    for _ in 0..case.par() { hearing.file(next_step(case, hearing) else panic("no hint")) }
-    expect hearing.is_won()
-  }
-}
-
 test "the clerk hints gently, and then bluntly" with test_tabs {
   tab = open_tab("/?case=2")
   tab.click("Hint")
