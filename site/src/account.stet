@@ -1,8 +1,8 @@
 // The opinion's account of the filings: what each one was, and what it did in its turn.
-import ./appeals { Appeal, Hearing, is_a_game }
+import ./appeals { Appeal, Hearing }
 import ./board { Board, Challenge }
+import ./course { Course, Proceedings }
 import ./effects { Effect, effect_between }
-import ./record { Game }
 
 // The opinion may cite only what's on the board. So of a challenge that's no longer there, it's
 // told just the challenger.
@@ -33,34 +33,31 @@ pub fn account_of(hearing: Hearing) -> List<Item> {
   }
 
   // The figures compare the boards on either side of a filing, when all are made in order.
-  claim any game: Game {
-    is_a_game(hearing.appeals, game.boards, hearing.petition)
-      and game.boards[0] == hearing.original
-      and every at, item in result { item.effect.is_between(game.boards[at], game.boards[at + 1]) }
+  claim any course: Course {
+    course.follows(hearing.appeals, hearing.petition)
+      and course.boards[0] == hearing.original
+      and every at, item in result {
+        item.effect.is_between(course.boards[at], course.boards[at + 1])
+      }
   }
 
-  var so_far = Hearing(hearing.original, hearing.petition)
+  var so_far = Proceedings(hearing.original, hearing.petition)
   var items = List<Item>()
-  spec var seen: List<Board> = [hearing.original]
-  for done, appeal in hearing.appeals {
-    invariant is_a_game(hearing.appeals[..done], seen, hearing.petition)
-    invariant identical(seen[0], hearing.original) and identical(seen[done], so_far.board)
-    invariant every at, item in items { item.effect.is_between(seen[at], seen[at + 1]) }
+  for appeal in hearing.appeals {
+    invariant every at, item in items {
+      item.effect.is_between(so_far.course.boards[at], so_far.course.boards[at + 1])
+    }
 
-    before = copy so_far.board
+    before = copy so_far.hearing.board
     so_far.file(appeal) catch _ { panic("it was accepted before") }
     made = appeal.challenge
     items.push(Item {
       is_redirect: appeal.instead_of is not none,
       mention: if hearing.board.has(made) { :cited(made) } else { :moved(made.from) },
-      effect: effect_between(before, so_far.board),
+      effect: effect_between(before, so_far.hearing.board),
     })
-
-    spec seen += [so_far.board]
   }
 
-  prove Game { boards: seen }.leads(
-    hearing.original, hearing.appeals, so_far.board, hearing.petition,
-  )
+  prove so_far.course.follows(hearing.appeals, hearing.petition)
   items
 }

@@ -2,7 +2,7 @@
 import json { Json }
 import ./board { Board, Challenge }
 import ./petition { Petition }
-import ./verdicts { is_judged, judge, order_is_ignored }
+import ./verdicts { is_judged, judge }
 
 part proofs/appeals
 

@@ -3,9 +3,10 @@
 // A proposal is a random chart, a few random appeals, and a petition for what those appeals bring
 // about. It's kept only if the search finds no shorter way to win.
 import random { Rng }
-import ./appeals { Appeal, Hearing, can_be_replayed, is_a_game, is_a_win }
+import ./appeals { Appeal, Hearing, is_a_win }
 import ./board { Board, Challenge }
 import ./cases { Case, Court, Hat, Ruling, eras, first_year, hat_ruling, years_in_era }
+import ./course { Proceedings, can_be_replayed }
 import ./oddities
 import ./petition { Petition, Request }
 import ./search { open_appeals, shortest_win }
@@ -113,18 +114,14 @@ fn propose(edit rng: Rng, board: Board, par: Size) -> (Petition, List<Appeal>)? 
     .filled_by(board.size, at => Int(at))
     .filter(at => at > 0 and not board.against(at).is_empty())
   sealed = [0] + rng.sample(others, par + 1).sorted()
-  var hearing = Hearing(board, petition_for(sealed, board))
-  spec var boards: List<Board> = [board]
-  for filed in 0..par {
-    invariant hearing.appeals.size == filed and is_a_game(hearing.appeals, boards, hearing.petition)
-    invariant identical(boards[0], board) and identical(boards[filed], hearing.board)
-
-    hearing.file(try rng.choice(open_appeals(hearing))) catch _ { return none }
-    spec boards += [hearing.board]
+  var so_far = Proceedings(board, petition_for(sealed, board))
+  for _ in 0..par {
+    so_far.file(try rng.choice(open_appeals(so_far.hearing))) catch _ { return none }
   }
 
+  hearing = so_far.hearing
   petition = petition_for(sealed, hearing.board)
-  proof can_be_replayed(hearing.appeals, boards, board, petition)
+  proof can_be_replayed(hearing.appeals, so_far.course, board, petition)
 
   // A petition is dull if it's mostly met at the start, or if it asks for little but loops.
   unmet = petition.requests.count(request => not request.is_met(before))

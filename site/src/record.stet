@@ -1,28 +1,16 @@
 // The record is the list of filings in force. A hearing is only ever made from such a list by
 // getting each filing past the clerk in turn.
-import ./appeals { Appeal, Hearing, is_a_game, is_in_order }
+import ./appeals { Appeal, Hearing, is_in_order }
 import ./board { Board, Challenge }
+import ./course { Course, Proceedings }
 import ./petition { Petition }
-
-// The boards that a game passes through, from the opening one to the last.
-pub spec data Game { boards: List<Board> }
-
-pub spec fn Game.leads(
-  self,
-  from: Board,
-  appeals: [Appeal],
-  to: Board,
-  petition: Petition,
-) -> Bool {
-  is_a_game(appeals, @boards, petition) and @boards[0] == from and @boards[appeals.size] == to
-}
 
 // The rules allow each filing before this position, and not the one that's at it.
 spec fn is_first_refused(at: Int, filings: [Appeal], from: Board, petition: Petition) -> Bool {
-  0 <= at < filings.size and any game: Game {
-    game.boards.size == at + 1
-      and game.leads(from, filings[..at], game.boards[at], petition)
-      and not is_in_order(filings[at], game.boards[at], petition)
+  0 <= at < filings.size and any course: Course {
+    course.boards.size == at + 1
+      and course.leads(from, filings[..at], course.boards[at], petition)
+      and not is_in_order(filings[at], course.boards[at], petition)
   }
 }
 
@@ -37,34 +25,31 @@ pub fn replay(board: Board, petition: Petition, filings: [Appeal]) -> Outcome {
   }
 
   claim if result is :heard(heard) {
-    any game: Game { game.leads(board, filings, heard.board, petition) }
+    any course: Course { course.leads(board, filings, heard.board, petition) }
   }
 
   claim if result is :refused(at) { is_first_refused(at, filings, board, petition) }
 
   // Filings that the rules allow are never refused, and can lead to only one board.
-  claim every boards: List<Board> {
-    if is_a_game(filings, boards, petition) and boards[0].is_like(board) {
-      result is :heard(heard) and boards[filings.size].is_like(heard.board)
+  claim every course: Course {
+    if course.follows(filings, petition) and course.boards[0].is_like(board) {
+      result is :heard(heard) and course.boards[filings.size].is_like(heard.board)
     }
   }
 
-  var hearing = Hearing(board, petition)
-  spec var seen: List<Board> = [board]
+  var so_far = Proceedings(board, petition)
   for at, appeal in filings {
-    invariant hearing.appeals == filings[..at] and is_a_game(hearing.appeals, seen, petition)
-    invariant identical(seen[0], board) and identical(seen[at], hearing.board)
-    invariant every boards: List<Board> {
-      if is_a_game(filings, boards, petition) and boards[0].is_like(board) {
-        boards[at].is_like(hearing.board)
+    invariant so_far.hearing.appeals == filings[..at]
+    invariant every course: Course {
+      if course.follows(filings, petition) and course.boards[0].is_like(board) {
+        course.boards[at].is_like(so_far.hearing.board)
       }
     }
 
-    hearing.file(appeal) catch _ { return :refused(at) }
-    spec seen += [hearing.board]
+    so_far.file(appeal) catch _ { return :refused(at) }
   }
 
-  :heard(hearing)
+  :heard(so_far.hearing)
 }
 
 // The hearing as though the filing at this position had never been made. A refusal gives a position
@@ -81,8 +66,8 @@ pub fn withdraw(hearing: Hearing, at: Int) -> Outcome {
   }
 
   claim if result is :heard(left) {
-    any game: Game {
-      game.leads(hearing.original, others, left.board, hearing.petition)
+    any course: Course {
+      course.leads(hearing.original, others, left.board, hearing.petition)
     }
   }
 

@@ -1,9 +1,10 @@
 // Taking up a half-played case again. Only its filings are kept, and never its board or its count,
 // so whatever was kept has to get past the clerk a second time.
-import ./appeals { Appeal, Hearing, is_a_game }
+import ./appeals { Appeal, Hearing }
 import ./board { Board }
+import ./course { Course }
 import ./petition { Petition }
-import ./record { Game, replay }
+import ./record { replay }
 import ./verdicts { is_judged, order_is_ignored }
 
 // The hearing that these filings lead to. It's a fresh one if any of them is refused, or if they
@@ -16,14 +17,15 @@ pub fn resume(board: Board, petition: Petition, filings: [Appeal]) -> Hearing {
   claim result.appeals == filings or result.appeals.is_empty()
 
   // The board is the one that the counted filings give under the rules.
-  claim any game: Game { game.leads(board, result.appeals, result.board, petition) }
+  claim any course: Course { course.leads(board, result.appeals, result.board, petition) }
 
   // Reopening a case never wins it.
   claim result.appeals.is_empty() or not petition.is_granted_on(result.board)
 
   // No work is lost: filings that the rules allow, and that don't win, are all taken up.
+  // Said of every Course, this could be proved only by assuming that `judge` returns.
   claim every boards: List<Board> {
-    if is_a_game(filings, boards, petition)
+    if Course { boards }.follows(filings, petition)
         and boards[0].is_like(board)
         and is_judged(boards[filings.size])
         and not petition.is_granted_on(boards[filings.size]) {
@@ -32,7 +34,7 @@ pub fn resume(board: Board, petition: Petition, filings: [Appeal]) -> Hearing {
   }
 
   fresh = Hearing(board, petition)
-  prove Game { boards: [board] }.leads(board, fresh.appeals, fresh.board, petition)
+  prove Course { boards: [board] }.leads(board, fresh.appeals, fresh.board, petition)
   :heard(hearing) = replay(board, petition, filings) else return fresh
   is_won = hearing.is_won()
   prove every other: Board {
