@@ -36,8 +36,9 @@ fn short_of(corner: Point, neighbor: Point) -> Point {
 
 pub fn Arrow.tip(self) -> Point { @points[@points.size - 1] }
 
-// The usual place for the knob, by which the player takes hold of the arrow to redirect it.
-pub fn Arrow.knob(self) -> Point { @back_from_tip(knob_setback) }
+// The player takes hold of an arrow by its knob, to redirect it. knobs.stet may slide the knob away
+// from here.
+pub fn Arrow.usual_knob_place(self) -> Point { @back_from_tip(knob_setback) }
 
 // Every place for the knob between the head and the tail, starting with the nearest to its usual
 // one.

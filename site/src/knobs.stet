@@ -15,7 +15,7 @@ const least_gain = 0.5
 // A challenge to a sealed ruling can't be moved, and so has no knob.
 pub fn place_knobs(arrows: [Routed], petition: Petition, cards: [Area]) -> Map<Challenge, Point> {
   movable = arrows.filter(routed => not petition.seals(routed.challenge.to))
-  var knobs = Map.of(movable, routed => (routed.challenge, routed.arrow.knob()))
+  var knobs = Map.of(movable, routed => (routed.challenge, routed.arrow.usual_knob_place()))
 
   // A knob that moves may leave room for one that had none.
   loop {

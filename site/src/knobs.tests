@@ -9,17 +9,21 @@ import ./layout { Layout }
 import ./routing { Router }
 import ./search { open_appeals }
 
-test "no two knobs overlap, even once a case is won" {
+fn expect_apart(knobs: [Point]) {
+  for at, knob in knobs {
+    expect knobs[..at].all(other => other.distance_to(knob) > 30.0)
+  }
+}
+
+// The arrows that a win gives up stay on this chart, so it's more crowded than the real one.
+test "no two knobs overlap, in their usual places or their real ones, even once a case is won" {
   for layout in Layout.all {
     for case in written_cases {
-      var router = Router(layout, layout.cards(case.rulings))
-      made = case.model_answer.map(appeal => appeal.challenge)
-      var knobs = List<Point>()
-      for challenge in case.board.challenges + made {
-        knob = router.route(challenge).knob()
-        expect knobs.all(other => other.distance_to(knob) > 30.0)
-        knobs.push(knob)
-      }
+      cards = layout.cards(case.rulings)
+      var router = Router(layout, cards)
+      arrows = router.route_all(case.board.challenges + case.model_answer.map(it => it.challenge))
+      expect_apart(arrows.map(it => it.arrow.usual_knob_place()))
+      expect_apart(place_knobs(arrows, case.petition, cards).values())
     }
   }
 }
@@ -35,7 +39,7 @@ fn expect_clear_chart(layout: Layout, case: Case, hearings: [Hearing]) {
     arrows = kept + router.route_all(hearing.new_challenges())
     for routed in arrows {
       expect_clear_way(routed.arrow, routed.challenge, cards)
-      usual_places.push(routed.arrow.knob())
+      usual_places.push(routed.arrow.usual_knob_place())
     }
 
     knobs = place_knobs(arrows, case.petition, cards)
@@ -47,10 +51,10 @@ fn expect_clear_chart(layout: Layout, case: Case, hearings: [Hearing]) {
 }
 
 fn expect_within_reach(knobs: [Point], layout: Layout, cards: [Area]) {
-  for at, knob in knobs {
+  expect_apart(knobs)
+  for knob in knobs {
     expect not cards.any(card => card.contains(knob))
     expect 0.0 < knob.x < layout.width() and 0.0 < knob.y < layout.height()
-    expect knobs[..at].all(other => other.distance_to(knob) > 30.0)
   }
 }
 

@@ -21,12 +21,12 @@ const card_margin = 14.0
 const lane_width = 15.0
 pub const knob_room = 36.0
 
-// `lines` and `knobs` are what the arrows so far have taken up, with each knob in its usual place.
+// `lines` and `usual_knob_places` are what the arrows so far have taken up.
 pub type Router {
   cards: List<Area>,
   bends: List<Point>,
   lines: List<Line> = [],
-  knobs: List<Point> = [],
+  usual_knob_places: List<Point> = [],
 }
 
 pub fn Router.new(layout: Layout, take cards: List<Area>) -> Router {
@@ -38,7 +38,7 @@ pub fn Router.route(edit self, challenge: Challenge) -> Arrow {
   points = @cheapest_way(challenge)
   for at in 1..points.size { @lines.push(Line { from: points[at - 1], to: points[at] }) }
   arrow = Arrow.through(points)
-  @knobs.push(arrow.knob())
+  @usual_knob_places.push(arrow.usual_knob_place())
   arrow
 }
 
@@ -123,8 +123,9 @@ fn Router.leg_cost(self, line: Line, start: Lead, end: Stop) -> F64 {
   }
 
   if not end.is_end { return cost + bend_cost }
-  knob = Arrow.through(start.way + [line.to]).knob()
-  cost + covered_knob_cost * F64(@knobs.count(other => other.distance_to(knob) < knob_room))
+  place = Arrow.through(start.way + [line.to]).usual_knob_place()
+  covered = @usual_knob_places.count(other => other.distance_to(place) < knob_room)
+  cost + covered_knob_cost * F64(covered)
 }
 
 // An arrow is clearest when it meets a card squarely, in the middle of a side.
