@@ -7,7 +7,8 @@ import ./verdicts { Judgment, Verdict, is_well_founded, judge, obeys_both_tests 
 // A verdict on one ruling, and the challenges that are cited for it.
 pub data Finding { ruling: Int, verdict: Verdict, grounds: List<Challenge> }
 
-// The finding gives the true verdict, and its grounds are a good reason for that.
+// The finding gives the true verdict, and its grounds are a good reason for that. It spares no
+// ruling without dealing with every one of that ruling's challengers.
 spec fn is_sound(finding: Finding, board: Board, verdicts: [Verdict]) -> Bool {
   Finding { ruling, verdict, grounds } = finding
   verdicts.get(ruling) == verdict and (every c in grounds { c.to == ruling }) and match verdict {
@@ -46,13 +47,6 @@ pub fn reason(hearing: Hearing) -> List<Finding> {
   }
 
   claim result.all_distinct(finding => finding.ruling)
-
-  // It spares no ruling without dealing with every one of that ruling's challengers.
-  claim every finding in result {
-    every c in hearing.board.challenges {
-      if c.to == finding.ruling and finding.verdict != :fallen { finding.grounds.has(c) }
-    }
-  }
 
   // It never argues in a circle: a settled verdict rests only on findings that come before it.
   claim every at, finding in result {

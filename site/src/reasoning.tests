@@ -21,26 +21,16 @@ test "a fall isn't blamed on a ruling that stands only because of it" {
   expect outline(hearing) == [(2, :stands, []), (1, :fallen, [2]), (0, :stands, [1])]
 }
 
-test "the petition is answered, and each reason is given before it's relied on" (
-  pairs: List<(Few, Few)>,
-  asked: Few,
-) {
-  findings = reason(hearing_about(asked, board_from(pairs)))
-  expect findings.count(finding => finding.ruling == asked) == 1
-  for at, finding in findings {
-    known = if finding.verdict == :undecided { findings[..] } else { findings[..at] }
-    expect finding.grounds.all(c => known.any(other => other.ruling == c.from))
-  }
-}
-
 test "after any appeals, the reasoning has just the findings that the petition rests on, in order" (
   pairs: List<(Few, Few)>,
-  asked: [Few; 3],
+  rulings: [Few; 3],
   picks: List<u16>,
 ) {
+  asked = rulings[..each(1, 3)]
   petition = Petition { requests: asked.map(ruling => Request { ruling, verdict: :stands }) }
   hearing = after_picks(Hearing(board_from(pairs), petition), picks[..min(picks.size, 6)])
   findings = reason(hearing)
+  expect asked.all(ruling => findings.count(finding => finding.ruling == ruling) == 1)
   var relevant = Set.of(asked.map(ruling => Int(ruling)))
   for _ in findings {
     for finding in findings {
