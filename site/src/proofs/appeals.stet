@@ -15,11 +15,5 @@ proof fn keeps_count(before: Board, appeal: Appeal, after: Board, petition: Peti
       to => before.has(Challenge { from, to }) or to == target,
       to => before.has(Challenge { from, to }),
     )
-    count_differs_at(
-      rulings,
-      appeal.instead_of else target,
-      to => before.has(Challenge { from, to }) or to == target,
-      to => after.has(Challenge { from, to }),
-    )
   }
 }

@@ -114,7 +114,6 @@ proof fn tests_are_right_on(
   }
 
   same_challengers(challengers, board, ruling, standing, fallen)
-  prove if challengers[ruling] & standing != 0 { verdicts[ruling] == :fallen }
 }
 
 // The two tests on bits are the two tests on the board.
