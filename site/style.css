@@ -21,6 +21,11 @@
   --fallen: #a02535;
   --undecided: #5d3fa3;
 
+  --fallen-paper: #b9b7a2;
+  --undecided-paper: #e7dcfa;
+  --paper-button: #ebdcb4;
+  --paper-button-hover: #e2cd96;
+
   --biting: #ff8e6e;
   --spent: #8aa89d;
   --doubtful: #c9b2ff;
@@ -95,8 +100,8 @@ main { display: grid; grid-template: auto 1fr / minmax(0, 1fr); padding: 0 }
 .desk button.brass:enabled:hover { background: #f6d98c }
 
 dialog { background: var(--paper); color: var(--ink) }
-dialog :is(button, .button):not(.primary, .ghost) { background: #ebdcb4 }
-dialog :is(button, .button):not(.primary):hover { background: #e2cd96 }
+dialog :is(button, .button):not(.primary, .ghost) { background: var(--paper-button) }
+dialog :is(button, .button):not(.primary):hover { background: var(--paper-button-hover) }
 dialog::backdrop { background: #140c08b8 }
 :root:has(:modal) { overflow: hidden }
 

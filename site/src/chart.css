@@ -66,8 +66,8 @@
 
 .tall .paper { font-size: calc(19 * var(--unit)) }
 
-.paper.fallen { --tone: #861c2a; rotate: -3.5deg; background: #b9b7a2; box-shadow: 0 0.05em 0.15em #0008 }
-.paper.undecided { --tone: var(--undecided); rotate: 1.5deg; background: #e7dcfa }
+.paper.fallen { --tone: #861c2a; rotate: -3.5deg; background: var(--fallen-paper); box-shadow: 0 0.05em 0.15em #0008 }
+.paper.undecided { --tone: var(--undecided); rotate: 1.5deg; background: var(--undecided-paper) }
 
 .name {
   margin: 0.4em 0.4em 0;

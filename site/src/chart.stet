@@ -5,7 +5,7 @@ import ./cases { Court, eras, first_year, years_in_era }
 import ./drawing
 import ./game
 import ./geometry { Point }
-import ./routing { Routed }
+import ./routing { Routed, knob_room }
 import ./spreading
 
 // The cloth that the chart lies on. Its styles measure everything in the chart's own units.
@@ -17,6 +17,7 @@ pub view Baize(children: view(), ...div) {
     style.--height={layout.height()}
     style.--card-width={layout.card_width}
     style.--card-height={layout.card_height}
+    style.--knob-room={knob_room}
     ...
   >
     children()

@@ -8,8 +8,8 @@ li.hinted { outline: 2px dashed #1f6f9b; outline-offset: -2px }
 .number { font-variant-numeric: lining-nums }
 .words { flex: 1 }
 
-button { flex: none; min-height: 1.6rem; padding: 0 0.4rem; border: 1px solid #2b211855; background: #ebdcb4; color: var(--ink); font-size: 0.8rem }
-button:hover { background: #e2cd96 }
+button { flex: none; min-height: 1.6rem; padding: 0 0.4rem; border: 1px solid #2b211855; background: var(--paper-button); color: var(--ink); font-size: 0.8rem }
+button:hover { background: var(--paper-button-hover) }
 
 /* On a small screen it's a strip below the chart. */
 @media (width < 1000px) {

@@ -6,7 +6,7 @@ import ./petition { Petition }
 import ./routing { Routed, knob_room }
 
 // From the middle of a knob, an arrow this far away misses its whole button.
-const arrow_gap = 21.0
+const arrow_gap = knob_room / 2.0 + 3.0
 const card_gap = 11.0
 
 // A knob doesn't move to gain less than this, so placing them comes to an end.

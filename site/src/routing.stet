@@ -19,6 +19,9 @@ const covered_knob_cost = 100_000.0
 const door_margin = 7.0
 const card_margin = 14.0
 const lane_width = 15.0
+
+// How far apart knobs are kept, which is also the width of a knob's button. table.css has it as
+// --knob-room.
 pub const knob_room = 36.0
 
 // `lines` and `usual_knob_places` are what the arrows so far have taken up.

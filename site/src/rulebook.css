@@ -18,8 +18,8 @@ h3 { font-size: 1.15rem }
 .slip { fill: var(--paper) }
 .slip path { stroke: var(--faint-ink); stroke-width: 1.5 }
 .slip .mark { fill: var(--tone) }
-.fallen .slip { fill: #b9b7a2; rotate: -9deg }
-.undecided .slip { fill: #e7dcfa; rotate: 4deg }
+.fallen .slip { fill: var(--fallen-paper); rotate: -9deg }
+.undecided .slip { fill: var(--undecided-paper); rotate: 4deg }
 
 .shot { color: var(--biting); fill: currentColor; stroke: currentColor; stroke-width: 3 }
 .shot.fallen { color: var(--spent); fill: none; stroke-width: 1.5 }

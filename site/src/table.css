@@ -15,16 +15,17 @@
 
 /* A knob is a brass tack, inside a larger button that's easier to hit. */
 .knob {
+  --room: calc(var(--knob-room) * var(--unit));
   display: grid;
   place-items: center;
-  width: max(28px, calc(36 * var(--unit)));
-  height: max(28px, calc(36 * var(--unit)));
+  width: max(28px, var(--room));
+  height: max(28px, var(--room));
   border-radius: 50%;
 }
 
 /* On a phone the buttons overlap. Above them all lies the room that routing.stet keeps for each
    knob, so that a press on a tack's very edge can't go to a neighbor. Above that lie the tacks. */
-.knob::before { content: ""; grid-area: 1 / 1; z-index: 1; width: calc(36 * var(--unit)); aspect-ratio: 1; border-radius: 50% }
+.knob::before { content: ""; grid-area: 1 / 1; z-index: 1; width: var(--room); aspect-ratio: 1; border-radius: 50% }
 
 .tack {
   grid-area: 1 / 1;
