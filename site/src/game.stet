@@ -4,6 +4,7 @@ import ./address
 import ./appeals { Appeal }
 import ./board { Board }
 import ./hints { Hint, has_hint, hint_for }
+import ./keeping
 import ./record
 import ./remarks
 import ./sitting { Sitting }
@@ -122,7 +123,7 @@ fn say_refusal(words: Text) {
 
 // This follows every change to the board.
 fn save_and_show(before: Board, words: Text?) {
-  @sitting.save()
+  keeping.save(@listing, @hearing)
   leave_position()
   @news = words
   spreading.spread(before, @hearing.board)

@@ -5,6 +5,7 @@ import page { Storage }
 import ./appeals { Appeal, Hearing }
 import ./cases { Case }
 import ./listing { Listing }
+import ./progress
 import ./resuming { resume }
 
 pub const key_prefix = "overruled-again/filings/"
@@ -14,9 +15,16 @@ Kept is Json { is_saved = true }
 
 fn key_of(listing: Listing) -> Text { key_prefix + listing.key() }
 
+// Saves all that a hearing has to save. Dropping a won case's filings comes first, since that may
+// make room for the win.
+pub fn save(listing: Listing, hearing: Hearing) {
+  keep(listing, hearing)
+  if hearing.is_won() { progress.record_win(listing, hearing.appeals.size) }
+}
+
 // A fresh hearing and a won one leave nothing to keep. If storage is full or shut off, play goes
 // on.
-pub fn keep(listing: Listing, hearing: Hearing) {
+fn keep(listing: Listing, hearing: Hearing) {
   is_half_played = not hearing.appeals.is_empty() and not hearing.is_won()
   text: Text? = if is_half_played { json.encode(Kept { filings: hearing.appeals }) } else { none }
   _ = Storage.set(:local, key_of(listing), text)

@@ -4,7 +4,6 @@ import ./appeals { Appeal, Hearing }
 import ./cases { Case }
 import ./keeping
 import ./listing { Listing }
-import ./progress
 
 pub type Sitting {
   pub readonly listing: Listing,
@@ -25,12 +24,6 @@ pub fn Sitting.open(listing: Listing) -> Sitting {
   }
 
   sitting
-}
-
-// Dropping a won case's filings comes first, since that may make room for the win.
-pub fn Sitting.save(self) {
-  keeping.keep(@listing, @hearing)
-  if @hearing.is_won() { progress.record_win(@listing, @hearing.appeals.size) }
 }
 
 // Files an appeal as one step, or fails with the clerk's Objection.
