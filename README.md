@@ -86,7 +86,7 @@ To win your first case:
 
 ### Moving between cases
 
-- An address such as `?case=3` or `?circuit=2` opens any case, and the circuit's counts if it names both. Any other address opens the first written case that hasn't been won, or case 1 once they all have.
+- An address such as `?case=3` or `?circuit=2` opens any case, and one that names both opens the circuit case. Any other address opens the first written case that hasn't been won, or case 1 once they all have.
 - "Next case" opens the next number. Circuit case 1 follows both case 10 and circuit case 99999999. In place of the case of a day after today, by the player's own date, it opens a random circuit case, as "Any case" does.
 - A link opens a case at its top. "Back to the chart" doesn't scroll.
 - Each case keeps its filings after every change. It reopens already settled, and the clerk says that the hearing is resumed. The docket marks such a written case "In progress".
